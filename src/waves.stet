@@ -1,0 +1,200 @@
+// Marches waves toward shore over several beaches at once, one in each SIMD lane.
+//
+// At each node a lane solves the dispersion relation for the wavelength, shoals the waves, takes
+// out the energy that they lose by breaking (Thornton and Guza, 1983), and raises the mean water
+// level by the momentum that they give up. waves.tests has the same march as plain code.
+import math { pi, tau }
+import ./beach { Beach }
+
+// This is several vectors wide, which keeps the processor's divider busy.
+pub const lanes = 64
+
+type Row = [F32; lanes]
+type Flags = [u32; lanes]
+
+const gravity = 9.81
+const breaker_index = 0.42
+const breaking_scale = F32(1.5 * F64(pi).sqrt() / F64(breaker_index).powi(4))
+const shoreline_depth = 0.1  // The march ends where the water is shallower than this, in meters.
+
+// The swash is fed by the energy near the shore, which is averaged with a weight that fades over
+// this many deep-water wavelengths.
+const swash_reach = 3.0
+
+// The sea in one hour: its still water level, and its waves' significant height in deep water and
+// peak period.
+pub data Sea { level: F64, height: F64, period: F64 }
+
+pub fn Sea.deep_wavelength(self) -> F64 { gravity * @period * @period / tau }
+
+// What reaches the shore.
+pub data Surf {
+  setup: F64,   // how far breaking has raised the mean water level
+  height: F64,  // of deep-water waves with the energy that's left to feed the swash
+}
+
+pub table Failure | message: Str {
+  dry_survey      | "the water is too low to cover the start of the survey"
+  no_solution     | "the wave calculation gave no usable answer"
+}
+
+pub type Arrival = surf(Surf) | failed(Failure)
+
+// One node of the grid, for every lane.
+type Step { gap: F32, bed: Row, room: Row }
+
+// Up to `lanes` beaches, with their nodes interleaved.
+pub type Tile { steps: List<Step>, node_counts: Flags }
+
+pub fn Tile.new() -> Tile { Tile { steps: [], node_counts: [0; lanes] } }
+
+pub fn Tile.place(edit self, lane: Size, ground: Beach) {
+  require lane < lanes
+
+  for i in @steps.size..ground.nodes.size {
+    gap = beach.node_distances[i + 1] - beach.node_distances[i]
+    @steps.push(Step { gap: F32(gap), bed: [0.0; lanes], room: [0.0; lanes] })
+  }
+
+  @node_counts[lane] = u32(ground.nodes.size)
+  for i, node in ground.nodes {
+    @steps[i].bed[lane] = node.bed
+    @steps[i].room[lane] = node.room
+  }
+}
+
+// What each lane is given for one march. A lane that's never set stays idle.
+pub type Forcing {
+  is_set: Flags = [0; lanes],
+  level: Row = [0.0; lanes],
+  height: Row = [1.0; lanes],
+  period: Row = [10.0; lanes],
+  fill: Row = [0.0; lanes],
+}
+
+pub fn Forcing.new() -> Forcing { Forcing {} }
+
+// `beach_fill` is the part of the beach's room that deposits have filled.
+pub fn Forcing.set(edit self, lane: Size, sea: Sea, beach_fill: F64) {
+  require lane < lanes
+
+  @is_set[lane] = 1
+  @level[lane] = F32(sea.level)
+  @height[lane] = F32(sea.height)
+  @period[lane] = F32(sea.period)
+  @fill[lane] = F32(beach_fill)
+}
+
+// Each lane's state where its march ended.
+pub type Shore { was_wet: Flags, is_unsolved: Flags, setup: Row, height: Row }
+
+pub fn Shore.arrival(self, lane: Size) -> Arrival {
+  require lane < lanes
+
+  (setup, height) = (@setup[lane], @height[lane])
+  if @is_unsolved[lane] != 0 or not (setup.is_finite() and height.is_finite()) {
+    :failed(:no_solution)
+  } else if @was_wet[lane] == 0 {
+    :failed(:dry_survey)
+  } else {
+    :surf(Surf { setup, height })
+  }
+}
+
+// Energy and its flux are per unit weight of water, and leave out a factor of 1/8, so the energy is
+// just the square of the waves' root-mean-square height. `slowness` is one over the speed at which
+// energy travels, and `group_ratio` is that speed over the crests'.
+pub simd fn Tile.march(self, forcing: Forcing) -> Shore {
+  var omega = [F32(0); lanes], deep_wavenumber = [F32(0); lanes], deep_speed = [F32(0); lanes]
+  var per_wavenumber = [F32(0); lanes], breaking = [F32(0); lanes], fading = [F32(0); lanes]
+  var flux = [F32(0); lanes], swash_flux = [F32(0); lanes]
+  for k in 0..lanes {
+    omega[k] = tau / forcing.period[k]
+    deep_wavenumber[k] = omega[k] * omega[k] / gravity
+    per_wavenumber[k] = 1.0 / deep_wavenumber[k]
+    deep_speed[k] = 0.5 * gravity / omega[k]
+    breaking[k] = breaking_scale / forcing.period[k]
+    fading[k] = deep_wavenumber[k] / (tau * swash_reach)
+    flux[k] = 0.5 * forcing.height[k] * forcing.height[k] * deep_speed[k]
+    swash_flux[k] = flux[k]
+  }
+
+  // An infinite depth before the first node means that there's no setup at that node.
+  var last_depth = [F32.infinity(); lanes], last_stress = [F32(0); lanes], setup = [F32(0); lanes]
+  var is_afloat = forcing.is_set, was_wet = [u32(0); lanes], is_unsolved = [u32(0); lanes]
+  var is_active = [u32(0); lanes], depth = [F32(0); lanes], guess = [F32(0); lanes]
+  var group_ratio = [F32(0); lanes], slowness = [F32(0); lanes], per_depth = [F32(0); lanes]
+
+  // Each node takes several short loops, and not one long one, so that the processor can work on
+  // other lanes while it waits for a division or a root.
+  for node, step in reverse @steps {
+    node_number = u32(node)
+    for k in 0..lanes {
+      water = forcing.level[k] + setup[k] - forcing.fill[k].mul_add(step.room[k], step.bed[k])
+      is_surveyed = node_number < @node_counts[k]
+      is_wet = water >= shoreline_depth
+      is_afloat[k] = if is_surveyed & (not is_wet) { 0 } else { is_afloat[k] }
+      is_active[k] = if is_surveyed { is_afloat[k] } else { 0 }
+      was_wet[k] |= is_active[k]
+
+      // A lane that isn't active still computes, on a harmless depth, and its answers are dropped.
+      depth[k] = if is_wet { water } else { 1.0 }
+      per_depth[k] = 1.0 / depth[k]
+      guess[k] = guess_dispersion(deep_wavenumber[k] * depth[k])
+    }
+
+    for k in 0..lanes {
+      x = deep_wavenumber[k] * depth[k]
+      (y, is_solved) = solve_dispersion(x, guess[k])
+      is_unsolved[k] |= if is_solved { 0 } else { is_active[k] }
+      group_ratio[k] = (0.5 * (y - x) * (y + x)).mul_add(per_depth[k] * per_wavenumber[k], 0.5)
+      slowness[k] = y * per_depth[k] / (group_ratio[k] * omega[k])
+    }
+
+    // The loss is implicit, so no gap is wide enough to take more energy than there is.
+    for k in 0..lanes {
+      ratio_squared = flux[k] * slowness[k] * per_depth[k] * per_depth[k]  // of height to depth
+      ratio_to_fifth = ratio_squared * ratio_squared * ratio_squared.sqrt()
+      loss = breaking[k] * step.gap * slowness[k] * ratio_to_fifth
+      new_flux = flux[k] / loss.mul_add(2.0, 1.0).sqrt()
+      flux[k] = if is_active[k] != 0 { new_flux } else { flux[k] }
+    }
+
+    for k in 0..lanes {
+      stress = flux[k] * slowness[k] * group_ratio[k].mul_add(0.25, -0.0625)
+      new_setup = setup[k] - 2.0 * (stress - last_stress[k]) / (depth[k] + last_depth[k])
+      reach = step.gap * fading[k]
+      weight = if reach < 1.0 { reach } else { 1.0 }
+      new_swash_flux = weight.mul_add(flux[k] - swash_flux[k], swash_flux[k])
+
+      is_on = is_active[k] != 0
+      swash_flux[k] = if is_on { new_swash_flux } else { swash_flux[k] }
+      setup[k] = if is_on { new_setup } else { setup[k] }
+      last_depth[k] = if is_on { depth[k] } else { last_depth[k] }
+      last_stress[k] = if is_on { stress } else { last_stress[k] }
+    }
+  }
+
+  var height = [F32(0); lanes]
+  for k in 0..lanes { height[k] = (2.0 * swash_flux[k] / deep_speed[k]).sqrt() }
+  Shore { was_wet, is_unsolved, setup, height }
+}
+
+// The dispersion relation is y tanh y = x, where y is the wavenumber times the depth. This is y to
+// within 1%.
+inline fn guess_dispersion(x: F32) -> F32 {
+  (x * x + x / x.mul_add(x.mul_add(x.mul_add(0.25, 0.3), 0.666), 1.0)).sqrt()
+}
+
+// Takes one step of Newton's method, and says whether it was small enough to have converged.
+inline fn solve_dispersion(x: F32, guess: F32) -> (F32, Bool) {
+  // This ratio is tanh, which is as good as 1 from the cutoff on.
+  t = if guess < 4.97 { guess } else { 4.97 }
+  s = t * t
+  top = t * s.mul_add(s.mul_add(s + 378.0, 17_325.0), 135_135.0)
+  bottom = s.mul_add(s.mul_add(s.mul_add(28.0, 3150.0), 62_370.0), 135_135.0)
+
+  correction =
+    (guess * top - x * bottom) * bottom / (top * bottom + t * (bottom - top) * (bottom + top))
+  (guess - correction, correction.abs() <= 0.02 * guess)
+}

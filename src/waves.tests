@@ -1,0 +1,144 @@
+import random
+import ./samples { any_beach, between, line }
+
+// The plain version: one beach, in double precision, with the textbook's formulas.
+
+fn plain_wavenumber(omega: F64, depth: F64) -> F64 {
+  var low = 0.0, high = 100.0
+  for _ in 0..50 {
+    middle = (low + high) / 2.0
+    if 9.81 * middle * (middle * depth).tanh() < omega * omega {
+      low = middle
+    } else {
+      high = middle
+    }
+  }
+
+  low
+}
+
+fn plain_march(ground: Beach, sea: Sea, fill: F64, last_wet_depth: F64) -> Surf? {
+  omega = 2.0 * pi / sea.period
+  deep_length = 9.81 * sea.period * sea.period / (2.0 * pi)
+  deep_group_speed = deep_length / sea.period / 2.0
+  var flux = sea.height * sea.height / 16.0 * deep_group_speed
+  var swash_flux = flux, setup = 0.0
+  var behind: (F64, F64)? = none
+  for i, node in reverse ground.nodes {
+    depth = sea.level + setup - (F64(node.bed) + fill * F64(node.room))
+    if depth < last_wet_depth { break }
+    gap = 1.03.powi(i)
+    k = plain_wavenumber(omega, depth)
+    n = 0.5 + k * depth / (2.0 * k * depth).sinh()
+    group_speed = n * omega / k
+
+    height = (8.0 * flux / group_speed).sqrt()
+    dissipation =
+      3.0 * F64(pi).sqrt() / 16.0 / sea.period * height.powi(7) / (0.42.powi(4) * depth.powi(5))
+    flux /= (1.0 + 2.0 * gap * dissipation / flux).sqrt()
+
+    stress = flux / group_speed * (2.0 * n - 0.5)
+    if behind is some((depth_behind, stress_behind)) {
+      setup -= (stress - stress_behind) / ((depth + depth_behind) / 2.0)
+    }
+
+    behind = (depth, stress)
+    swash_flux += min(gap / (3.0 * deep_length), 1.0) * (flux - swash_flux)
+  }
+
+  if behind is none { return none }
+  Surf { setup, height: (16.0 * swash_flux / deep_group_speed).sqrt() }
+}
+
+fn march_alone(ground: Beach, sea: Sea, fill: F64 = 0.0) -> Arrival {
+  var tile = Tile.new(), forcing = Forcing.new()
+  tile.place(0, ground)
+  forcing.set(0, sea, fill)
+  tile.march(forcing).arrival(0)
+}
+
+fn surf_on(pairs: [(F64, F64)], sea: Sea) -> Surf {
+  :surf(surf) = march_alone(Beach.new(line(pairs)), sea) else panic("the march should work")
+  surf
+}
+
+fn any_sea(edit rng: random.Rng) -> Sea {
+  Sea {
+    level: between(edit rng, -4.0, 6.0),
+    height: between(edit rng, 0.05, 12.0),
+    period: between(edit rng, 2.0, 22.0),
+  }
+}
+
+fn agrees(arrival: Arrival, plain: Surf?) -> Bool {
+  expected = plain else return arrival == :failed(:dry_survey)
+  arrival is :surf(surf)
+    and surf.setup.is_near(expected.setup, 0.002)
+    and surf.height.is_near(expected.height, 0.002)
+}
+
+test "each lane agrees with the plain version, and exactly with a march of its own" (seed: u32) {
+  var rng = random.new(seed), tile = Tile.new(), forcing = Forcing.new()
+  var cases = List<(Size, Beach, Sea, F64)>()
+  for lane in Int(seed % 8)..lanes by 8 {
+    ground = Beach.new(any_beach(edit rng, 3.0))
+    sea = any_sea(edit rng)
+    fill = rng.float()
+    tile.place(lane, ground)
+    forcing.set(lane, sea, fill)
+    cases.push((lane, ground, sea, fill))
+  }
+
+  shore = tile.march(forcing)
+  for (lane, ground, sea, fill) in cases {
+    // Rounding may put a node that's at the shoreline on either side of it.
+    arrival = shore.arrival(lane)
+    expect [0.099, 0.101].any(depth => agrees(arrival, plain_march(ground, sea, fill, depth)))
+    expect arrival == march_alone(ground, sea, fill)
+  }
+}
+
+test "the wavelength is solved from the shallowest water to the deepest" {
+  var x = 1e-4
+  while x < 3000.0 {
+    (y, is_solved) = solve_dispersion(F32(x), guess_dispersion(F32(x)))
+    expect is_solved
+    expect (F64(y) * F64(y).tanh() / x).is_near(1.0, 1e-4)
+    x *= 1.02
+  }
+}
+
+expect not solve_dispersion(1.0, 2.0).1
+expect not solve_dispersion(F32.nan(), 1.0).1
+
+const storm = Sea { level: 1.0, height: 4.0, period: 12.0 }
+
+test "waves that never break keep their energy" {
+  surf = surf_on([(0.0, -60.0), (900.0, -30.0), (900.5, 3.0)], Sea { ..storm, height: 1.0 })
+  expect surf.height.is_near(1.0, 1e-4)
+}
+
+test "breaking raises the water at the shore by about a tenth of the waves' height" {
+  expect 0.3 < surf_on([(0.0, -15.0), (900.0, 3.0)], storm).setup < 0.6
+}
+
+test "a reef takes energy from the waves" {
+  open = surf_on([(0.0, -15.0), (700.0, -6.0), (880.0, 3.0)], storm)
+  sheltered = surf_on(
+    [(0.0, -15.0), (100.0, -1.0), (200.0, -1.0), (250.0, -6.0), (700.0, -6.0), (880.0, 3.0)],
+    storm,
+  )
+  expect sheltered.height < 0.8 * open.height
+}
+
+test "a calm sea has no surf" {
+  expect surf_on([(0.0, -15.0), (900.0, 3.0)], Sea { ..storm, height: 0.0 })
+    == Surf { setup: 0.0, height: 0.0 }
+}
+
+test "a march that can't be done is a failure" {
+  ground = Beach.new(line([(0.0, -1.0), (80.0, 3.0)]))
+  expect march_alone(ground, Sea { ..storm, level: -1.0 }) == :failed(:dry_survey)
+  expect march_alone(ground, Sea { ..storm, period: 0.0 }) == :failed(:no_solution)
+  expect march_alone(ground, Sea { ..storm, height: F64.nan() }) == :failed(:no_solution)
+}
