@@ -18,8 +18,8 @@ const breaking_scale = F32(1.5 * F64(pi).sqrt() / F64(breaker_index).powi(4))
 const shoreline_depth = 0.1  // The march ends where the water is shallower than this, in meters.
 
 // The swash is fed by the energy near the shore, which is averaged with a weight that fades over
-// this many deep-water wavelengths.
-const swash_reach = 3.0
+// this many deep-water wavelengths. With fewer, open beaches get too little runup (runup.tests).
+const swash_reach = 6.0
 
 // The sea in one hour: its still water level, and its waves' significant height in deep water and
 // peak period.

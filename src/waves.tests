@@ -43,7 +43,7 @@ fn plain_march(ground: Beach, sea: Sea, fill: F64, last_wet_depth: F64) -> Surf?
     }
 
     behind = (depth, stress)
-    swash_flux += min(gap / (3.0 * deep_length), 1.0) * (flux - swash_flux)
+    swash_flux += min(gap / (6.0 * deep_length), 1.0) * (flux - swash_flux)
   }
 
   if behind is none { return none }
@@ -123,9 +123,9 @@ test "breaking raises the water at the shore by about a tenth of the waves' heig
 }
 
 test "a reef takes energy from the waves" {
-  open = surf_on([(0.0, -15.0), (700.0, -6.0), (880.0, 3.0)], storm)
+  open = surf_on([(0.0, -15.0), (1200.0, -6.0), (1380.0, 3.0)], storm)
   sheltered = surf_on(
-    [(0.0, -15.0), (100.0, -1.0), (200.0, -1.0), (250.0, -6.0), (700.0, -6.0), (880.0, 3.0)],
+    [(0.0, -15.0), (100.0, -1.0), (200.0, -1.0), (250.0, -6.0), (1200.0, -6.0), (1380.0, 3.0)],
     storm,
   )
   expect sheltered.height < 0.8 * open.height
