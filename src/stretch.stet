@@ -1,0 +1,27 @@
+// A stretch of shore as it was surveyed, before any storm.
+import ./beach { Beach }
+import ./dune { Dune }
+import ./sand { Share }
+import ./survey { Point }
+
+pub data Constants {
+  toe_level: F64,     // the elevation of the dune's toe
+  coefficient: F64,   // Cs, in Larson's formula
+  loss_share: Share,  // of the eroded sand, which currents carry away
+}
+
+pub data Stretch { beach: Beach, dune: Dune, constants: Constants }
+
+pub fn Stretch.new(points: [Point], constants: Constants) -> Stretch {
+  parts = survey.split_at_toe(points, constants.toe_level)
+  Stretch { beach: Beach.new(parts.beach), dune: Dune.new(parts.dune), constants }
+}
+
+// The sand that an hour of waves takes from a dune of this height, in cubic meters for each meter
+// of shore (Larson and others, 2004 and 2009). Swash that passes over the crest doesn't strike it.
+pub fn Stretch.erosion_in_an_hour(self, reach: F64, period: F64, dune_height: F64) -> F64 {
+  above_toe = reach - @dune.toe_level
+  if above_toe <= 0.0 { return 0.0 }
+  wave_count = 3600.0 / period
+  4.0 * @constants.coefficient * above_toe * min(above_toe, dune_height) * wave_count
+}
