@@ -26,7 +26,11 @@ pub fn any_beach(edit rng: Rng, toe_level: F64) -> List<Point> {
 // A beach of 1 in 20, with its toe at 3 m, and a triangular dune that's 40 m wide.
 pub fn plane_stretch(crest: F64, coefficient: F64 = 0.001) -> Stretch {
   points = line([(-200.0, -10.0), (60.0, 3.0), (70.0, crest), (100.0, 3.0)])
-  Stretch.new(points, Constants { toe_level: 3.0, coefficient, loss_share: 2000 }) catch _ {
+  Stretch.new("plane", points, Constants {
+    toe_level: 3.0,
+    coefficient,
+    loss_share: 2000,
+  }) catch _ {
     panic("the sample has a dune")
   }
 }

@@ -5,16 +5,17 @@ import ./sand { Share }
 import ./survey { Point }
 
 pub data Constants {
+  zone: Text = "",    // whose forecast applies
   toe_level: F64,     // the elevation of the dune's toe
   coefficient: F64,   // Cs, in Larson's formula
   loss_share: Share,  // of the eroded sand, which currents carry away
 }
 
-pub data Stretch { beach: Beach, dune: Dune, constants: Constants }
+pub data Stretch { name: Text, beach: Beach, dune: Dune, constants: Constants }
 
-pub fn Stretch.new(points: [Point], constants: Constants) -> Stretch {
+pub fn Stretch.new(name: Str, points: [Point], constants: Constants) -> Stretch {
   parts = survey.split_at_toe(points, constants.toe_level)
-  Stretch { beach: Beach.new(parts.beach), dune: Dune.new(parts.dune), constants }
+  Stretch { name, beach: Beach.new(parts.beach), dune: Dune.new(parts.dune), constants }
 }
 
 // The sand that an hour of waves takes from a dune of this height, in cubic meters for each meter

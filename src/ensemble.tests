@@ -1,0 +1,103 @@
+import random { Rng }
+import ./beach
+import ./sand
+import ./samples { any_beach, between, line, plane_stretch }
+import ./stretch { Constants }
+import ./waves { Sea }
+
+fn any_stretch(edit rng: Rng) -> Stretch {
+  toe_level = between(edit rng, 1.5, 4.0)
+  var points = any_beach(edit rng, toe_level)
+  toe = points[points.size - 1].distance
+  crest = toe_level + between(edit rng, 0.5, 6.0)
+  points.extend(line([(toe + 8.0, crest), (toe + between(edit rng, 12.0, 60.0), 1.0)]))
+  constants = Constants {
+    zone: if rng.below(2) == 0 { "north" } else { "south" },
+    toe_level,
+    coefficient: between(edit rng, 0.0, 0.01),
+    loss_share: rng.below(10_001),
+  }
+
+  Stretch.new("any", points, constants) catch _ { panic("the sample has a dune") }
+}
+
+// The south's forecast is sometimes an hour short.
+fn any_storm(edit rng: Rng, hours: Size) -> Storm {
+  var seas_by_zone = Map<Text, List<Sea>>()
+  for (zone, size) in [("north", hours), ("south", hours - rng.below(2))] {
+    seas_by_zone[zone] = List.filled_by(size, _ => Sea {
+      level: between(edit rng, -3.5, 4.0),
+      height: between(edit rng, 0.0, 8.0),
+      period: between(edit rng, 5.0, 16.0),
+    })
+  }
+
+  Storm { name: "any", first_hour: 5, end_hour: 5 + hours, seas_by_zone }
+}
+
+test "a run is the same alone as among other stretches and storms" (seed: u32) {
+  var rng = random.new(seed)
+  stretches = List.filled_by(lanes + 3, _ => any_stretch(edit rng))
+  storms = [any_storm(edit rng, 3), any_storm(edit rng, 2)]
+  runs = run_all(stretches, storms)
+  expect runs.size == stretches.size and runs.all(each => each.size == 2)
+  for i in [0, rng.below(lanes), lanes - 1, lanes + 2] {
+    for j in 0..2 {
+      expect runs[i][j] == run_all(stretches[i..i + 1], storms[j..j + 1])[0][0]
+    }
+  }
+}
+
+test "the beach that waves meet has gained the sand that wasn't lost" (seed: u32) {
+  var rng = random.new(seed)
+  ground = any_stretch(edit rng)
+  budget = run_all([ground], [any_storm(edit rng, 12)])[0][0].budget
+
+  // Measure the rise of the bed, as the march sees it, by the trapezoid rule.
+  fill = F32(budget.beach_fill())
+  rises = ground.beach.nodes.map(node => F64(fill * node.room)) + [0.0]
+  var gained = 0.0
+  for i in 1..rises.size {
+    gained += (rises[i - 1] + rises[i]) / 2.0
+      * (beach.node_distances[i] - beach.node_distances[i - 1])
+  }
+
+  // The tolerance is a liter for each meter of shore.
+  expect (gained + sand.cubic_meters(budget.lost)).is_near(sand.cubic_meters(budget.removed), 0.001)
+}
+
+fn steady_storm(hours: Size, sea: Sea) -> Storm {
+  Storm {
+    name: "steady",
+    first_hour: 0,
+    end_hour: hours,
+    seas_by_zone: Map.of_pairs([("", List.filled(hours, sea))]),
+  }
+}
+
+test "a higher surge never overtops a dune later, or takes less of its sand" {
+  storms = List.filled_by(12, i => {
+    steady_storm(12, Sea { level: 0.4 * F64(i), height: 5.0, period: 12.0 })
+  })
+
+  runs = run_all([plane_stretch(6.0)], storms)[0]
+  expect runs[0].overtopped_at is none and runs[11].overtopped_at == 0
+  for i in 1..runs.size {
+    expect (runs[i].overtopped_at else 12) <= (runs[i - 1].overtopped_at else 12)
+    expect runs[i].budget.removed >= runs[i - 1].budget.removed
+  }
+}
+
+test "sand on the beach changes the waves of later hours" {
+  ground = plane_stretch(12.0)
+  bare = Stretch { ..ground, constants: Constants { ..ground.constants, loss_share: 10_000 } }
+  runs = run_all([ground, bare], [steady_storm(12, Sea { level: 3.0, height: 5.0, period: 12.0 })])
+  expect runs[0][0].budget.removed != runs[1][0].budget.removed
+}
+
+test "a run without a whole forecast isn't complete" {
+  calm = steady_storm(3, Sea { level: 0.0, height: 1.0, period: 8.0 })
+  storms = [calm, Storm { ..calm, end_hour: 4 }, Storm { ..calm, seas_by_zone: Map() }]
+  expect run_all([plane_stretch(6.0)], storms)[0].map(run => run.is_complete())
+    == [true, false, false]
+}
