@@ -100,7 +100,7 @@ test "each lane agrees with the plain version, and exactly with a march of its o
 
 test "the wavelength is solved from the shallowest water to the deepest" {
   var x = 1e-4
-  while x < 3000.0 {
+  while x < 4000.0 {
     (y, is_solved) = solve_dispersion(F32(x), guess_dispersion(F32(x)))
     expect is_solved
     expect (F64(y) * F64(y).tanh() / x).is_near(1.0, 1e-4)

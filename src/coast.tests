@@ -1,0 +1,57 @@
+const profiles_header = "stretch,distance_m,elevation_m\n"
+const erosion_header = "stretch,toe_m,coefficient,loss_share\n"
+const good_profile = "a,0,-5\na,100,0\na,150,5\na,170,1\n"
+const good_erosion = "a,3,0.001,0.25\n"
+
+fn read(profiles: Str, erosion: Str) -> Coast {
+  Coast.new(read_profiles(profiles_header + profiles), read_erosion(erosion_header + erosion))
+}
+
+fn reason(profiles: Str, erosion: Str) -> Text {
+  coast = read(profiles, erosion)
+  if coast.stretches.is_empty() and coast.unusable.size == 1 {
+    coast.unusable[0].reason
+  } else {
+    ""
+  }
+}
+
+test "columns are found by name, and other columns and spaces are ignored" {
+  erosions =
+    read_erosion("note, zone, loss_share,coefficient,toe_m,stretch\r\nx, east ,0.25,1e-3,3, a\r\n")
+  [stretch] = Coast.new(read_profiles(profiles_header + good_profile), erosions).stretches
+    else panic("there's one stretch")
+  expect stretch.name == "a" and stretch.dune.height == 2.0
+  expect stretch.constants
+    == Constants { zone: "east", toe_level: 3.0, coefficient: 0.001, loss_share: 2500 }
+}
+
+test "a missing elevation spoils its own stretch, wherever it is" {
+  mark = each("", "NaN", "inf", "n/a", "-999", "9999", "1e999")
+  profile = each("a,-9,{mark}\n{good_profile}", "{good_profile}a,200,{mark}\n")
+  coast = read(profile + good_profile.replace("a", "b"), good_erosion + "b,3,0,0\n")
+  expect coast.stretches.map(stretch => stretch.name) == ["b"]
+  expect coast.unusable.map(unusable => unusable.name) == ["a"]
+}
+
+test reason {
+  good_profile, ""                          => "it has no erosion constants"
+  "", good_erosion                          => "it has no surveyed profile"
+  "a,0,-5\na,,0\n", good_erosion            => "profiles, line 3: distance_m isn't a number from -100000 to 100000"
+  good_profile, "a,3,-1,0\n"                => "erosion, line 2: coefficient isn't a number from 0 to 1"
+  good_profile, good_erosion + good_erosion => "erosion, line 3: the stretch is listed again"
+  good_profile + good_profile, good_erosion => "the survey's distances don't increase toward land"
+  good_profile, "a,5,0,0\n"                 => "the survey never rises above the dune's toe"
+}
+
+test "the largest survey that the ranges allow can be used" {
+  profile = each("a,-1e5,-900\na,-99999,150\na,1e5,150\n", "a,-1e5,-2\na,99999,-2\na,1e5,150\n")
+  expect read(profile, "a,{each("0.1", "30")},1,1\n").stretches.size == 1
+}
+
+expect read(",0,1\n", "") fails sheet.Unreadable { message: "line 2: the stretch has no name" }
+expect read("a,0\n", "") fails sheet.Unreadable { .. }
+
+expect read_erosion("stretch,toe_m\n") fails sheet.Unreadable {
+  message: "there's no column named coefficient",
+}

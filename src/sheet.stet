@@ -1,0 +1,67 @@
+// Reads the rows of an input file, which is CSV with a header, and checks each number's range.
+import csv
+
+// The ranges take in any real coast or storm, and leave out the usual marks for a missing value,
+// such as -999 and 9999, or a buoy's 99.
+pub table Quantity | low: F64   | high: F64 {
+  distance_m       | -100_000.0 | 100_000.0
+  elevation_m      | -900.0     | 150.0
+  toe_m            | 0.1        | 30.0
+  coefficient      | 0.0        | 1.0
+  loss_share       | 0.0        | 1.0
+  level_m          | -20.0      | 20.0
+  height_m         | 0.0        | 30.0
+  period_s         | 1.0        | 30.0
+}
+
+// A fault that can't be pinned on one stretch or storm, so that none of the file can be trusted.
+pub data Unreadable { message: Text }
+
+// A number that's missing or impossible. It spoils only the stretch or the storm in its row.
+pub data BadNumber { message: Text }
+
+pub type Sheet { reader: csv.Reader }
+
+pub fn Sheet.new(text: Str, columns: [Str]) -> Sheet {
+  var reader = csv.named_reader(text, ',') catch e { fail Unreadable { message: "{e}" } }
+  reader.rename_columns(name => name.trim()) catch e { fail Unreadable { message: "{e}" } }
+  for column in columns {
+    if not reader.names.any(name => name == column) {
+      fail Unreadable { message: "there's no column named {column}" }
+    }
+  }
+
+  Sheet { reader }
+}
+
+// Moves to the next row, and returns false if there's none.
+pub fn Sheet.next(edit self) -> Bool {
+  @reader.next() catch e { fail Unreadable { message: "{e}" } }
+}
+
+// A column that the file doesn't have is blank.
+pub fn Sheet.cell(self, column: Str) -> Str { (@reader.get(column) else "").trim() }
+
+pub fn Sheet.name(self, column: Str) -> Str {
+  name = @cell(column)
+  if name.is_empty() {
+    fail Unreadable { message: @describe("the {column} has no name") }
+  }
+
+  name
+}
+
+pub fn Sheet.number(self, quantity: Quantity) -> F64 {
+  claim if succeeds { quantity.low <= result <= quantity.high }
+
+  if @cell(quantity.name).to_float() is some(number) and quantity.low <= number <= quantity.high {
+    return number
+  }
+
+  fail BadNumber {
+    message: @describe("{quantity.name} isn't a number from {quantity.low} to {quantity.high}"),
+  }
+}
+
+// Says where in the file a problem is.
+pub fn Sheet.describe(self, problem: Str) -> Text { "line {@reader.line}: {problem}" }
