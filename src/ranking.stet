@@ -1,0 +1,98 @@
+// Counts each stretch's storms, and puts the stretches in order of danger.
+import ./run { Hour, Run }
+
+// These are in the bulletin's order.
+pub type Verdict = overtopped | unknown | safe
+
+pub type Tally {
+  pub readonly overtopped: Size,
+  pub readonly breached: Size,
+  pub readonly held: Size,
+  pub readonly unknown: Size,  // storms whose runs stopped early, with no overtopping until then
+  pub readonly earliest: Hour?,
+  pub readonly clearance_mm: Int?,  // the least in any storm, for a stretch that's safe
+}
+
+spec fn held_to_the_end(run: Run) -> Bool {
+  run.overtopped_at is none
+    and run.breached_at is none
+    and run.failure is none
+    and run.next_hour == run.end_hour
+}
+
+// Takes one stretch's run of each storm.
+pub fn Tally.of(runs: [Run]) -> Tally {
+  claim result.overtopped == runs.count(run => run.overtopped_at is not none)
+  claim result.breached == runs.count(run => run.breached_at is not none)
+  claim result.held == runs.count(run => held_to_the_end(run))
+  claim result.overtopped + result.held + result.unknown == runs.size
+  claim every run in runs {
+    if run.overtopped_at is some(hour) { result.earliest is some(earliest) and earliest <= hour }
+  }
+
+  claim if result.earliest is some(hour) {
+    any run in runs { run.overtopped_at == hour }
+  }
+
+  claim (result.verdict() == :safe)
+    == (runs.size > 0 and every run in runs { held_to_the_end(run) })
+
+  overtopped = runs.count(run => run.overtopped_at is not none)
+  held = runs.count(run => run.overtopped_at is none and run.is_complete())
+  Tally {
+    overtopped,
+    breached: runs.count(run => run.breached_at is not none),
+    held,
+    unknown: runs.count(run => run.overtopped_at is none and not run.is_complete()),
+    earliest: runs.filter_map(run => run.overtopped_at).min(),
+    clearance_mm: if held == runs.size { least_clearance_mm(runs) } else { none },
+  }
+}
+
+fn least_clearance_mm(runs: [Run]) -> Int? {
+  least = try runs.map(run => run.clearance).min()
+  (least * 1000.0).floor().to_int()
+}
+
+// For a stretch whose data couldn't be used.
+pub fn Tally.not_run(storm_count: Size) -> Tally {
+  claim result.verdict() == :unknown
+
+  Tally {
+    overtopped: 0,
+    breached: 0,
+    held: 0,
+    unknown: storm_count,
+    earliest: none,
+    clearance_mm: none,
+  }
+}
+
+pub fn Tally.verdict(self) -> Verdict {
+  if @overtopped > 0 { :overtopped } else if @unknown > 0 or @held == 0 { :unknown } else { :safe }
+}
+
+// `problem` says why a stretch has no full answer.
+pub data Entry { name: Text, tally: Tally, problem: Text? }
+
+// Stretches that tie keep their order.
+pub fn rank(edit entries: List<Entry>) {
+  claim is_permutation(entries, old entries)
+  claim every i in 0..entries.size {
+    every j in i..entries.size {
+      entries[i].tally.overtopped >= entries[j].tally.overtopped
+        and (entries[i].tally.verdict() != :safe or entries[j].tally.verdict() == :safe)
+    }
+  }
+
+  entries.sort_by(entry => {
+    tally = entry.tally
+    (
+      -tally.overtopped,
+      Int(tally.verdict()),
+      tally.earliest else 0,
+      -tally.breached,
+      tally.clearance_mm else 0,
+    )
+  })
+}
