@@ -78,12 +78,13 @@ fn join(name: Str, surveys: Map<Text, Survey>, erosions: Map<Text, Erosion>) -> 
   claim if succeeds { surveys.get(name) is some(:points(_)) }
   claim if succeeds { erosions.get(name) is some(:constants(_)) }
 
-  match (surveys.get(name), erosions.get(name)) {
-    (none, _) => fail Unusable { name, reason: "it has no surveyed profile" }
-    (_, none) => fail Unusable { name, reason: "it has no erosion constants" }
-    (some(:spoiled(reason)), _) | (_, some(:spoiled(reason))) => fail Unusable { name, reason }
-    (some(:points(points)), some(:constants(constants))) => {
-      Stretch.new(name, points, constants) catch flaw {
+  found = surveys.get(name) else fail Unusable { name, reason: "it has no surveyed profile" }
+  erosion = erosions.get(name) else fail Unusable { name, reason: "it has no erosion constants" }
+  match found {
+    :spoiled(reason) => fail Unusable { name, reason }
+    :points(points) => match erosion {
+      :spoiled(reason) => fail Unusable { name, reason }
+      :constants(constants) => Stretch.new(name, points, constants) catch flaw {
         fail Unusable { name, reason: flaw.message }
       }
     }
