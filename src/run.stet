@@ -38,6 +38,10 @@ pub fn Run.wants_an_hour(self) -> Bool { @failure is none and @next_hour < @end_
 // A run that failed, or that wasn't given every hour of its storm, never gets to its end.
 pub fn Run.is_complete(self) -> Bool { @failure is none and @next_hour == @end_hour }
 
+pub fn Run.why_incomplete(self) -> Str {
+  if @failure is some(failure) { failure.message } else { "there's no usable forecast" }
+}
+
 // Plays the next hour, given what the march made of its sea.
 pub fn Run.advance(edit self, stretch: Stretch, sea: Sea, arrival: Arrival) {
   require @wants_an_hour()
