@@ -1,4 +1,4 @@
-// dunes PROFILES EROSION STORMS
+// dunes PROFILES EROSION STORMS [--runs]
 //
 // Only this module reads files and prints.
 import cli
@@ -8,6 +8,7 @@ import ./bulletin { Bulletin }
 import ./coast { Coast }
 import ./ensemble
 import ./forecasts
+import ./run_log
 import ./sheet { Unreadable }
 
 // Ranks stretches of beach by how many storms overtop their dunes.
@@ -15,6 +16,7 @@ data Options {
   profiles: cli.File,  // CSV of stretch, distance_m, elevation_m
   erosion: cli.File,   // CSV of stretch, toe_m, coefficient, loss_share, and optionally zone
   storms: cli.File,    // CSV of storm, hour, level_m, height_m, period_s, and optionally zone
+  runs: Bool,          // print each run and its sand as CSV, in place of the bulletin
 }
 
 Options is cli.Cli {
@@ -51,7 +53,9 @@ fn run(options: Options) -> u8 {
 
   runs = ensemble.run_all(shore.stretches, forecast.storms)
   report = Bulletin.new(shore, forecast.storms, runs)
-  io.with_stdout(add => add(report.text())) catch e {
+  io.with_stdout(add => {
+    if options.runs { run_log.write(shore, forecast.storms, runs, add) } else { add(report.text()) }
+  }) catch e {
     fail Stop { exit_code: exit_output_lost, message: "the output is incomplete: {e}" }
   }
 

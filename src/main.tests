@@ -72,6 +72,25 @@ test "a gap in a forecast is reported, and leaves its stretch unknown" with scen
   })
 }
 
+test "--runs lists every stretch and storm, with its sand" with scenarios {
+  with_tool(() => {
+    write_file("erosion", twin_erosion + "\nc,n,3,0.001,0.2\n")
+
+    // Still water 1 m above the toe takes 4 * 0.001 * 1 * 1 * 400 cubic meters, by Larson's
+    // formula.
+    result = run_storms("x,n,0,4,0,9\nx,s,0,7,0,9\ny,n,0,1,0,9\n", " --runs")
+    expect result.exit_code == 1
+    expect result.stdout.lines()[1..] == [
+      "a,x,held,,,6.00,1.600000,1.280000,0.320000,",
+      "a,y,held,,,6.00,0.000000,0.000000,0.000000,",
+      "b,x,overtopped,0,0,5.86,19.200000,15.360000,3.840000,",
+      "b,y,unknown,,,6.00,0.000000,0.000000,0.000000,hour 0: there's no usable forecast",
+      "c,x,unknown,,,,,,,it has no surveyed profile",
+      "c,y,unknown,,,,,,,it has no surveyed profile",
+    ]
+  })
+}
+
 // What one hour may bring to a zone.
 table Hourly | cells: Str? {
   calm       | "0,1,8"
