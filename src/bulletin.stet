@@ -12,6 +12,13 @@ pub fn Bulletin.new(coast: Coast, storms: [Storm], runs: [List<Run>]) -> Bulleti
   require runs.size == coast.stretches.size
 
   claim result.entries.size == coast.stretches.size + coast.unusable.size
+  claim every entry in result.entries {
+    if entry.tally.verdict() == :safe {
+      any i in 0..runs.size {
+        entry.name == coast.stretches[i].name and ranking.holds_in_every_storm(runs[i])
+      }
+    }
+  }
 
   var entries = List<Entry>()
   for i, stretch in coast.stretches {

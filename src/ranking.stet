@@ -20,6 +20,10 @@ spec fn held_to_the_end(run: Run) -> Bool {
     and run.next_hour == run.end_hour
 }
 
+pub spec fn holds_in_every_storm(runs: [Run]) -> Bool {
+  runs.size > 0 and every run in runs { held_to_the_end(run) }
+}
+
 // Takes one stretch's run of each storm.
 pub fn Tally.of(runs: [Run]) -> Tally {
   claim result.overtopped == runs.count(run => run.overtopped_at is not none)
@@ -34,8 +38,7 @@ pub fn Tally.of(runs: [Run]) -> Tally {
     any run in runs { run.overtopped_at == hour }
   }
 
-  claim (result.verdict() == :safe)
-    == (runs.size > 0 and every run in runs { held_to_the_end(run) })
+  claim (result.verdict() == :safe) == holds_in_every_storm(runs)
 
   overtopped = runs.count(run => run.overtopped_at is not none)
   held = runs.count(run => run.overtopped_at is none and run.is_complete())
