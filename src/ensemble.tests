@@ -101,3 +101,21 @@ test "a run without a whole forecast isn't complete" {
   expect run_all([plane_stretch(6.0)], storms)[0].map(run => run.is_complete())
     == [true, false, false]
 }
+
+test "at the ends of every input's range, a drowned dune is overtopped and the march is solved" {
+  shapes = [
+    [(-1e5, -900.0), (99_000.0, 0.0), (99_500.0, 19.0), (1e5, 0.0)],
+    [(0.0, -900.0), (0.001, 19.0), (0.002, 0.0)],
+    [(-1e5, -0.001), (0.0, -0.001), (1e5, 19.0)],
+    [(-1e5, -1.0), (-5e4, -900.0), (-49_999.0, 0.0), (0.0, -900.0), (1.0, 19.0)],
+  ]
+  constants = Constants { toe_level: each(0.1, 18.9), coefficient: each(0.0, 1.0), loss_share: 0 }
+  stretches = shapes.map(pairs => Stretch.new("extreme", line(pairs), constants))
+  sea = Sea { level: each(0.2, 20.0), height: each(0.0, 1e-30, 30.0), period: each(1.0, 30.0) }
+  for runs in run_all(stretches, [steady_storm(2, sea)]) {
+    expect runs[0].is_complete() or runs[0].failure == :dry_survey and sea.level < 1.0
+    if sea.level == 20.0 {
+      expect runs[0].overtopped_at == 0 and runs[0].breached_at == 0
+    }
+  }
+}

@@ -48,8 +48,13 @@ test "a drowned dune stays breached when the water falls" {
   expect (run.overtopped_at, run.breached_at) == (11, 11)
 }
 
+test "waves that could take more than any dune holds take all of this one" {
+  run = play(plane_stretch(7.0), [(1.0, 1e200)])
+  expect run.is_complete() and run.breached_at == 10 and run.budget.removed == 80_000_000
+}
+
 test "water that isn't a number fails the run" {
-  reach = each(F64.nan(), F64.infinity(), -F64.infinity(), 1e200)
+  reach = each(F64.nan(), F64.infinity(), -F64.infinity())
   run = play(plane_stretch(7.0), [(1.0, reach)])
   expect run.failure == :no_solution
   expect not run.is_complete() and not run.wants_an_hour()

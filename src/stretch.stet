@@ -24,5 +24,6 @@ pub fn Stretch.erosion_in_an_hour(self, reach: F64, period: F64, dune_height: F6
   above_toe = reach - @dune.toe_level
   if above_toe <= 0.0 { return 0.0 }
   wave_count = 3600.0 / period
-  4.0 * @constants.coefficient * above_toe * min(above_toe, dune_height) * wave_count
+  struck = 4.0 * @constants.coefficient * above_toe * min(above_toe, dune_height) * wave_count
+  min(struck, sand.cubic_meters(@dune.volume))
 }
