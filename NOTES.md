@@ -14,3 +14,24 @@
 4. Sand that leaves a dune is deposited or recorded as lost, within tolerance.
 5. Every stretch is in the bulletin once, and never below one that fewer storms overtop.
 6. A stretch's result doesn't depend on which other stretches or storms are run with it.
+
+## Other rules
+- The dune is the first ground that rises above the toe's elevation, as far as where it falls back
+  to it or the survey ends. Ground further inland gives no protection.
+- The ground between survey points is a straight line, however far apart they are. So a blank cell
+  counts as missing data, but a survey row that was left out can't be noticed.
+- A number outside its range in src/sheet.stet counts as missing, which catches marks such as -999.
+- A stretch is unknown in every storm if it's in only one file, has a bad number or two rows of
+  constants, or if its survey is out of order, starts on land or never rises above the toe.
+- A storm lasts from the first to the last hour that any of its rows names. A run stops at the first
+  hour that's missing, repeated or bad for its zone, or whose water doesn't cover the survey's start.
+- Overtopping that was found before a run stopped still counts, and the stretch gets a note.
+- Zones match by exact name. A stretch with no zone gets only the rows with no zone.
+- Broken CSV, a missing column, a row with no name or no valid hour, no storms or no stretches give
+  no bulletin at all.
+- Stretches that as many storms overtop are ranked by earliest hour and then by breaches. Unknown
+  ones come next, and then safe ones, least clearance first. Other ties keep the files' order.
+- Each storm starts from the surveyed profile. Runup uses the surveyed slope from the shoreline to
+  the toe throughout, and is likely too high where that's much steeper than a natural beach.
+- Eroded sand settles between the toe and 2 m below mean sea level, up to the toe's elevation. What
+  doesn't fit is recorded as lost.
