@@ -91,6 +91,91 @@ test "--runs lists every stretch and storm, with its sand" with scenarios {
   })
 }
 
+// The rows of a survey that runs over one sea bed to the shoreline at 0 m, and then over `land`.
+fn surveyed(name: Str, land: Str) -> Text {
+  points = "-900,-11 -500,-7.5 -200,-4 -60,-1.8 0,0 {land}"
+  points.words().map(point => "{name},{point}\n").join("")
+}
+
+// Takes each file's rows, without its header.
+fn run_coast(
+  profile_rows: Str,
+  erosion_rows: Str,
+  storm_rows: Str,
+  options: Str = "",
+) -> CommandResult {
+  write_file("profiles", "stretch,distance_m,elevation_m\n" + profile_rows)
+  write_file("erosion", "stretch,toe_m,coefficient,loss_share\n" + erosion_rows)
+  run_storms(storm_rows, options)
+}
+
+fn toes_at_3_m(names: [Str]) -> Text { names.map(name => "{name},3,0.0014,0.2\n").join("") }
+
+const gale = "gale,,0,1.5,5,12\ngale,,1,1.5,5,12\ngale,,2,1.5,5,12\n"
+
+test "a ripple in front of a sound dune leaves it safe" with scenarios {
+  with_tool(() => {
+    rippled = surveyed("Rippled", "{each("36,3.05 38,2.95", "")} 40,3 52,7 60,6.8 80,2.5")
+    low = surveyed("Low", "40,3 44,3.8 52,2.5")
+    result = run_coast(rippled + low, toes_at_3_m(["Rippled", "Low"]), gale)
+    expect result.exit_code == 0
+    expect rows_of(result) == ["1 Low overtopped 1 1 0 0 -", "2 Rippled safe 0 0 0 - 3.11 m"]
+  })
+}
+
+test "none of the ripples' sand is the dune's" with scenarios {
+  with_tool(() => {
+    result = run_coast(
+      surveyed(
+        "Rippled",
+        "30,2.9 31,3.1 32,2.92 33,3.04 34,3 35,3.3 37,2.8 40,3 50,7 60,7 70,3 75,2",
+      ),
+      "Rippled,3,1,1\n",
+      "calm,,0,0,1,8\nsurge,,0,0,1,8\nsurge,,1,3,6,13\n",
+      " --runs",
+    )
+    expect result.exit_code == 0
+    expect result.stdout.lines()[1..] == [
+      "Rippled,calm,held,,,7.00,0.000000,0.000000,0.000000,",
+      "Rippled,surge,overtopped,1,1,3.00,80.000000,0.000000,80.000000,",
+    ]
+  })
+}
+
+test "a rise of half a meter is the dune, and a lower one isn't" with scenarios {
+  with_tool(() => {
+    under = surveyed("Under", "34,3 36,3.49 38,2.9 40,3 52,7 60,6.8 80,2.5")
+    half = surveyed("Half", "34,3 36,3.5 38,2.9 40,3 52,7 60,6.8 80,2.5")
+    result = run_coast(under + half, toes_at_3_m(["Under", "Half"]), gale)
+    expect result.exit_code == 0
+    expect rows_of(result) == ["1 Half overtopped 1 1 0 0 -", "2 Under safe 0 0 0 - 3.11 m"]
+  })
+}
+
+test "a dune may begin 50 m behind the first rise, and no further" with scenarios {
+  with_tool(() => {
+    at_50 = surveyed("At 50", "40,3 42,3.2 44,2.75 90,3 102,7 110,6.8 130,2.5")
+    at_51 = surveyed("At 51", "40,3 42,3.2 44,2.75 91,3 103,7 111,6.8 131,2.5")
+    result = run_coast(at_50 + at_51, toes_at_3_m(["At 50", "At 51"]), gale)
+    expect result.exit_code == 0
+    expect rows_of(result) == ["1 At 51 overtopped 1 1 0 0 -", "2 At 50 safe 0 0 0 - 3.79 m"]
+  })
+}
+
+test "with no high rise near the first, the first is the dune" with scenarios {
+  with_tool(() => {
+    two_low = surveyed("Two low", "40,3 42,3.2 44,2.9 48,3.4 52,2.5")
+    far_hill = surveyed("Far hill", "40,3 44,3.4 50,2 400,2 450,12")
+    result = run_coast(
+      two_low + far_hill,
+      toes_at_3_m(["Two low", "Far hill"]),
+      "calm,,0,0,1,8\ncalm,,1,0,1,8\n",
+    )
+    expect result.exit_code == 0
+    expect rows_of(result) == ["1 Two low safe 0 0 0 - 2.46 m", "2 Far hill safe 0 0 0 - 2.66 m"]
+  })
+}
+
 // What one hour may bring to a zone.
 table Hourly | cells: Str? {
   calm       | "0,1,8"
