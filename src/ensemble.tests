@@ -3,6 +3,7 @@ import ./beach
 import ./sand
 import ./samples { any_beach, between, line, plane_stretch }
 import ./stretch { Constants }
+import ./survey { Point }
 import ./waves { Sea }
 
 fn any_stretch(edit rng: Rng) -> Stretch {
@@ -73,6 +74,25 @@ fn steady_storm(hours: Size, sea: Sea) -> Storm {
     end_hour: hours,
     seas_by_zone: Map.of_pairs([("", List.filled(hours, sea))]),
   }
+}
+
+test "a sound dune holds, whatever the noise in the survey of its berm" (seed: u32) {
+  var rng = random.new(seed)
+  var points = line([(-900.0, -11.0), (-200.0, -4.0), (0.0, 0.0)])
+  for distance in 30..=70 {
+    berm = 2.6 + 0.01 * F64(distance - 30)
+    points.push(Point { distance: F64(distance), elevation: berm + between(edit rng, -0.2, 0.2) })
+  }
+
+  points.extend(line([(82.0, 7.0), (90.0, 6.8), (110.0, 2.5)]))
+  ground = Stretch.new("noisy", points, Constants {
+    toe_level: 3.0,
+    coefficient: 0.0014,
+    loss_share: 2000,
+  })
+
+  run = run_all([ground], [steady_storm(3, Sea { level: 1.5, height: 5.0, period: 12.0 })])[0][0]
+  expect run.is_complete() and run.overtopped_at is none and run.clearance > 3.0
 }
 
 test "a higher surge never overtops a dune later, or takes less of its sand" {

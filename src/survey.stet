@@ -11,6 +11,9 @@ pub table Flaw   | message: Str {
   no_dune        | "the survey never rises above the dune's toe"
 }
 
+// Lets a survey that's exactly at a limit meet it. In floats, 2.3 - 1.8 is less than 0.5.
+const rounding = 1e-9
+
 // A survey that's been cut in two at the dune's toe, which ends `beach` and begins `dune`.
 pub data Parts { beach: List<Point>, dune: List<Point> }
 
@@ -24,8 +27,8 @@ pub fn split_at_toe(points: [Point], toe_level: F64) -> Parts {
   }
 
   if points.is_empty() or points[0].elevation >= 0.0 { fail Flaw.starts_on_land }
-  rise = points.find_where(point => point.elevation > toe_level) else fail Flaw.no_dune
-  toe = crossing(points[rise - 1], points[rise], toe_level)
+  rise = find_dune(points, toe_level) else fail Flaw.no_dune
+  toe = start_of(points, toe_level, rise)
 
   var dune: List<Point> = [toe]
   for i in rise..points.size {
@@ -38,6 +41,50 @@ pub fn split_at_toe(points: [Point], toe_level: F64) -> Parts {
   }
 
   Parts { beach: points[..rise] + [toe], dune }
+}
+
+// Returns the rise that is the dune. A rise is the index of its first point above `toe_level`.
+fn find_dune(points: [Point], toe_level: F64) -> Size? {
+  require points.size > 0 and points[0].elevation < toe_level
+
+  spec first_rise = points.find_where(point => point.elevation > toe_level)
+  claim (result is none) == (first_rise is none)
+
+  // The first high rise is the dune whenever it's near enough.
+  claim every rise in 0..points.size {
+    if first_rise is some(first)
+        and is_high_rise(points, toe_level, rise)
+        and every earlier in 0..rise { not is_high_rise(points, toe_level, earlier) } {
+      result == if is_near(points, toe_level, first, rise) { rise } else { first }
+    }
+  }
+
+  // Neither a ripple nor a hill far inland ever takes the first rise's place.
+  claim if result is some(dune) and first_rise is some(first) and dune != first {
+    is_high_rise(points, toe_level, dune) and is_near(points, toe_level, first, dune)
+  }
+
+  points.find_where(point => point.elevation > toe_level)
+}
+
+// Whether a rise begins here, and gets half a meter above `toe_level` before it falls back.
+spec fn is_high_rise(points: [Point], toe_level: F64, rise: Int) -> Bool {
+  0 < rise < points.size
+    and not (points[rise - 1].elevation > toe_level)
+    and any top in rise..points.size {
+      points[top].elevation - toe_level >= 0.5 - rounding
+        and every i in rise..=top { points[i].elevation > toe_level }
+    }
+}
+
+spec fn is_near(points: [Point], toe_level: F64, first: Int, rise: Int) -> Bool {
+  0 < first <= rise < points.size
+    and start_of(points, toe_level, rise).distance - start_of(points, toe_level, first).distance
+      <= 50.0 + rounding
+}
+
+fn start_of(points: [Point], toe_level: F64, rise: Size) -> Point {
+  crossing(points[rise - 1], points[rise], toe_level)
 }
 
 // Where the straight line between two points passes through `level`, which lies between them.
