@@ -14,10 +14,12 @@
 4. Sand that leaves a dune is deposited or recorded as lost, within tolerance.
 5. Every stretch is in the bulletin once, and never below one that fewer storms overtop.
 6. A stretch's result doesn't depend on which other stretches or storms are run with it.
+7. A ripple under 0.5 m high is never taken for the dune when a real one begins within 50 m of the
+   first rise.
+8. A rise that begins more than 50 m behind the first one never makes a stretch safe.
 
 ## Other rules
-- The dune is the first ground that rises above the toe's elevation, as far as where it falls back
-  to it or the survey ends. Ground further inland gives no protection.
+- A rise that misses the 0.5 m or the 50 m by a nanometer or less meets it, to allow for rounding.
 - The ground between survey points is a straight line, however far apart they are. So a blank cell
   counts as missing data, but a survey row that was left out can't be noticed.
 - A number outside its range in src/sheet.stet counts as missing, which catches marks such as -999.
@@ -33,5 +35,7 @@
   ones come next, and then safe ones, least clearance first. Other ties keep the files' order.
 - Each storm starts from the surveyed profile. Runup uses the surveyed slope from the shoreline to
   the toe throughout, and is likely too high where that's much steeper than a natural beach.
+- The shoreline is where the ground last rises through mean sea level in front of the toe, even if
+  there's a bar or a ripple further out.
 - Eroded sand settles between the toe and 2 m below mean sea level, up to the toe's elevation. What
   doesn't fit is recorded as lost.

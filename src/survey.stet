@@ -11,14 +11,17 @@ pub table Flaw   | message: Str {
   no_dune        | "the survey never rises above the dune's toe"
 }
 
+const least_dune_height = 0.5  // above the toe. A lower rise is a ripple.
+const furthest_setback = 50.0  // from where the first rise begins to where the dune does
+
 // Lets a survey that's exactly at a limit meet it. In floats, 2.3 - 1.8 is less than 0.5.
 const rounding = 1e-9
 
 // A survey that's been cut in two at the dune's toe, which ends `beach` and begins `dune`.
 pub data Parts { beach: List<Point>, dune: List<Point> }
 
-// The dune is the first ground that rises above `toe_level`. It ends where the ground falls back to
-// that level, so a hill further inland never counts as protection.
+// The dune ends where the ground falls back to `toe_level`, so a hill behind it never counts as
+// protection. All the ground in front of it is beach, ripples included.
 pub fn split_at_toe(points: [Point], toe_level: F64) -> Parts {
   require toe_level > 0.0
 
@@ -64,7 +67,17 @@ fn find_dune(points: [Point], toe_level: F64) -> Size? {
     is_high_rise(points, toe_level, dune) and is_near(points, toe_level, first, dune)
   }
 
-  points.find_where(point => point.elevation > toe_level)
+  first = try points.find_where(point => point.elevation > toe_level)
+  high = points.find_where(point => {
+    point.elevation > toe_level and point.elevation - toe_level >= least_dune_height - rounding
+  }) else return first
+
+  last_low = points[..high].find_last_where(point => not (point.elevation > toe_level))
+    else panic("the survey begins below the toe")
+  rise = last_low + 1
+
+  setback = start_of(points, toe_level, rise).distance - start_of(points, toe_level, first).distance
+  if setback <= furthest_setback + rounding { rise } else { first }
 }
 
 // Whether a rise begins here, and gets half a meter above `toe_level` before it falls back.
