@@ -176,6 +176,28 @@ test "with no high rise near the first, the first is the dune" with scenarios {
   })
 }
 
+test "unknown stretches are in the files' order, whatever made them unknown" with scenarios {
+  with_tool(() => {
+    sound = "40,3 52,7 60,6.8 80,2.5"
+    result = run_coast(
+      "North,-60,-1.8\nNorth,0,\nNorth,52,7\n"
+        + surveyed("Middle", sound)
+        + "South,5,0.4\nSouth,40,3\nSouth,52,7\nSouth,60,6.8\nSouth,80,2.5\n"
+        + surveyed("Spit", sound),
+      toes_at_3_m(["Inlet", "Spit", "South", "Middle", "North"]),
+      "gale,,0,0,1,8\ngale,,2,0,1,8\n",
+    )
+    expect result.exit_code == 1
+    expect rows_of(result) == [
+      "1 North unknown 0 0 1 - - profiles, line 3: elevation_m isn't a number from -900 to 150",
+      "2 Middle unknown 0 0 1 - - storm gale, hour 1: there's no usable forecast",
+      "3 South unknown 0 0 1 - - the survey doesn't start below mean sea level",
+      "4 Spit unknown 0 0 1 - - storm gale, hour 1: there's no usable forecast",
+      "5 Inlet unknown 0 0 1 - - it has no surveyed profile",
+    ]
+  })
+}
+
 // What one hour may bring to a zone.
 table Hourly | cells: Str? {
   calm       | "0,1,8"
