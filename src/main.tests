@@ -1,4 +1,5 @@
 // These tests run the real main on a simulated machine.
+import random
 import server/scenarios { CommandResult, run_command, write_file }
 
 const profiles: [u8] = embed "../sample/profiles.csv"
@@ -195,6 +196,58 @@ test "unknown stretches are in the files' order, whatever made them unknown" wit
       "4 Spit unknown 0 0 1 - - storm gale, hour 1: there's no usable forecast",
       "5 Inlet unknown 0 0 1 - - it has no surveyed profile",
     ]
+  })
+}
+
+// What the files may say of a stretch: its survey behind the shoreline, and its rows of constants.
+// Zone n is calm, zone s is flooded, and zone w has no forecast.
+table Listing      | verdict: Str | land: Str?       | constants: Str {
+  sound            | "safe"       | "40,3 52,7 80,2" | "n,3,0,0"
+  flooded          | "overtopped" | "40,3 52,7 80,2" | "s,3,0,0"
+  no_forecast      | "unknown"    | "40,3 52,7 80,2" | "w,3,0,0"
+  blank_elevation  | "unknown"    | "40,3 52, 80,2"  | "n,3,0,0"
+  no_dune          | "unknown"    | "40,2"           | "n,3,0,0"
+  blank_constant   | "unknown"    | "40,3 52,7 80,2" | "n,3,,0"
+  listed_twice     | "unknown"    | "40,3 52,7 80,2" | "n,3,0,0 n,3,0,0"
+  no_constants     | "unknown"    | "40,3 52,7 80,2" | ""
+  no_profile       | "unknown"    | none             | "n,3,0,0"
+  no_profile_twice | "unknown"    | none             | "n,3,0,0 n,3,0,0"
+}
+
+type Listings = List<Listing> where 1 <= it.size <= 30
+
+// Stretches with the same verdict all tie here. Each file has its own order, and mixes their rows.
+test "stretches that tie are in the order that the files first name them" (
+  listings: Listings,
+  seed: u32,
+) with scenarios {
+  var rng = random.new(seed), profile_rows = "", erosion_rows = List<Text>()
+  var numbers = List.filled_by(listings.size, i => i)
+  rng.shuffle(edit numbers)
+  for i in numbers {
+    if listings[i].land is not none { profile_rows.add("{i},-1000,-12\n") }
+  }
+
+  for i, listing in listings {
+    if listing.land is some(land) { profile_rows.add(surveyed("{i}", land)) }
+    for cells in listing.constants.words() { erosion_rows.push("{i},{cells}") }
+  }
+
+  rng.shuffle(edit erosion_rows)
+  var named = List<Int>()
+  for row in profile_rows.lines() + erosion_rows.map(row => row[..]) {
+    named.push_unique(row.cut(',').0.to_int() else panic("a name is a number"))
+  }
+
+  expected = ["overtopped", "unknown", "safe"].flat_map(verdict => {
+    named.filter(i => listings[i].verdict == verdict).map(i => "{i} {verdict}")
+  })
+
+  with_tool(() => {
+    write_file("profiles", "stretch,distance_m,elevation_m\n" + profile_rows)
+    write_file("erosion", "stretch,zone,toe_m,coefficient,loss_share\n" + erosion_rows.join("\n"))
+    listed = rows_of(run_storms("x,n,0,0,1,8\nx,s,0,8,1,8\n"))
+    expect listed.map(row => row.words().list()[1..3].join(" ")) == expected
   })
 }
 
