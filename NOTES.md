@@ -17,6 +17,7 @@
 7. A ripple under 0.5 m high is never taken for the dune when a real one begins within 50 m of the
    first rise.
 8. A rise that begins more than 50 m behind the first one never makes a stretch safe.
+9. Stretches that tie are listed in the files' order.
 
 ## Other rules
 - A rise that misses the 0.5 m or the 50 m by a nanometer or less meets it, to allow for rounding.
@@ -32,7 +33,11 @@
 - Broken CSV, a missing column, a row with no name or no valid hour, no storms or no stretches give
   no bulletin at all.
 - Stretches that as many storms overtop are ranked by earliest hour and then by breaches. Unknown
-  ones come next, and then safe ones, least clearance first. Other ties keep the files' order.
+  ones come next, and then safe ones, least clearance first, to the millimeter.
+- Stretches that still tie go in the order in which the profiles file first names them, whatever made
+  them unknown. Those that only the erosion file names follow, in its order.
+- `--runs` isn't ranked. It lists the stretches that were run, and then those whose data couldn't be
+  used, each in the files' order.
 - Each storm starts from the surveyed profile. Runup uses the surveyed slope from the shoreline to
   the toe throughout, and is likely too high where that's much steeper than a natural beach.
 - The shoreline is where the ground last rises through mean sea level in front of the toe, even if

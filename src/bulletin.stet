@@ -24,6 +24,7 @@ pub fn Bulletin.new(coast: Coast, storms: [Storm], runs: [List<Run>]) -> Bulleti
   for i, stretch in coast.stretches {
     entries.push(Entry {
       name: stretch.name,
+      position: coast.position(stretch.name),
       tally: Tally.of(runs[i]),
       problem: first_problem(storms, runs[i]),
     })
@@ -32,6 +33,7 @@ pub fn Bulletin.new(coast: Coast, storms: [Storm], runs: [List<Run>]) -> Bulleti
   for unusable in coast.unusable {
     entries.push(Entry {
       name: unusable.name,
+      position: coast.position(unusable.name),
       tally: Tally.not_run(storms.size),
       problem: unusable.reason,
     })

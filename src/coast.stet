@@ -9,7 +9,12 @@ pub type Survey = points(List<Point>) | spoiled(Text)
 pub type Erosion = constants(Constants) | spoiled(Text)
 
 pub data Unusable { name: Text, reason: Text }
-pub data Coast { stretches: List<Stretch>, unusable: List<Unusable> }
+
+pub data Coast {
+  stretches: List<Stretch>,
+  unusable: List<Unusable>,
+  positions: Map<Text, Size>,  // of both kinds, in the order that the files first name them
+}
 
 pub fn read_profiles(text: Str) -> Map<Text, Survey> {
   var rows = Sheet.new(text, ["stretch", "distance_m", "elevation_m"])
@@ -61,8 +66,9 @@ fn read_constants(rows: Sheet) -> Constants {
 
 // Every stretch that either file names is in the result once.
 pub fn Coast.new(surveys: Map<Text, Survey>, erosions: Map<Text, Erosion>) -> Coast {
-  var coast = Coast { stretches: [], unusable: [] }
-  for name in surveys.keys() + erosions.keys().filter(name => not surveys.has(name)) {
+  var coast = Coast { stretches: [], unusable: [], positions: Map() }
+  for position, name in surveys.keys() + erosions.keys().filter(name => not surveys.has(name)) {
+    coast.positions[name] = position
     stretch = join(name, surveys, erosions) catch unusable {
       coast.unusable.push(unusable)
       continue
@@ -72,6 +78,10 @@ pub fn Coast.new(surveys: Map<Text, Survey>, erosions: Map<Text, Erosion>) -> Co
   }
 
   coast
+}
+
+pub fn Coast.position(self, name: Str) -> Size {
+  @positions.get(name) else panic("every stretch has a position")
 }
 
 fn join(name: Str, surveys: Map<Text, Survey>, erosions: Map<Text, Erosion>) -> Stretch {

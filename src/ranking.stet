@@ -75,16 +75,29 @@ pub fn Tally.verdict(self) -> Verdict {
   if @overtopped > 0 { :overtopped } else if @unknown > 0 or @held == 0 { :unknown } else { :safe }
 }
 
-// `problem` says why a stretch has no full answer.
-pub data Entry { name: Text, tally: Tally, problem: Text? }
+// `position` is a stretch's place in the files, and `problem` says why it has no full answer.
+pub data Entry { name: Text, position: Size, tally: Tally, problem: Text? }
 
-// Stretches that tie keep their order.
+spec fn is_tie(a: Tally, b: Tally) -> Bool {
+  a.verdict() == b.verdict()
+    and a.overtopped == b.overtopped
+    and a.earliest == b.earliest
+    and a.breached == b.breached
+    and a.clearance_mm == b.clearance_mm
+}
+
 pub fn rank(edit entries: List<Entry>) {
   claim is_permutation(entries, old entries)
   claim every i in 0..entries.size {
     every j in i..entries.size {
       entries[i].tally.overtopped >= entries[j].tally.overtopped
         and (entries[i].tally.verdict() != :safe or entries[j].tally.verdict() == :safe)
+    }
+  }
+
+  claim every i in 0..entries.size {
+    every j in i..entries.size {
+      if is_tie(entries[i].tally, entries[j].tally) { entries[i].position <= entries[j].position }
     }
   }
 
@@ -96,6 +109,7 @@ pub fn rank(edit entries: List<Entry>) {
       tally.earliest else 0,
       -tally.breached,
       tally.clearance_mm else 0,
+      entry.position,
     )
   })
 }

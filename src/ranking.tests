@@ -41,7 +41,7 @@ test "the order is by storms, then the earliest hour, then breaches, then cleara
     Tally.not_run(2),
     tally([:holds(5.0), :holds(0.0)]),
     tally([:holds(1.0), :holds(1.0)]),
-  ].map(each => Entry { name: "", tally: each, problem: none })
+  ].map(each => Entry { name: "", position: 0, tally: each, problem: none })
 
   var entries = in_order.reversed()
   rank(edit entries)
