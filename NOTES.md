@@ -1,11 +1,5 @@
 # Notes
 
-## Open questions
-- **Which formulas does the center use?** SPEC.md names none. The program uses published ones for
-  breaking, runup and dune erosion, and has not been calibrated against any real storm.
-- **What is a breach?** Here a dune is breached when it has lost half of its height above its toe,
-  or when the mean water level stands above its crest. A breach counts as overtopping.
-
 ## Rules that must always hold
 1. A stretch with missing data or a failed calculation is never listed as safe.
 2. Storm counts are exact: each storm is counted once for each stretch, and the earliest hour is
@@ -20,6 +14,8 @@
 9. Stretches that tie are listed in the files' order.
 
 ## Other rules
+- A dune is breached when it has lost half of its height above its toe, or when the mean water level
+  stands above its crest. A breach counts as overtopping.
 - A rise that misses the 0.5 m or the 50 m by a nanometer or less meets it, to allow for rounding.
 - The ground between survey points is a straight line, however far apart they are. So a blank cell
   counts as missing data, but a survey row that was left out can't be noticed.
