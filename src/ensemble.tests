@@ -1,5 +1,6 @@
 import random { Rng }
 import ./beach
+import ./plain
 import ./sand
 import ./samples { any_beach, between, line, plane_stretch }
 import ./stretch { Constants }
@@ -46,6 +47,15 @@ test "a run is the same alone as among other stretches and storms" (seed: u32) {
     for j in 0..2 {
       expect runs[i][j] == run_all(stretches[i..i + 1], storms[j..j + 1])[0][0]
     }
+  }
+}
+
+test "each run is the plain model's" (seed: u32) {
+  var rng = random.new(seed)
+  stretches = List.filled_by(3, _ => any_stretch(edit rng))
+  storms = List.filled_by(3, _ => any_storm(edit rng, 6))
+  for i, runs in run_all(stretches, storms) {
+    expect runs == storms.map(storm => plain.play(stretches[i], storm))
   }
 }
 

@@ -1,4 +1,5 @@
 import random
+import ./plain as exact
 import ./samples { any_beach, between, line }
 
 // The plain version: one beach, in double precision, with the textbook's formulas.
@@ -95,6 +96,7 @@ test "each lane agrees with the plain version, and exactly with a march of its o
     arrival = shore.arrival(lane)
     expect [0.099, 0.101].any(depth => agrees(arrival, plain_march(ground, sea, fill, depth)))
     expect arrival == march_alone(ground, sea, fill)
+    expect arrival == exact.march(ground, sea, fill)
   }
 }
 
