@@ -12,6 +12,10 @@ const max_nodes = 300  // These reach over 200 km, which is the longest survey.
 pub const node_distances: List<F64> =
   List.filled_by(max_nodes + 1, i => ((1.0 + gap_growth).powi(i) - 1.0) / gap_growth)
 
+// From each node to the next one out.
+pub const gaps: List<F32> =
+  List.filled_by(max_nodes, i => F32(node_distances[i + 1] - node_distances[i]))
+
 // Sand from the dune settles between the toe and this elevation.
 const lowest_deposit = -2.0
 

@@ -2,12 +2,13 @@
 //
 // At each node a lane solves the dispersion relation for the wavelength, shoals the waves, takes
 // out the energy that they lose by breaking (Thornton and Guza, 1983), and raises the mean water
-// level by the momentum that they give up. waves.tests has the same march as plain code.
+// level by the momentum that they give up. plain.tests has the same march for one lane.
 import math { pi, tau }
 import ./beach { Beach }
 
-// This is several vectors wide, which keeps the processor's divider busy.
-pub const lanes = 64
+// Each node waits for a long chain of divisions and roots at the one before it. It takes this many
+// lanes to keep the processor busy meanwhile.
+pub const lanes = 128
 
 type Row = [F32; lanes]
 type Flags = [u32; lanes]
@@ -41,26 +42,31 @@ pub table Failure | message: Str {
 pub type Arrival = surf(Surf) | failed(Failure)
 
 // One node of the grid, for every lane.
-type Step { gap: F32, bed: Row, room: Row }
+type Step { bed: Row, room: Row }
+
+const no_ground = Step { bed: [F32.infinity(); lanes], room: [0.0; lanes] }
 
 // Up to `lanes` beaches, with their nodes interleaved.
-pub type Tile { steps: List<Step>, node_counts: Flags }
+pub type Tile {
+  steps: List<Step> = [],
+  node_counts: Flags = [0; lanes],
+  start: Step = no_ground,  // each beach's furthest node from the shore
+}
 
-pub fn Tile.new() -> Tile { Tile { steps: [], node_counts: [0; lanes] } }
+pub fn Tile.new() -> Tile { Tile {} }
 
 pub fn Tile.place(edit self, lane: Size, ground: Beach) {
   require lane < lanes
 
-  for i in @steps.size..ground.nodes.size {
-    gap = beach.node_distances[i + 1] - beach.node_distances[i]
-    @steps.push(Step { gap: F32(gap), bed: [0.0; lanes], room: [0.0; lanes] })
-  }
-
+  @steps.grow_to(ground.nodes.size, no_ground)
   @node_counts[lane] = u32(ground.nodes.size)
   for i, node in ground.nodes {
     @steps[i].bed[lane] = node.bed
     @steps[i].room[lane] = node.room
   }
+
+  start = ground.nodes[ground.nodes.size - 1]
+  (@start.bed[lane], @start.room[lane]) = (start.bed, start.room)
 }
 
 // What each lane is given for one march. A lane that's never set stays idle.
@@ -121,62 +127,80 @@ pub simd fn Tile.march(self, forcing: Forcing) -> Shore {
 
   // An infinite depth before the first node means that there's no setup at that node.
   var last_depth = [F32.infinity(); lanes], last_stress = [F32(0); lanes], setup = [F32(0); lanes]
-  var is_afloat = forcing.is_set, was_wet = [u32(0); lanes], is_unsolved = [u32(0); lanes]
-  var is_active = [u32(0); lanes], depth = [F32(0); lanes], guess = [F32(0); lanes]
-  var group_ratio = [F32(0); lanes], slowness = [F32(0); lanes], per_depth = [F32(0); lanes]
+  var is_unsolved = [u32(0); lanes], depth = [F32(0); lanes], per_depth = [F32(0); lanes]
+  var y = [F32(0); lanes], group_ratio = [F32(0); lanes], slowness = [F32(0); lanes]
+  var damping = [F32(0); lanes]
+
+  // A lane is active at the nodes below its count, which drops to 0 when it runs aground.
+  var counts = [u32(0); lanes], longest: u32 = 0
+  for k in 0..lanes {
+    counts[k] = if forcing.is_set[k] != 0 { @node_counts[k] } else { 0 }
+    longest = max(longest, counts[k])
+  }
 
   // Each node takes several short loops, and not one long one, so that the processor can work on
-  // other lanes while it waits for a division or a root.
-  for node, step in reverse @steps {
-    node_number = u32(node)
+  // other lanes while it waits for a division or a root. Those are shared out among the loops.
+  for node, step in reverse @steps[..Int(longest)] {
+    (node_number, gap) = (u32(node), beach.gaps[node])
+    var any_afloat: u32 = 0
     for k in 0..lanes {
       water = forcing.level[k] + setup[k] - forcing.fill[k].mul_add(step.room[k], step.bed[k])
-      is_surveyed = node_number < @node_counts[k]
       is_wet = water >= shoreline_depth
-      is_afloat[k] = if is_surveyed & (not is_wet) { 0 } else { is_afloat[k] }
-      is_active[k] = if is_surveyed { is_afloat[k] } else { 0 }
-      was_wet[k] |= is_active[k]
+      counts[k] = if (node_number < counts[k]) & (not is_wet) { 0 } else { counts[k] }
+      any_afloat |= counts[k]
 
       // A lane that isn't active still computes, on a harmless depth, and its answers are dropped.
       depth[k] = if is_wet { water } else { 1.0 }
-      per_depth[k] = 1.0 / depth[k]
-      guess[k] = guess_dispersion(deep_wavenumber[k] * depth[k])
+      y[k] = guess_dispersion(deep_wavenumber[k] * depth[k])
     }
 
+    if any_afloat == 0 { break }
+
     for k in 0..lanes {
-      x = deep_wavenumber[k] * depth[k]
-      (y, is_solved) = solve_dispersion(x, guess[k])
-      is_unsolved[k] |= if is_solved { 0 } else { is_active[k] }
-      group_ratio[k] = (0.5 * (y - x) * (y + x)).mul_add(per_depth[k] * per_wavenumber[k], 0.5)
-      slowness[k] = y * per_depth[k] / (group_ratio[k] * omega[k])
+      (solution, is_solved) = solve_dispersion(deep_wavenumber[k] * depth[k], y[k])
+      is_unsolved[k] = if (node_number < counts[k]) & (not is_solved) { 1 } else { is_unsolved[k] }
+      y[k] = solution
+      per_depth[k] = 1.0 / depth[k]
     }
 
     // The loss is implicit, so no gap is wide enough to take more energy than there is.
     for k in 0..lanes {
+      x = deep_wavenumber[k] * depth[k]
+      group_ratio[k] =
+        (0.5 * (y[k] - x) * (y[k] + x)).mul_add(per_depth[k] * per_wavenumber[k], 0.5)
+      slowness[k] = y[k] * per_depth[k] / (group_ratio[k] * omega[k])
       ratio_squared = flux[k] * slowness[k] * per_depth[k] * per_depth[k]  // of height to depth
       ratio_to_fifth = ratio_squared * ratio_squared * ratio_squared.sqrt()
-      loss = breaking[k] * step.gap * slowness[k] * ratio_to_fifth
-      new_flux = flux[k] / loss.mul_add(2.0, 1.0).sqrt()
-      flux[k] = if is_active[k] != 0 { new_flux } else { flux[k] }
+      loss = breaking[k] * gap * slowness[k] * ratio_to_fifth
+      damping[k] = loss.mul_add(2.0, 1.0)
     }
 
     for k in 0..lanes {
-      stress = flux[k] * slowness[k] * group_ratio[k].mul_add(0.25, -0.0625)
+      new_flux = flux[k] / damping[k].sqrt()
+      stress = new_flux * slowness[k] * group_ratio[k].mul_add(0.25, -0.0625)
       new_setup = setup[k] - 2.0 * (stress - last_stress[k]) / (depth[k] + last_depth[k])
-      reach = step.gap * fading[k]
+      reach = gap * fading[k]
       weight = if reach < 1.0 { reach } else { 1.0 }
-      new_swash_flux = weight.mul_add(flux[k] - swash_flux[k], swash_flux[k])
+      new_swash_flux = weight.mul_add(new_flux - swash_flux[k], swash_flux[k])
 
-      is_on = is_active[k] != 0
-      swash_flux[k] = if is_on { new_swash_flux } else { swash_flux[k] }
-      setup[k] = if is_on { new_setup } else { setup[k] }
-      last_depth[k] = if is_on { depth[k] } else { last_depth[k] }
-      last_stress[k] = if is_on { stress } else { last_stress[k] }
+      is_active = node_number < counts[k]
+      flux[k] = if is_active { new_flux } else { flux[k] }
+      swash_flux[k] = if is_active { new_swash_flux } else { swash_flux[k] }
+      setup[k] = if is_active { new_setup } else { setup[k] }
+      last_depth[k] = if is_active { depth[k] } else { F32.infinity() }
+      last_stress[k] = if is_active { stress } else { 0.0 }
     }
   }
 
   var height = [F32(0); lanes]
   for k in 0..lanes { height[k] = (2.0 * swash_flux[k] / deep_speed[k]).sqrt() }
+
+  var was_wet = [u32(0); lanes]
+  for k in 0..lanes {
+    water = forcing.level[k] - forcing.fill[k].mul_add(@start.room[k], @start.bed[k])
+    was_wet[k] = if water >= shoreline_depth { forcing.is_set[k] } else { 0 }
+  }
+
   Shore { was_wet, is_unsolved, setup, height }
 }
 
