@@ -1,5 +1,7 @@
 // Beaches that several modules' tests use.
 import random { Rng }
+import ./storm { Storm }
+import ./waves { Sea }
 import ./stretch { Constants, Stretch }
 import ./survey { Point }
 
@@ -32,5 +34,15 @@ pub fn plane_stretch(crest: F64, coefficient: F64 = 0.001) -> Stretch {
     loss_share: 2000,
   }) catch _ {
     panic("the sample has a dune")
+  }
+}
+
+// A storm from hour 0, for stretches with no zone.
+pub fn storm_of(seas: [Sea]) -> Storm {
+  Storm {
+    name: "sample",
+    first_hour: 0,
+    end_hour: seas.size,
+    seas_by_zone: Map.of_pairs([("", seas)]),
   }
 }

@@ -28,6 +28,12 @@ pub data Sea { level: F64, height: F64, period: F64 }
 
 pub fn Sea.deep_wavelength(self) -> F64 { gravity * @period * @period / tau }
 
+// The length that runup grows with, in Stockdon's formula.
+pub fn Sea.swell(self) -> F64 { (@height * @deep_wavelength()).sqrt() }
+
+// The flux of energy that a march starts with.
+pub fn Sea.deep_flux(self) -> F64 { @height * @height * @period * (0.25 * gravity / tau) }
+
 // What reaches the shore.
 pub data Surf {
   setup: F64,   // how far breaking has raised the mean water level
