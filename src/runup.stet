@@ -14,3 +14,10 @@ pub fn water_at_shore(sea: Sea, surf: Surf, slope: F64) -> Water {
   swash = (0.563 * short_waves * short_waves + 0.004 * sea.height * wavelength).sqrt()
   Water { mean: sea.level + setup, reach: sea.level + 1.1 * (setup + swash / 2.0) }
 }
+
+// The same reach above still water, apart from rounding, in terms of a sea's swell. The slope has
+// been multiplied by the root of the share of their height that the short waves kept.
+pub fn for_swell(swell: F64, setup: F64, damped_slope: F64) -> F64 {
+  swash = swell * (0.563 * damped_slope * damped_slope + 0.004).sqrt()
+  1.1 * (max(setup, 0.35 * damped_slope * swell) + swash / 2.0)
+}

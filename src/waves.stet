@@ -3,6 +3,7 @@
 // At each node a lane solves the dispersion relation for the wavelength, shoals the waves, takes
 // out the energy that they lose by breaking (Thornton and Guza, 1983), and raises the mean water
 // level by the momentum that they give up. plain.tests has the same march for one lane.
+// ceiling.stet bounds what a march can give, so a change to these steps has to be made there too.
 import math { pi, tau }
 import ./beach { Beach }
 
@@ -13,14 +14,15 @@ pub const lanes = 128
 type Row = [F32; lanes]
 type Flags = [u32; lanes]
 
-const gravity = 9.81
+pub const gravity = 9.81
 const breaker_index = 0.42
-const breaking_scale = F32(1.5 * F64(pi).sqrt() / F64(breaker_index).powi(4))
+pub const breaking_scale = F32(1.5 * F64(pi).sqrt() / F64(breaker_index).powi(4))
 const shoreline_depth = 0.1  // The march ends where the water is shallower than this, in meters.
 
 // The swash is fed by the energy near the shore, which is averaged with a weight that fades over
 // this many deep-water wavelengths. With fewer, open beaches get too little runup (runup.tests).
 const swash_reach = 6.0
+pub const fading_scale = F32(1.0 / (tau * swash_reach))
 
 // The sea in one hour: its still water level, and its waves' significant height in deep water and
 // peak period.
@@ -122,7 +124,7 @@ pub simd fn Tile.march(self, forcing: Forcing) -> Shore {
   var flux = [F32(0); lanes], swash_flux = [F32(0); lanes]
   for k in 0..lanes {
     omega[k] = tau / forcing.period[k]
-    deep_wavenumber[k] = omega[k] * omega[k] / gravity
+    deep_wavenumber[k] = wavenumber_in_deep_water(forcing.period[k])
     per_wavenumber[k] = 1.0 / deep_wavenumber[k]
     deep_speed[k] = 0.5 * gravity / omega[k]
     breaking[k] = breaking_scale / forcing.period[k]
@@ -208,6 +210,11 @@ pub simd fn Tile.march(self, forcing: Forcing) -> Shore {
   }
 
   Shore { was_wet, is_unsolved, setup, height }
+}
+
+pub inline fn wavenumber_in_deep_water(period: F32) -> F32 {
+  omega = tau / period
+  omega * omega / gravity
 }
 
 // The dispersion relation is y tanh y = x, where y is the wavenumber times the depth. This is y to

@@ -1,0 +1,93 @@
+import random { Rng }
+import ./plain
+import ./samples { any_beach, between, line, storm_of }
+import ./survey { Point }
+import ./waves { Sea }
+
+test "the facts about waves hold from the shallowest water to the deepest" {
+  // y is the wavenumber times the depth, and `slowness` is as a multiple of shallow water's.
+  var y = 0.01, last_x = 1e-9, last_slowness = 1.0, last_tilt = 3.0 / 16.0
+  while y < 4000.0 {
+    x = y * y.tanh()
+    group_ratio = 0.5 + y / (2.0 * y).sinh()
+    slowness = (y / y.tanh()).sqrt() / group_ratio
+    tilt = slowness * (group_ratio / 4.0 - 1.0 / 16.0)
+
+    expect slowness >= last_slowness and group_ratio <= 1.0
+    expect least_breaking_gain(F32(x)) <= 1.000_001 * slowness.pow(3.5)
+    expect most_tilt_per_steepness(F32(x)) >= tilt
+
+    // For one flux, the stress falls with the depth, but no faster than its root rises.
+    expect last_tilt <= tilt <= last_tilt * (x / last_x).sqrt() * 1.000_001
+    (y, last_x, last_slowness, last_tilt) = (y * 1.02, x, slowness, tilt)
+  }
+}
+
+fn by_ratio(edit rng: Rng, low: F64, high: F64) -> F64 { low * (high / low).pow(rng.float()) }
+
+// A natural beach, or one with cliffs, trenches and reefs at any scale.
+fn any_ground(edit rng: Rng) -> Beach {
+  toe = by_ratio(edit rng, 0.1, 30.0)
+  if rng.chance(0.3) { return Beach.new(any_beach(edit rng, toe)) }
+
+  (length, depth) = (by_ratio(edit rng, 10.0, 50_000.0), by_ratio(edit rng, 2.5, 400.0))
+  (count, roughness) = (rng.between(1, 80), by_ratio(edit rng, 0.001, 0.99))
+  curve = by_ratio(edit rng, 0.1, 3.0)
+  points = List.filled_by(count, i => {
+    part = F64(count - i) / F64(count)
+    bump = 1.0 + between(edit rng, -roughness, roughness)
+    Point { distance: -length * part, elevation: -depth * part.pow(curve) * bump }
+  })
+
+  Beach.new(points + line([(by_ratio(edit rng, 1.0, 300.0), toe)]))
+}
+
+// Seas that are near enough to share kinds. The ceiling is closest when they're all but the same.
+fn any_like_seas(edit rng: Rng) -> List<Sea> {
+  level = if rng.chance(0.7) {
+    between(edit rng, -2.0, 4.0)
+  } else {
+    between(edit rng, -19.0, 19.0)
+  }
+
+  (height, period) = (by_ratio(edit rng, 0.05, 30.0), by_ratio(edit rng, 1.0, 30.0))
+  spread = by_ratio(edit rng, 0.001, 0.5)
+  List.filled_by(4, _ => Sea {
+    level: level + between(edit rng, 0.0, spread),
+    height: height * between(edit rng, 1.0 - spread, 1.0),
+    period: max(period * between(edit rng, 1.0 - spread, 1.0), 1.0),
+  })
+}
+
+test "wherever there's a ceiling, the march succeeds and the water stays below it" (seed: u32) {
+  var rng = random.new(seed)
+  (ground, seas) = (any_ground(edit rng), any_like_seas(edit rng))
+  climate = Climate.new([storm_of(seas)], "")
+  ceiling = Ceiling.new(ground, climate)
+  for hour, sea in seas {
+    most = ceiling.reach(climate.hours[0][hour])
+    if most == F32.infinity() { continue }
+    for fill in [0.0, rng.float(), 1.0] {
+      :surf(surf) = plain.march(ground, sea, fill) else panic("the march failed")
+      expect runup.water_at_shore(sea, surf, ground.slope).reach < most - 0.001
+    }
+  }
+}
+
+fn ceiling_for(ground: Beach, sea: Sea) -> F32 {
+  climate = Climate.new([storm_of([sea])], "")
+  Ceiling.new(ground, climate).reach(climate.hours[0][0])
+}
+
+test "on an ordinary beach the ceiling is within 30 cm of the water" {
+  ground = Beach.new(line([(-900.0, -11.0), (-200.0, -4.0), (0.0, 0.0), (50.0, 3.0)]))
+  sea = Sea { level: each(0.0, 1.5), height: each(0.0, 1.0, 4.0), period: 11.0 }
+  :surf(surf) = plain.march(ground, sea, 0.0) else panic("the march failed")
+  expect 0.0 < ceiling_for(ground, sea) - runup.water_at_shore(sea, surf, ground.slope).reach < 0.3
+}
+
+test "there's no ceiling if the ebb or the dune's sand could leave the survey's start dry" {
+  (start, level) = each((-5.0, -5.0), (-1.9, 2.0))
+  ground = Beach.new(line([(-100.0, start), (50.0, 3.0)]))
+  expect ceiling_for(ground, Sea { level, height: 1.0, period: 8.0 }) == F32.infinity()
+}
