@@ -1,45 +1,59 @@
-// Runs every storm on every stretch. Stretches share a march, and storms are spread over the cores.
+// Runs every storm on every stretch. Only the hours whose water might reach a dune are marched.
 import parallel
+import ./climate
+import ./relay { Leg, Relay }
 import ./run { Run }
+import ./site { Site }
 import ./storm { Storm }
 import ./stretch { Stretch }
-import ./waves { Forcing, Tile, lanes }
+
+const runs_in_batch = 2000
 
 // Returns a list for each stretch, which has a run for each storm.
 pub fn run_all(stretches: [Stretch], storms: [Storm]) -> List<List<Run>> {
-  var runs = List.filled(stretches.size, List<Run>())
-  runs.parallel_chunks(lanes, (first, edit group_runs) => {
-    group = stretches[first..first + group_runs.size]
-    var tile = Tile.new()
-    for lane, stretch in group { tile.place(lane, stretch.beach) }
+  climates = climate.by_zone(stretches, storms)
+  batches = stretches.chunks(runs_in_batch.ceil_div(storms.size)).list()
+  parallel
+    .map(batches, batch => {
+      run_sites(batch.map(stretch => Site.new(stretch, climates)), storms)
+    })
+    .flatten()
+}
 
-    by_storm = parallel.map(storms, storm => run_storm(tile, group, storm))
-    for lane in 0..group.size {
-      group_runs[lane] = by_storm.map(storm_runs => storm_runs[lane])
-    }
+fn run_sites(sites: [Site], storms: [Storm]) -> List<List<Run>> {
+  var runs = sites.map(site => {
+    storms.map(storm => Run.new(site.stretch, storm.first_hour, storm.end_hour))
   })
+
+  // Like storms run aground together, and the short runs of the mildest fill the last lanes.
+  var relay = Relay.new(sites)
+  for i, site in sites {
+    for storm in site.climate.storms_by_peak {
+      var leg = Leg.new(sites, storms, i, storm)
+      if not goes_on(sites, edit leg, edit runs) { continue }
+      while relay.is_full() {
+        relay.play_hour((_, edit each) => goes_on(sites, edit each, edit runs))
+      }
+
+      relay.add(leg)
+    }
+  }
+
+  while not relay.is_empty() {
+    relay.play_hour((_, edit each) => goes_on(sites, edit each, edit runs))
+  }
 
   runs
 }
 
-fn run_storm(tile: Tile, group: [Stretch], storm: Storm) -> List<Run> {
-  forecasts = group.map(stretch => storm.seas(stretch.constants.zone))
-  var runs = group.map(stretch => Run.new(stretch, storm.first_hour, storm.end_hour))
-  for hour in 0..(forecasts.map(seas => seas.size).max() else 0) {
-    var forcing = Forcing.new()
-    for lane, run in runs {
-      if run.wants_an_hour() and forecasts[lane].get(hour) is some(sea) {
-        forcing.set(lane, sea, run.budget.beach_fill())
-      }
-    }
-
-    shore = tile.march(forcing)
-    for lane, edit run in runs {
-      if run.wants_an_hour() and forecasts[lane].get(hour) is some(sea) {
-        run.advance(group[lane], sea, shore.arrival(lane))
-      }
-    }
-  }
-
-  runs
+// Moves to the next hour that needs a march, or else puts the run among the results.
+fn goes_on(sites: [Site], edit leg: Leg, edit runs: List<List<Run>>) -> Bool {
+  site = sites[leg.site]
+  site.pass_quiet_hours(
+    edit leg.run,
+    leg.hours_left(),
+    min(site.stretch.dune.toe_level, site.climate.least_peak),
+  )
+  if leg.hours_left().is_empty() { runs[leg.site][leg.storm] = leg.run }
+  not leg.hours_left().is_empty()
 }

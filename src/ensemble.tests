@@ -5,7 +5,7 @@ import ./sand
 import ./samples { any_beach, between, line, plane_stretch }
 import ./stretch { Constants }
 import ./survey { Point }
-import ./waves { Sea }
+import ./waves { Sea, lanes }
 
 fn any_stretch(edit rng: Rng) -> Stretch {
   toe_level = between(edit rng, 1.5, 4.0)
@@ -37,6 +37,14 @@ fn any_storm(edit rng: Rng, hours: Size) -> Storm {
   Storm { name: "any", first_hour: 5, end_hour: 5 + hours, seas_by_zone }
 }
 
+// Whether an hour below the toe was marched shows only in a clearance above the dune's height.
+fn is_same(stretch: Stretch, a: Run, b: Run) -> Bool {
+  (a.next_hour, a.end_hour, a.budget, a.dune_height)
+      == (b.next_hour, b.end_hour, b.budget, b.dune_height)
+    and (a.overtopped_at, a.breached_at, a.failure) == (b.overtopped_at, b.breached_at, b.failure)
+    and min(a.clearance, stretch.dune.height) == min(b.clearance, stretch.dune.height)
+}
+
 test "a run is the same alone as among other stretches and storms" (seed: u32) {
   var rng = random.new(seed)
   stretches = List.filled_by(lanes + 3, _ => any_stretch(edit rng))
@@ -45,7 +53,7 @@ test "a run is the same alone as among other stretches and storms" (seed: u32) {
   expect runs.size == stretches.size and runs.all(each => each.size == 2)
   for i in [0, rng.below(lanes), lanes - 1, lanes + 2] {
     for j in 0..2 {
-      expect runs[i][j] == run_all(stretches[i..i + 1], storms[j..j + 1])[0][0]
+      expect is_same(stretches[i], runs[i][j], run_all(stretches[i..i + 1], storms[j..j + 1])[0][0])
     }
   }
 }
@@ -55,7 +63,9 @@ test "each run is the plain model's" (seed: u32) {
   stretches = List.filled_by(3, _ => any_stretch(edit rng))
   storms = List.filled_by(3, _ => any_storm(edit rng, 6))
   for i, runs in run_all(stretches, storms) {
-    expect runs == storms.map(storm => plain.play(stretches[i], storm))
+    for j, storm in storms {
+      expect is_same(stretches[i], runs[j], plain.play(stretches[i], storm))
+    }
   }
 }
 

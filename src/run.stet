@@ -12,7 +12,7 @@ pub type Run {
   pub readonly end_hour: Hour,  // the first hour after the storm
   pub readonly budget: Budget,
   pub readonly dune_height: F64,
-  // the least by which the crest has topped the water
+  // the least by which the crest has topped the water, in the hours that were marched
   pub readonly clearance: F64 = F64.infinity(),
   pub readonly overtopped_at: Hour? = none,
   pub readonly breached_at: Hour? = none,
@@ -40,6 +40,15 @@ pub fn Run.is_complete(self) -> Bool { @failure is none and @next_hour == @end_h
 
 pub fn Run.why_incomplete(self) -> Str {
   if @failure is some(failure) { failure.message } else { "there's no usable forecast" }
+}
+
+// Lets hours go by that are known to make no difference.
+pub fn Run.pass(edit self, hours: Size) {
+  require @next_hour + hours <= @end_hour and (hours == 0 or @failure is none)
+
+  claim identical(self, Run { ..old self, next_hour: old @next_hour + hours })
+
+  @next_hour += hours
 }
 
 // Plays the next hour, given what the march made of its sea.

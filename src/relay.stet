@@ -1,0 +1,81 @@
+// Plays many runs through one march. Each lane has a beach, a storm and an hour of its own, and
+// takes up another run as soon as its last is over, so that no lane idles while there's work.
+import ./climate { Brief }
+import ./run { Hour, Run }
+import ./site { Site }
+import ./storm { Storm }
+import ./waves { Forcing, Sea, Tile, lanes }
+
+// A run that's under way.
+pub data Leg { site: Size, storm: Size, run: Run, first_hour: Hour, seas: [Sea], hours: [Brief] }
+
+pub fn Leg.new(sites: [Site], storms: [Storm], site: Size, storm: Size) -> Leg {
+  (place, event) = (sites[site], storms[storm])
+  Leg {
+    site,
+    storm,
+    run: Run.new(place.stretch, event.first_hour, event.end_hour),
+    first_hour: event.first_hour,
+    seas: event.seas(place.stretch.constants.zone),
+    hours: place.climate.hours[storm],
+  }
+}
+
+pub fn Leg.hours_played(self) -> Int { @run.next_hour - @first_hour }
+
+// The rest of the forecast, or nothing once the run has failed.
+pub fn Leg.hours_left(self) -> [Brief] {
+  if @run.failure is none { @hours[@hours_played()..] } else { [] }
+}
+
+pub type Relay {
+  sites: [Site],
+  tile: Tile = Tile.new(),
+  // by lane. An idle lane keeps its last one, whose beach is still in the tile.
+  legs: List<Leg> = [],
+  idle: List<Size> = [],
+  is_busy: [Bool; lanes] = [false; lanes],
+}
+
+pub fn Relay.new(sites: [Site]) -> Relay { Relay { sites } }
+
+pub fn Relay.is_full(self) -> Bool { @legs.size == lanes and @idle.is_empty() }
+pub fn Relay.is_empty(self) -> Bool { @idle.size == @legs.size }
+
+// The lane that the next leg will get.
+pub fn Relay.next_lane(self) -> Size { @idle.last() else @legs.size }
+
+// The leg's next hour has to be one that needs a march.
+pub fn Relay.add(edit self, leg: Leg) {
+  from leg
+  require not @is_full()
+
+  lane = @idle.pop() else @legs.size
+  if lane == @legs.size or @legs[lane].site != leg.site {
+    @tile.place(lane, @sites[leg.site].stretch.beach)
+  }
+
+  if lane == @legs.size { @legs.push(leg) } else { @legs[lane] = leg }
+  @is_busy[lane] = true
+}
+
+// Plays an hour of each leg. `goes_on` is then given its lane, and says if it needs another march.
+pub fn Relay.play_hour(edit self, goes_on: fn(Size, edit Leg) -> Bool) {
+  var forcing = Forcing.new()
+  for lane, leg in @legs {
+    if @is_busy[lane] {
+      forcing.set(lane, leg.seas[leg.hours_played()], leg.run.budget.beach_fill())
+    }
+  }
+
+  shore = @tile.march(forcing)
+  for lane, edit leg in @legs {
+    if not @is_busy[lane] { continue }
+    sea = leg.seas[leg.hours_played()]
+    leg.run.advance(@sites[leg.site].stretch, sea, shore.arrival(lane))
+    if not goes_on(lane, edit leg) {
+      @is_busy[lane] = false
+      @idle.push(lane)
+    }
+  }
+}
