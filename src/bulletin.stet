@@ -7,15 +7,24 @@ import ./storm { Storm }
 
 pub data Bulletin { storm_count: Size, entries: List<Entry> }
 
-// `runs` has a list for each of the coast's usable stretches, with a run for each storm.
-pub fn Bulletin.new(coast: Coast, storms: [Storm], runs: [List<Run>]) -> Bulletin {
-  require runs.size == coast.stretches.size
+// What the storms do to one stretch. `problem` is about the first whose run stopped early.
+pub data Finding { tally: Tally, problem: Text? }
+
+pub fn Finding.of(storms: [Storm], runs: [Run]) -> Finding {
+  claim (result.tally.verdict() == :safe) == ranking.holds_in_every_storm(runs)
+
+  Finding { tally: Tally.of(runs), problem: first_problem(storms, runs) }
+}
+
+// There's a finding for each of the coast's usable stretches.
+pub fn Bulletin.new(coast: Coast, storm_count: Size, findings: [Finding]) -> Bulletin {
+  require findings.size == coast.stretches.size
 
   claim result.entries.size == coast.stretches.size + coast.unusable.size
   claim every entry in result.entries {
     if entry.tally.verdict() == :safe {
-      any i in 0..runs.size {
-        entry.name == coast.stretches[i].name and ranking.holds_in_every_storm(runs[i])
+      any i in 0..findings.size {
+        entry.name == coast.stretches[i].name and entry.tally == findings[i].tally
       }
     }
   }
@@ -25,8 +34,8 @@ pub fn Bulletin.new(coast: Coast, storms: [Storm], runs: [List<Run>]) -> Bulleti
     entries.push(Entry {
       name: stretch.name,
       position: coast.position(stretch.name),
-      tally: Tally.of(runs[i]),
-      problem: first_problem(storms, runs[i]),
+      tally: findings[i].tally,
+      problem: findings[i].problem,
     })
   }
 
@@ -34,13 +43,13 @@ pub fn Bulletin.new(coast: Coast, storms: [Storm], runs: [List<Run>]) -> Bulleti
     entries.push(Entry {
       name: unusable.name,
       position: coast.position(unusable.name),
-      tally: Tally.not_run(storms.size),
+      tally: Tally.not_run(storm_count),
       problem: unusable.reason,
     })
   }
 
   ranking.rank(edit entries)
-  Bulletin { storm_count: storms.size, entries }
+  Bulletin { storm_count, entries }
 }
 
 fn first_problem(storms: [Storm], runs: [Run]) -> Text? {

@@ -1,6 +1,7 @@
 // Runs every storm on every stretch. Only the hours whose water might reach a dune are marched.
 import parallel
-import ./climate
+import ./bulletin { Finding }
+import ./climate { Climate }
 import ./relay { Leg, Relay }
 import ./run { Run }
 import ./site { Site }
@@ -9,18 +10,27 @@ import ./stretch { Stretch }
 
 const runs_in_batch = 2000
 
-// Returns a list for each stretch, which has a run for each storm.
-pub fn run_all(stretches: [Stretch], storms: [Storm]) -> List<List<Run>> {
+// Cuts the coast into pieces that have enough runs to keep a march's lanes full.
+pub fn batches(stretches: [Stretch], storm_count: Size) -> List<[Stretch]> {
+  stretches.chunks(runs_in_batch.ceil_div(storm_count)).list()
+}
+
+pub fn assess_all(stretches: [Stretch], storms: [Storm]) -> List<Finding> {
   climates = climate.by_zone(stretches, storms)
-  batches = stretches.chunks(runs_in_batch.ceil_div(storms.size)).list()
   parallel
-    .map(batches, batch => {
-      run_sites(batch.map(stretch => Site.new(stretch, climates)), storms)
+    .map(batches(stretches, storms.size), batch => {
+      run_batch(batch, storms, climates).map(runs => Finding.of(storms, runs))
     })
     .flatten()
 }
 
-fn run_sites(sites: [Site], storms: [Storm]) -> List<List<Run>> {
+// Returns a list for each stretch, which has a run for each storm.
+pub fn run_batch(
+  stretches: [Stretch],
+  storms: [Storm],
+  climates: Map<Text, Climate>,
+) -> List<List<Run>> {
+  sites = stretches.map(stretch => Site.new(stretch, climates))
   var runs = sites.map(site => {
     storms.map(storm => Run.new(site.stretch, storm.first_hour, storm.end_hour))
   })

@@ -7,6 +7,10 @@ import ./stretch { Constants }
 import ./survey { Point }
 import ./waves { Sea, lanes }
 
+fn run_all(stretches: [Stretch], storms: [Storm]) -> List<List<Run>> {
+  run_batch(stretches, storms, climate.by_zone(stretches, storms))
+}
+
 fn any_stretch(edit rng: Rng) -> Stretch {
   toe_level = between(edit rng, 1.5, 4.0)
   var points = any_beach(edit rng, toe_level)

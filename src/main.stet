@@ -2,13 +2,16 @@
 //
 // Only this module reads files and prints.
 import cli
+import cores
 import io
 import system
 import ./bulletin { Bulletin }
 import ./coast { Coast }
 import ./ensemble
 import ./forecasts
-import ./run_log
+import ./climate
+import ./storm { Storm }
+import ./run_log { RunLog }
 import ./sheet { Unreadable }
 
 // Ranks stretches of beach by how many storms overtop their dunes.
@@ -51,15 +54,46 @@ fn run(options: Options) -> u8 {
   forecast = read_file(options.storms, text => forecasts.read(text))
   for warning in forecast.warnings { io.print_error("dunes: storms, {warning}") }
 
-  runs = ensemble.run_all(shore.stretches, forecast.storms)
-  report = Bulletin.new(shore, forecast.storms, runs)
-  io.with_stdout(add => {
-    if options.runs { run_log.write(shore, forecast.storms, runs, add) } else { add(report.text()) }
-  }) catch e {
-    fail Stop { exit_code: exit_output_lost, message: "the output is incomplete: {e}" }
+  is_complete = if options.runs {
+    print_runs(shore, forecast.storms)
+  } else {
+    print_bulletin(shore, forecast.storms)
   }
 
-  if report.is_complete() { 0 } else { exit_incomplete }
+  if is_complete { 0 } else { exit_incomplete }
+}
+
+fn print(bytes: [u8]) {
+  io.with_stdout(add => add(bytes)) catch e {
+    fail Stop { exit_code: exit_output_lost, message: "the output is incomplete: {e}" }
+  }
+}
+
+// This and `print_runs` return whether every storm was run to its end on every stretch.
+fn print_bulletin(shore: Coast, storms: [Storm]) -> Bool {
+  report = Bulletin.new(shore, storms.size, ensemble.assess_all(shore.stretches, storms))
+  print(report.text())
+  report.is_complete()
+}
+
+// Each batch is printed while the next ones are run, so only a few are in memory.
+fn print_runs(shore: Coast, storms: [Storm]) -> Bool {
+  climates = climate.by_zone(shore.stretches, storms)
+  log = RunLog.new(storms)
+  print(run_log.header)
+  all_finished = cores.fold(
+    ensemble.batches(shore.stretches, storms.size),
+    :in_order,
+    true,
+    batch => log.page(batch, ensemble.run_batch(batch, storms, climates)),
+    (edit is_complete, take page) => {
+      print(page.rows)
+      is_complete = is_complete and page.is_complete
+    },
+  )
+
+  for unusable in shore.unusable { print(log.unusable_rows(unusable)) }
+  all_finished and shore.unusable.is_empty()
 }
 
 fn main() -> u8 {

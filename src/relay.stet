@@ -10,7 +10,8 @@ import ./waves { Forcing, Sea, Tile, lanes }
 pub data Leg { site: Size, storm: Size, run: Run, first_hour: Hour, seas: [Sea], hours: [Brief] }
 
 pub fn Leg.new(sites: [Site], storms: [Storm], site: Size, storm: Size) -> Leg {
-  (place, event) = (sites[site], storms[storm])
+  place = sites[site]
+  event = storms[storm]
   Leg {
     site,
     storm,

@@ -1,45 +1,64 @@
 // Each storm's run on each stretch, as CSV, with the account of its sand.
 import csv
-import ./coast { Coast }
+import ./coast { Unusable }
 import ./run { Hour, Run }
-import ./sand
+import ./sand { Sand }
 import ./storm { Storm }
+import ./stretch { Stretch }
 
-const header: List<Text> = [
-  "stretch", "storm", "result", "overtopped_hour", "breached_hour", "crest_m",
-  "removed_m3", "deposited_m3", "lost_m3", "problem",
-]
+pub const header = "stretch,storm,result,overtopped_hour,breached_hour,crest_m,removed_m3,deposited_m3,lost_m3,problem\n"
 
-// Passes `add` the rows of one stretch at a time. `runs` is as for a bulletin.
-pub fn write<E>(coast: Coast, storms: [Storm], runs: [List<Run>], add: fn([u8]) fails E) {
-  var out = csv.Writer.for_programs(',', line_ending: :lf)
-  out.write_row(header)
-  for i, stretch in coast.stretches {
+const usual_row_size = 64
+
+pub type RunLog { storm_cells: List<Text> }
+
+pub fn RunLog.new(storms: [Storm]) -> RunLog {
+  RunLog { storm_cells: storms.map(storm => cell(storm.name)) }
+}
+
+// The rows of a few stretches, and whether all their runs got to the end.
+pub data Page { rows: List<u8>, is_complete: Bool }
+
+// `runs` has a list for each stretch, with a run for each storm.
+pub fn RunLog.page(self, stretches: [Stretch], runs: [List<Run>]) -> Page {
+  var rows = List<u8>(), is_complete = true
+  rows.reserve(stretches.size * @storm_cells.size * usual_row_size)
+  for i, stretch in stretches {
+    name = cell(stretch.name)
+    dune = stretch.dune
+    surveyed_crest = (dune.toe_level + dune.height).to_fixed(2)
     for j, run in runs[i] {
-      out.write_row([
-        stretch.name,
-        storms[j].name,
-        result_of(run),
-        hour_cell(run.overtopped_at),
-        hour_cell(run.breached_at),
-        (stretch.dune.toe_level + run.dune_height).to_fixed(2),
-        sand.cubic_meters(run.budget.removed).to_fixed(6),
-        sand.cubic_meters(run.budget.deposited).to_fixed(6),
-        sand.cubic_meters(run.budget.lost).to_fixed(6),
-        if run.is_complete() { "" } else { "hour {run.next_hour}: {run.why_incomplete()}" },
-      ])
-    }
+      add_cell(edit rows, name)
+      add_cell(edit rows, @storm_cells[j])
+      add_cell(edit rows, result_of(run))
+      add_hour(edit rows, run.overtopped_at)
+      add_hour(edit rows, run.breached_at)
+      if run.dune_height == dune.height {
+        add_cell(edit rows, surveyed_crest)
+      } else {
+        add_cell(edit rows, (dune.toe_level + run.dune_height).to_fixed(2))
+      }
 
-    add(out.take_text())
+      add_cubic_meters(edit rows, run.budget.removed)
+      add_cubic_meters(edit rows, run.budget.deposited)
+      add_cubic_meters(edit rows, run.budget.lost)
+      if not run.is_complete() {
+        rows.extend(cell("hour {run.next_hour}: {run.why_incomplete()}"))
+        is_complete = false
+      }
+
+      rows.push('\n')
+    }
   }
 
-  for unusable in coast.unusable {
-    for storm in storms {
-      out.write_row([unusable.name, storm.name, "unknown", "", "", "", "", "", "", unusable.reason])
-    }
+  Page { rows, is_complete }
+}
 
-    add(out.take_text())
-  }
+pub fn RunLog.unusable_rows(self, unusable: Unusable) -> Text {
+  (name, reason) = (cell(unusable.name), cell(unusable.reason))
+  var rows = ""
+  for storm in @storm_cells { rows.add("{name},{storm},unknown,,,,,,,{reason}\n") }
+  rows
 }
 
 fn result_of(run: Run) -> Str {
@@ -52,4 +71,29 @@ fn result_of(run: Run) -> Str {
   }
 }
 
-fn hour_cell(hour: Hour?) -> Text { hour.map(each => "{each}") else "" }
+// Puts text in quotes, if it needs them.
+fn cell(text: Str) -> Text {
+  var row = ""
+  csv.add_exact_row(edit row, [text], ',', line_ending: :lf)
+  row.truncate(row.size - 1)
+  row
+}
+
+inline fn add_cell(edit rows: List<u8>, text: Str) {
+  rows.extend(text)
+  rows.push(',')
+}
+
+inline fn add_hour(edit rows: List<u8>, hour: Hour?) {
+  if hour is some(number) { rows.extend_number(number, 10) }
+  rows.push(',')
+}
+
+// The decimals are written after a 1, to keep their zeros, and the point then takes its place.
+inline fn add_cubic_meters(edit rows: List<u8>, amount: Sand) {
+  rows.extend_number(amount / 1_000_000, 10)
+  point = rows.size
+  rows.extend_number(1_000_000 + amount % 1_000_000, 10)
+  rows[point] = '.'
+  rows.push(',')
+}

@@ -3,10 +3,10 @@
 set -eu
 sample=$(dirname "$0")/../sample
 
-# Runs the program on the sample's storms, with the given profiles, and checks its exit code.
+# Runs the program on the sample's storms, with the given profiles and option, and checks its exit code.
 expect_exit() {
   code=0
-  "$PROGRAM" "$2" "$sample/erosion.csv" "$sample/storms.csv" 2> err || code=$?
+  "$PROGRAM" "$2" "$sample/erosion.csv" "$sample/storms.csv" ${3:-} 2> err || code=$?
   if [ "$code" != "$1" ]; then
     echo "expected exit code $1, but got $code: $(cat err)" >&2
     exit 1
@@ -25,3 +25,4 @@ expect_exit 2 missing.csv
 grep -q 'no such file or folder' err
 
 if [ -w /dev/full ]; then expect_exit 3 mended.csv > /dev/full; fi
+if [ -w /dev/full ]; then expect_exit 3 mended.csv --runs > /dev/full; fi
