@@ -10,10 +10,18 @@ pub data Bulletin { storm_count: Size, entries: List<Entry> }
 // What the storms do to one stretch. `problem` is about the first whose run stopped early.
 pub data Finding { tally: Tally, problem: Text? }
 
-pub fn Finding.of(storms: [Storm], runs: [Run]) -> Finding {
-  claim (result.tally.verdict() == :safe) == ranking.holds_in_every_storm(runs)
+// `played` has the storm of each run. The dune is known to hold in the other storms.
+pub fn Finding.of(storms: [Storm], played: [Size], runs: [Run]) -> Finding {
+  require runs.size == played.size and runs.size <= storms.size
 
-  Finding { tally: Tally.of(runs), problem: first_problem(storms, runs) }
+  claim (result.tally.verdict() == :safe)
+    == ranking.holds_in_every_storm(runs, storms.size - runs.size)
+  claim result.tally.overtopped + result.tally.held + result.tally.unknown == storms.size
+
+  Finding {
+    tally: Tally.of(runs, storms.size - runs.size),
+    problem: first_problem(storms, played, runs),
+  }
 }
 
 // There's a finding for each of the coast's usable stretches.
@@ -52,9 +60,10 @@ pub fn Bulletin.new(coast: Coast, storm_count: Size, findings: [Finding]) -> Bul
   Bulletin { storm_count, entries }
 }
 
-fn first_problem(storms: [Storm], runs: [Run]) -> Text? {
-  i = try runs.find_where(run => not run.is_complete())
-  "storm {storms[i].name}, hour {runs[i].next_hour}: {runs[i].why_incomplete()}"
+fn first_problem(storms: [Storm], played: [Size], runs: [Run]) -> Text? {
+  stopped = List.filled_by(runs.size, i => i).filter(i => not runs[i].is_complete())
+  first = try stopped.min_by(i => played[i])
+  "storm {storms[played[first]].name}, hour {runs[first].next_hour}: {runs[first].why_incomplete()}"
 }
 
 // Whether every storm was run to its end on every stretch.

@@ -1,6 +1,4 @@
 // Runs every storm on every stretch. Only the hours whose water might reach a dune are marched.
-import parallel
-import ./bulletin { Finding }
 import ./climate { Climate }
 import ./relay { Leg, Relay }
 import ./run { Run }
@@ -13,15 +11,6 @@ const runs_in_batch = 2000
 // Cuts the coast into pieces that have enough runs to keep a march's lanes full.
 pub fn batches(stretches: [Stretch], storm_count: Size) -> List<[Stretch]> {
   stretches.chunks(runs_in_batch.ceil_div(storm_count)).list()
-}
-
-pub fn assess_all(stretches: [Stretch], storms: [Storm]) -> List<Finding> {
-  climates = climate.by_zone(stretches, storms)
-  parallel
-    .map(batches(stretches, storms.size), batch => {
-      run_batch(batch, storms, climates).map(runs => Finding.of(storms, runs))
-    })
-    .flatten()
 }
 
 // Returns a list for each stretch, which has a run for each storm.
@@ -59,11 +48,7 @@ pub fn run_batch(
 // Moves to the next hour that needs a march, or else puts the run among the results.
 fn goes_on(sites: [Site], edit leg: Leg, edit runs: List<List<Run>>) -> Bool {
   site = sites[leg.site]
-  site.pass_quiet_hours(
-    edit leg.run,
-    leg.hours_left(),
-    min(site.stretch.dune.toe_level, site.climate.least_peak),
-  )
+  site.pass_quiet_hours(edit leg.run, leg.hours_left(), site.stretch.dune.toe_level)
   if leg.hours_left().is_empty() { runs[leg.site][leg.storm] = leg.run }
   not leg.hours_left().is_empty()
 }

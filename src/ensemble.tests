@@ -2,29 +2,13 @@ import random { Rng }
 import ./beach
 import ./plain
 import ./sand
-import ./samples { any_beach, between, line, plane_stretch }
+import ./samples { any_stretch, between, line, plane_stretch, surge }
 import ./stretch { Constants }
 import ./survey { Point }
 import ./waves { Sea, lanes }
 
 fn run_all(stretches: [Stretch], storms: [Storm]) -> List<List<Run>> {
   run_batch(stretches, storms, climate.by_zone(stretches, storms))
-}
-
-fn any_stretch(edit rng: Rng) -> Stretch {
-  toe_level = between(edit rng, 1.5, 4.0)
-  var points = any_beach(edit rng, toe_level)
-  toe = points[points.size - 1].distance
-  crest = toe_level + between(edit rng, 0.5, 6.0)
-  points.extend(line([(toe + 8.0, crest), (toe + between(edit rng, 12.0, 60.0), 1.0)]))
-  constants = Constants {
-    zone: if rng.below(2) == 0 { "north" } else { "south" },
-    toe_level,
-    coefficient: between(edit rng, 0.0, 0.01),
-    loss_share: rng.below(10_001),
-  }
-
-  Stretch.new("any", points, constants) catch _ { panic("the sample has a dune") }
 }
 
 // The south's forecast is sometimes an hour short.
@@ -65,7 +49,7 @@ test "a run is the same alone as among other stretches and storms" (seed: u32) {
 test "each run is the plain model's" (seed: u32) {
   var rng = random.new(seed)
   stretches = List.filled_by(3, _ => any_stretch(edit rng))
-  storms = List.filled_by(3, _ => any_storm(edit rng, 6))
+  storms = List.filled_by(3, _ => any_storm(edit rng, 6)) + [surge(edit rng, "surge", 1.0)]
   for i, runs in run_all(stretches, storms) {
     for j, storm in storms {
       expect is_same(stretches[i], runs[j], plain.play(stretches[i], storm))

@@ -9,6 +9,7 @@ import ./bulletin { Bulletin }
 import ./coast { Coast }
 import ./ensemble
 import ./forecasts
+import ./inquiry
 import ./climate
 import ./storm { Storm }
 import ./run_log { RunLog }
@@ -71,7 +72,7 @@ fn print(bytes: [u8]) {
 
 // This and `print_runs` return whether every storm was run to its end on every stretch.
 fn print_bulletin(shore: Coast, storms: [Storm]) -> Bool {
-  report = Bulletin.new(shore, storms.size, ensemble.assess_all(shore.stretches, storms))
+  report = Bulletin.new(shore, storms.size, inquiry.find_all(shore.stretches, storms))
   print(report.text())
   report.is_complete()
 }

@@ -20,16 +20,17 @@ spec fn held_to_the_end(run: Run) -> Bool {
     and run.next_hour == run.end_hour
 }
 
-pub spec fn holds_in_every_storm(runs: [Run]) -> Bool {
-  runs.size > 0 and every run in runs { held_to_the_end(run) }
+pub spec fn holds_in_every_storm(runs: [Run], spared: Int) -> Bool {
+  runs.size + spared > 0 and every run in runs { held_to_the_end(run) }
 }
 
-// Takes one stretch's run of each storm.
-pub fn Tally.of(runs: [Run]) -> Tally {
+// Takes one stretch's runs. `spared` counts the other storms, in which its dune is known to hold,
+// and with no less clearance than in those runs.
+pub fn Tally.of(runs: [Run], spared: Size = 0) -> Tally {
   claim result.overtopped == runs.count(run => run.overtopped_at is not none)
   claim result.breached == runs.count(run => run.breached_at is not none)
-  claim result.held == runs.count(run => held_to_the_end(run))
-  claim result.overtopped + result.held + result.unknown == runs.size
+  claim result.held == spared + runs.count(run => held_to_the_end(run))
+  claim result.overtopped + result.held + result.unknown == runs.size + spared
   claim every run in runs {
     if run.overtopped_at is some(hour) { result.earliest is some(earliest) and earliest <= hour }
   }
@@ -38,14 +39,14 @@ pub fn Tally.of(runs: [Run]) -> Tally {
     any run in runs { run.overtopped_at == hour }
   }
 
-  claim (result.verdict() == :safe) == holds_in_every_storm(runs)
+  claim (result.verdict() == :safe) == holds_in_every_storm(runs, spared)
 
   overtopped = runs.count(run => run.overtopped_at is not none)
   held = runs.count(run => run.overtopped_at is none and run.is_complete())
   Tally {
     overtopped,
     breached: runs.count(run => run.breached_at is not none),
-    held,
+    held: held + spared,
     unknown: runs.count(run => run.overtopped_at is none and not run.is_complete()),
     earliest: runs.filter_map(run => run.overtopped_at).min(),
     clearance_mm: if held == runs.size { least_clearance_mm(runs) } else { none },

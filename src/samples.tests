@@ -46,3 +46,39 @@ pub fn storm_of(seas: [Sea]) -> Storm {
     seas_by_zone: Map.of_pairs([("", seas)]),
   }
 }
+
+pub fn any_stretch(edit rng: Rng) -> Stretch {
+  toe_level = between(edit rng, 1.5, 4.0)
+  var points = any_beach(edit rng, toe_level)
+  toe = points[points.size - 1].distance
+  crest = toe_level + between(edit rng, 0.5, 6.0)
+  points.extend(line([(toe + 8.0, crest), (toe + between(edit rng, 12.0, 60.0), 1.0)]))
+  constants = Constants {
+    zone: if rng.below(2) == 0 { "north" } else { "south" },
+    toe_level,
+    coefficient: between(edit rng, 0.0, 0.01),
+    loss_share: rng.below(10_001),
+  }
+
+  Stretch.new("any", points, constants) catch _ { panic("the sample has a dune") }
+}
+
+// Ten hours that rise to a peak and fall again. A storm of severity 1 breaches many dunes. Now and
+// then a zone's forecast is an hour short.
+pub fn surge(edit rng: Rng, name: Str, worst_severity: F64) -> Storm {
+  severity = worst_severity * between(edit rng, 0.6, 1.0)
+  var seas_by_zone = Map<Text, List<Sea>>()
+  for zone in ["north", "south"] {
+    seas_by_zone[zone] = List.filled_by(if rng.chance(0.02) { 9 } else { 10 }, hour => {
+      strength = severity / (1.0 + F64((hour - 4) * (hour - 4)) / 4.0)
+      Sea {
+        level: 3.0 * strength + between(edit rng, -0.3, 0.3),
+        height: 7.0 * strength + between(edit rng, 0.0, 1.0),
+        period: 5.0 * strength + between(edit rng, 6.0, 9.0),
+      }
+    })
+  }
+
+  first_hour = rng.below(5)
+  Storm { name, first_hour, end_hour: first_hour + 10, seas_by_zone }
+}

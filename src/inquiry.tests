@@ -1,0 +1,52 @@
+import random
+import ./plain
+import ./samples { any_stretch, between, plane_stretch, storm_of, surge }
+import ./waves { Sea }
+
+fn expect_plain_findings(stretches: [Stretch], storms: [Storm]) {
+  numbers = List.filled_by(storms.size, i => Size(i))
+  expect find_all(stretches, storms) == stretches.map(stretch => {
+    Finding.of(storms, numbers, storms.map(storm => plain.play(stretch, storm)))
+  })
+}
+
+test "the findings are those of playing every hour of every storm" (seed: u32) {
+  var rng = random.new(seed)
+  worst = between(edit rng, 0.0, 1.2)
+  expect_plain_findings(
+    List.filled_by(4, _ => any_stretch(edit rng)),
+    List.filled_by(6, i => surge(edit rng, "{i}", worst)),
+  )
+}
+
+test "so they are with more stretches than a batch, and more runs than lanes" {
+  var rng = random.new(1)
+  worst = each(0.2, 1.2)
+  expect_plain_findings(
+    List.filled_by(40, _ => any_stretch(edit rng)),
+    List.filled_by(30, i => surge(edit rng, "{i}", worst)),
+  )
+}
+
+const flood = Sea { level: 7.0, height: 1.0, period: 8.0 }
+const calm = Sea { ..flood, level: 0.0 }
+const ebb = Sea { ..flood, level: -11.0 }
+
+test "a march that would fail is found, even in a calm or after a breach" {
+  [found] = find_all(
+    [plane_stretch(6.0)],
+    [storm_of([calm]), storm_of([each(calm, flood), calm, ebb, calm])],
+  ) else panic("there's one stretch")
+  expect found.tally.verdict() != :safe
+  expect found.problem
+    == "storm sample, hour 2: the water is too low to cover the start of the survey"
+}
+
+test "a long, low storm breaches a dune that the highest water doesn't" {
+  storms = [
+    storm_of([Sea { ..calm, level: 3.6 }]),
+    storm_of(List.filled(200, Sea { ..calm, level: 3.2 })),
+  ]
+  expect find_all([plane_stretch(6.0)], storms)[0].tally.breached == 1
+  expect_plain_findings([plane_stretch(6.0)], storms)
+}
