@@ -56,7 +56,7 @@ pub fn Climate.new(storms: [Storm], zone: Str) -> Climate {
   var hours = List<List<Brief>>(), peaks = List<F64>()
   for storm in storms {
     var peak = -F64.infinity()
-    hours.push(storm.seas(zone).map(sea => {
+    hours.push(storm.seas(zone).list().map(sea => {
       edit number = kind_at[grid_cell(sea)]
       if number == no_kind {
         number = u16(kinds.size)

@@ -1,12 +1,27 @@
 // Reads the surveyed profiles and the erosion constants, and joins them by the stretch's name.
+import ./column { Column }
 import ./sand { Share }
 import ./sheet { BadNumber, Sheet }
 import ./stretch { Constants, Stretch }
 import ./survey { Point }
 
 // What a file says of one stretch. One bad row spoils all of it.
-pub type Survey = points(List<Point>) | spoiled(Text)
+pub type Survey = points(Points) | spoiled(Text)
 pub type Erosion = constants(Constants) | spoiled(Text)
+
+pub type Points { distances: Column = :long([]), elevations: Column = column.empty }
+
+inline fn Points.push(edit self, point: Point) {
+  @distances.push(point.distance)
+  @elevations.push(point.elevation)
+}
+
+fn Points.list(self) -> List<Point> {
+  List.filled_by(@distances.size(), i => Point {
+    distance: @distances.at(i),
+    elevation: @elevations.at(i),
+  })
+}
 
 pub data Unusable { name: Text, reason: Text }
 
@@ -20,7 +35,7 @@ pub fn read_profiles(text: Str) -> Map<Text, Survey> {
   var rows = Sheet.new(text, ["stretch", "distance_m", "elevation_m"])
   var surveys = Map<Text, Survey>()
   while rows.next() {
-    edit found = surveys.get_or_insert(rows.name("stretch"), :points([]))
+    edit found = surveys.get_or_insert(rows.name("stretch"), :points(Points {}))
     if found is :spoiled(_) { continue }
     point = read_point(rows) catch BadNumber(bad) {
       found = :spoiled("profiles, {bad.message}")
@@ -94,7 +109,7 @@ fn join(name: Str, surveys: Map<Text, Survey>, erosions: Map<Text, Erosion>) -> 
     :spoiled(reason) => fail Unusable { name, reason }
     :points(points) => match erosion {
       :spoiled(reason) => fail Unusable { name, reason }
-      :constants(constants) => Stretch.new(name, points, constants) catch flaw {
+      :constants(constants) => Stretch.new(name, points.list(), constants) catch flaw {
         fail Unusable { name, reason: flaw.message }
       }
     }

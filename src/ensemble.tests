@@ -2,7 +2,8 @@ import random { Rng }
 import ./beach
 import ./plain
 import ./sand
-import ./samples { any_stretch, between, line, plane_stretch, surge }
+import ./samples { any_stretch, between, line, plane_stretch, seas_of, surge }
+import ./storm { Seas }
 import ./stretch { Constants }
 import ./survey { Point }
 import ./waves { Sea, lanes }
@@ -13,13 +14,13 @@ fn run_all(stretches: [Stretch], storms: [Storm]) -> List<List<Run>> {
 
 // The south's forecast is sometimes an hour short.
 fn any_storm(edit rng: Rng, hours: Size) -> Storm {
-  var seas_by_zone = Map<Text, List<Sea>>()
+  var seas_by_zone = Map<Text, Seas>()
   for (zone, size) in [("north", hours), ("south", hours - rng.below(2))] {
-    seas_by_zone[zone] = List.filled_by(size, _ => Sea {
+    seas_by_zone[zone] = seas_of(List.filled_by(size, _ => Sea {
       level: between(edit rng, -3.5, 4.0),
       height: between(edit rng, 0.0, 8.0),
       period: between(edit rng, 5.0, 16.0),
-    })
+    }))
   }
 
   Storm { name: "any", first_hour: 5, end_hour: 5 + hours, seas_by_zone }
@@ -80,7 +81,7 @@ fn steady_storm(hours: Size, sea: Sea) -> Storm {
     name: "steady",
     first_hour: 0,
     end_hour: hours,
-    seas_by_zone: Map.of_pairs([("", List.filled(hours, sea))]),
+    seas_by_zone: Map.of_pairs([("", seas_of(List.filled(hours, sea)))]),
   }
 }
 

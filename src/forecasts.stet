@@ -1,7 +1,7 @@
 // Reads the set of possible storms, which has a row for each storm, zone and hour, in any order.
 import ./run { Hour }
 import ./sheet { Sheet, Unreadable }
-import ./storm { Storm }
+import ./storm { Seas, Storm }
 import ./waves { Sea }
 
 // There's a warning for each row that left a gap in a forecast.
@@ -61,10 +61,10 @@ fn read_sea(rows: Sheet) -> Sea {
 }
 
 fn Draft.finish(self, name: Str) -> Storm {
-  var seas_by_zone = Map<Text, List<Sea>>()
+  var seas_by_zone = Map<Text, Seas>()
   for zone, hours in @zones {
-    var seas = List<Sea>()
-    while hours.get(@first_hour + seas.size) is some(some(sea)) { seas.push(sea) }
+    var seas = storm.no_seas
+    while hours.get(@first_hour + seas.size()) is some(some(sea)) { seas.extend([sea]) }
     seas_by_zone[zone] = seas
   }
 

@@ -1,6 +1,6 @@
 const header = "storm,zone,hour,level_m,height_m,period_s\n"
 
-fn levels(storm: Storm, zone: Str) -> List<F64> { storm.seas(zone).map(sea => sea.level) }
+fn levels(storm: Storm, zone: Str) -> List<F64> { storm.seas(zone).list().map(sea => sea.level) }
 
 test "rows are gathered by storm and zone, and put in order of hour" {
   forecasts =
@@ -14,7 +14,7 @@ test "rows are gathered by storm and zone, and put in order of hour" {
 
 test "a file with no zones has one forecast, for the stretches that have none" {
   storm = read("storm,hour,level_m,height_m,period_s\na,0,1.5,4,10\n").storms[0]
-  expect storm.seas("") == [Sea { level: 1.5, height: 4.0, period: 10.0 }]
+  expect storm.seas("").list() == [Sea { level: 1.5, height: 4.0, period: 10.0 }]
 }
 
 test "a forecast stops at an hour that's missing, impossible or repeated, and the storm doesn't" {
@@ -32,7 +32,7 @@ test "a forecast stops at an hour that's missing, impossible or repeated, and th
 
 test "a zone that starts late has no usable hours" {
   storm = read(header + "a,n,0,1,4,10\na,n,1,1,4,10\na,s,1,1,4,10\n").storms[0]
-  expect storm.seas("s").is_empty()
+  expect storm.seas("s").list().is_empty()
 }
 
 test "a row that can't be placed in time makes the file unreadable" {

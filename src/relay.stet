@@ -3,11 +3,18 @@
 import ./climate { Brief }
 import ./run { Hour, Run }
 import ./site { Site }
-import ./storm { Storm }
+import ./storm { Seas, Storm }
 import ./waves { Forcing, Sea, Tile, lanes }
 
 // A run that's under way.
-pub data Leg { site: Size, storm: Size, run: Run, first_hour: Hour, seas: [Sea], hours: [Brief] }
+pub data Leg {
+  site: Size,
+  storm: Size,
+  run: Run,
+  first_hour: Hour,
+  seas: read Seas,
+  hours: [Brief],
+}
 
 pub fn Leg.new(sites: [Site], storms: [Storm], site: Size, storm: Size) -> Leg {
   place = sites[site]
@@ -62,18 +69,17 @@ pub fn Relay.add(edit self, leg: Leg) {
 
 // Plays an hour of each leg. `goes_on` is then given its lane, and says if it needs another march.
 pub fn Relay.play_hour(edit self, goes_on: fn(Size, edit Leg) -> Bool) {
-  var forcing = Forcing.new()
+  var forcing = Forcing.new(), seas = [Sea { level: 0.0, height: 0.0, period: 0.0 }; lanes]
   for lane, leg in @legs {
-    if @is_busy[lane] {
-      forcing.set(lane, leg.seas[leg.hours_played()], leg.run.budget.beach_fill())
-    }
+    if not @is_busy[lane] { continue }
+    seas[lane] = leg.seas.at(leg.hours_played())
+    forcing.set(lane, seas[lane], leg.run.budget.beach_fill())
   }
 
   shore = @tile.march(forcing)
   for lane, edit leg in @legs {
     if not @is_busy[lane] { continue }
-    sea = leg.seas[leg.hours_played()]
-    leg.run.advance(@sites[leg.site].stretch, sea, shore.arrival(lane))
+    leg.run.advance(@sites[leg.site].stretch, seas[lane], shore.arrival(lane))
     if not goes_on(lane, edit leg) {
       @is_busy[lane] = false
       @idle.push(lane)

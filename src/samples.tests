@@ -1,6 +1,6 @@
 // Beaches that several modules' tests use.
 import random { Rng }
-import ./storm { Storm }
+import ./storm { Seas, Storm }
 import ./waves { Sea }
 import ./stretch { Constants, Stretch }
 import ./survey { Point }
@@ -37,13 +37,19 @@ pub fn plane_stretch(crest: F64, coefficient: F64 = 0.001) -> Stretch {
   }
 }
 
+pub fn seas_of(hours: [Sea]) -> Seas {
+  var seas = storm.no_seas
+  seas.extend(hours)
+  seas
+}
+
 // A storm from hour 0, for stretches with no zone.
 pub fn storm_of(seas: [Sea]) -> Storm {
   Storm {
     name: "sample",
     first_hour: 0,
     end_hour: seas.size,
-    seas_by_zone: Map.of_pairs([("", seas)]),
+    seas_by_zone: Map.of_pairs([("", seas_of(seas))]),
   }
 }
 
@@ -67,16 +73,16 @@ pub fn any_stretch(edit rng: Rng) -> Stretch {
 // then a zone's forecast is an hour short.
 pub fn surge(edit rng: Rng, name: Str, worst_severity: F64) -> Storm {
   severity = worst_severity * between(edit rng, 0.6, 1.0)
-  var seas_by_zone = Map<Text, List<Sea>>()
+  var seas_by_zone = Map<Text, Seas>()
   for zone in ["north", "south"] {
-    seas_by_zone[zone] = List.filled_by(if rng.chance(0.02) { 9 } else { 10 }, hour => {
+    seas_by_zone[zone] = seas_of(List.filled_by(if rng.chance(0.02) { 9 } else { 10 }, hour => {
       strength = severity / (1.0 + F64((hour - 4) * (hour - 4)) / 4.0)
       Sea {
         level: 3.0 * strength + between(edit rng, -0.3, 0.3),
         height: 7.0 * strength + between(edit rng, 0.0, 1.0),
         period: 5.0 * strength + between(edit rng, 6.0, 9.0),
       }
-    })
+    }))
   }
 
   first_hour = rng.below(5)
