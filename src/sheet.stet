@@ -20,9 +20,10 @@ pub data Unreadable { message: Text }
 // A number that's missing or impossible. It spoils only the stretch or the storm in its row.
 pub data BadNumber { message: Text }
 
-pub type Sheet { reader: csv.Reader }
+pub type Sheet { reader: csv.Reader, lines_before: Int }
 
-pub fn Sheet.new(text: Str, columns: [Str]) -> Sheet {
+// `first_line` is the line of the file that the text starts on.
+pub fn Sheet.new(text: Str, columns: [Str], first_line: Int = 1) -> Sheet {
   var reader = csv.named_reader(text, ',') catch e { fail Unreadable { message: "{e}" } }
   reader.rename_columns(name => name.trim()) catch e { fail Unreadable { message: "{e}" } }
   for column in columns {
@@ -31,12 +32,18 @@ pub fn Sheet.new(text: Str, columns: [Str]) -> Sheet {
     }
   }
 
-  Sheet { reader }
+  Sheet { reader, lines_before: first_line - 1 }
 }
+
+pub fn Sheet.columns(self) -> [Text] { @reader.names }
+
+pub fn Sheet.line(self) -> Int { @lines_before + @reader.line }
 
 // Moves to the next row, and returns false if there's none.
 pub fn Sheet.next(edit self) -> Bool {
-  @reader.next() catch e { fail Unreadable { message: "{e}" } }
+  @reader.next() catch e {
+    fail Unreadable { message: "{csv.ParseError { ..e, line: @lines_before + e.line }}" }
+  }
 }
 
 // A column that the file doesn't have is blank.
@@ -52,16 +59,24 @@ pub fn Sheet.name(self, column: Str) -> Str {
 }
 
 pub fn Sheet.number(self, quantity: Quantity) -> F64 {
-  claim if succeeds { quantity.low <= result <= quantity.high }
-
-  if @cell(quantity.name).to_float() is some(number) and quantity.low <= number <= quantity.high {
-    return number
-  }
-
-  fail BadNumber {
-    message: @describe("{quantity.name} isn't a number from {quantity.low} to {quantity.high}"),
-  }
+  quantity.check(parse_number(@cell(quantity.name)), @line())
 }
 
 // Says where in the file a problem is.
-pub fn Sheet.describe(self, problem: Str) -> Text { "line {@reader.line}: {problem}" }
+pub fn Sheet.describe(self, problem: Str) -> Text { at_line(@line(), problem) }
+
+pub fn at_line(line: Int, problem: Str) -> Text { "line {line}: {problem}" }
+
+// Gives NaN, which is in no range, for a cell that isn't a number.
+pub fn parse_number(cell: [u8]) -> F64 { cell.trim().to_float() else F64.nan() }
+
+pub inline fn Quantity.check(self, number: F64, line: Int) -> F64 {
+  claim if succeeds { @low <= result <= @high }
+
+  if @low <= number <= @high { return number }
+  fail @out_of_range(line)
+}
+
+fn Quantity.out_of_range(self, line: Int) -> BadNumber {
+  BadNumber { message: at_line(line, "{@name} isn't a number from {@low} to {@high}") }
+}
