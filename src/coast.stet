@@ -1,7 +1,8 @@
 // Reads the surveyed profiles and the erosion constants, and joins them by the stretch's name.
 import ./column { Column }
+import ./rows { Group, Layout, Row }
 import ./sand { Share }
-import ./sheet { BadNumber, Sheet }
+import ./sheet { Quantity, Sheet }
 import ./stretch { Constants, Stretch }
 import ./survey { Point }
 
@@ -11,9 +12,13 @@ pub type Erosion = constants(Constants) | spoiled(Text)
 
 pub type Points { distances: Column = :long([]), elevations: Column = column.empty }
 
-inline fn Points.push(edit self, point: Point) {
-  @distances.push(point.distance)
-  @elevations.push(point.elevation)
+fn Points.extend(edit self, rows: [Row]) {
+  @distances.reserve(rows.size)
+  @elevations.reserve(rows.size)
+  for row in rows {
+    @distances.push(Quantity.distance_m.check(row.numbers[0], row.line))
+    @elevations.push(Quantity.elevation_m.check(row.numbers[1], row.line))
+  }
 }
 
 fn Points.list(self) -> List<Point> {
@@ -31,25 +36,20 @@ pub data Coast {
   positions: Map<Text, Size>,  // of both kinds, in the order that the files first name them
 }
 
-pub fn read_profiles(text: Str) -> Map<Text, Survey> {
-  var rows = Sheet.new(text, ["stretch", "distance_m", "elevation_m"])
-  var surveys = Map<Text, Survey>()
-  while rows.next() {
-    edit found = surveys.get_or_insert(rows.name("stretch"), :points(Points {}))
-    if found is :spoiled(_) { continue }
-    point = read_point(rows) catch BadNumber(bad) {
-      found = :spoiled("profiles, {bad.message}")
-      continue
-    }
-
-    if edit found is :points(points) { points.push(point) }
-  }
-
-  surveys
+pub const profiles_layout = Layout {
+  name: "stretch",
+  quantities: [:distance_m, :elevation_m],
+  is_hourly: false,
 }
 
-fn read_point(rows: Sheet) -> Point {
-  Point { distance: rows.number(:distance_m), elevation: rows.number(:elevation_m) }
+// Takes the next piece of the profiles file.
+pub fn add_profiles(edit surveys: Map<Text, Survey>, groups: [Group]) {
+  for group in groups {
+    edit found = surveys.get_or_insert(group.name, :points(Points {}))
+    if edit found is :points(points) {
+      points.extend(group.rows) catch bad { found = :spoiled("profiles, {bad.message}") }
+    }
+  }
 }
 
 pub fn read_erosion(text: Str) -> Map<Text, Erosion> {

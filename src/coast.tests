@@ -3,6 +3,12 @@ const erosion_header = "stretch,toe_m,coefficient,loss_share\n"
 const good_profile = "a,0,-5\na,100,0\na,150,5\na,170,1\n"
 const good_erosion = "a,3,0.001,0.25\n"
 
+fn read_profiles(text: Str) -> Map<Text, Survey> {
+  var surveys = Map<Text, Survey>()
+  add_profiles(edit surveys, rows.read_any(profiles_layout, text, 1))
+  surveys
+}
+
 fn read(profiles: Str, erosion: Str) -> Coast {
   Coast.new(read_profiles(profiles_header + profiles), read_erosion(erosion_header + erosion))
 }

@@ -1,72 +1,105 @@
 // Reads the set of possible storms, which has a row for each storm, zone and hour, in any order.
+import ./rows { Group, Layout, Row }
 import ./run { Hour }
-import ./sheet { Sheet, Unreadable }
+import ./sheet { Quantity, Unreadable }
 import ./storm { Seas, Storm }
 import ./waves { Sea }
+
+pub const layout = Layout {
+  name: "storm",
+  quantities: [:level_m, :height_m, :period_s],
+  is_hourly: true,
+}
 
 // There's a warning for each row that left a gap in a forecast.
 pub data Forecasts { storms: List<Storm>, warnings: List<Text> }
 
-// A storm while it's being read. An hour whose row can't be used has no sea.
-type Draft { first_hour: Hour, end_hour: Hour, zones: Map<Text, Map<Int, Sea?>> }
+// The file, as far as it's been read. Each warning has its line.
+pub type Drafts { storms: Map<Text, Draft> = Map(), warnings: List<(Int, Text)> = [] }
 
-pub fn read(text: Str) -> Forecasts {
-  claim if succeeds { result.storms.size > 0 }
+type Draft { first_hour: Hour, last_hour: Hour, zones: Map<Text, Series> }
 
-  var rows = Sheet.new(text, ["storm", "hour", "level_m", "height_m", "period_s"])
-  var drafts = Map<Text, Draft>(), warnings = List<Text>()
-  while rows.next() {
-    (hour, next_hour) = read_hour(rows) else fail Unreadable {
-      message: rows.describe("hour isn't a whole number from 0 to 999999999"),
-    }
+// One zone's rows. `seas` has the hours that came in order from `start`, and `strays` has the
+// others. An hour whose row can't be used is a stray with no sea, even if it's in `seas` too.
+type Series { start: Hour, seas: Seas = storm.no_seas, strays: Map<Int, Sea?> = Map() }
 
-    edit draft = drafts.get_or_insert_by(rows.name("storm"), () => {
-      Draft { first_hour: hour, end_hour: next_hour, zones: Map() }
+pub fn Drafts.new() -> Drafts { Drafts {} }
+
+// Takes the next piece of the file.
+pub fn Drafts.add(edit self, groups: [Group]) {
+  for group in groups {
+    start = group.rows[0].hour
+    edit draft = @storms.get_or_insert_by(group.name, () => {
+      Draft { first_hour: start, last_hour: start, zones: Map() }
     })
 
-    draft.first_hour = min(draft.first_hour, hour)
-    draft.end_hour = max(draft.end_hour, next_hour)
+    for row in group.rows {
+      draft.first_hour = min(draft.first_hour, row.hour)
+      draft.last_hour = max(draft.last_hour, row.hour)
+    }
 
-    edit hours = draft.zones.get_or_insert_by(rows.cell("zone"), () => Map())
-    if hours.has(hour) {
-      warnings.push(rows.describe("hour {hour} is listed again"))
-      hours[hour] = none
+    edit series = draft.zones.get_or_insert_by(group.zone, () => Series { start })
+    series.extend(group.rows, edit @warnings)
+  }
+}
+
+fn Series.extend(edit self, rows: [Row], edit warnings: List<(Int, Text)>) {
+  @seas.reserve(rows.size)
+  var end = @start + @seas.size()
+  for row in rows {
+    if @start <= row.hour < end or (@strays.size > 0 and @strays.has(row.hour)) {
+      warnings.push((row.line, sheet.at_line(row.line, "hour {row.hour} is listed again")))
+      @strays[row.hour] = none
       continue
     }
 
-    hours[hour] = some(read_sea(rows)) catch bad {
-      warnings.push(bad.message)
-      none
+    sea = read_sea(row) catch bad {
+      warnings.push((row.line, bad.message))
+      @strays[row.hour] = none
+      continue
+    }
+
+    if row.hour == end {
+      @seas.push(sea)
+      end += 1
+    } else {
+      @strays[row.hour] = sea
     }
   }
+}
+
+inline fn read_sea(row: Row) -> Sea {
+  Sea {
+    level: Quantity.level_m.check(row.numbers[0], row.line),
+    height: Quantity.height_m.check(row.numbers[1], row.line),
+    period: Quantity.period_s.check(row.numbers[2], row.line),
+  }
+}
+
+pub fn Drafts.finish(self) -> Forecasts {
+  claim if succeeds { result.storms.size > 0 }
 
   // With no storms at all, every dune would seem to hold.
-  storms = drafts.map((name, draft) => draft.finish(name))
+  storms = @storms.map((name, draft) => draft.finish(name))
   if storms.is_empty() { fail Unreadable { message: "there are no storms" } }
-  Forecasts { storms, warnings }
-}
-
-// Returns the row's hour, and the one after it.
-fn read_hour(rows: Sheet) -> (Hour, Hour)? {
-  hour = try Hour.of(try rows.cell("hour").to_int())
-  (hour, try Hour.of(hour + 1))
-}
-
-fn read_sea(rows: Sheet) -> Sea {
-  Sea {
-    level: rows.number(:level_m),
-    height: rows.number(:height_m),
-    period: rows.number(:period_s),
-  }
+  Forecasts { storms, warnings: @warnings.sorted_by(each => each.0).map(each => each.1) }
 }
 
 fn Draft.finish(self, name: Str) -> Storm {
   var seas_by_zone = Map<Text, Seas>()
-  for zone, hours in @zones {
-    var seas = storm.no_seas
-    while hours.get(@first_hour + seas.size()) is some(some(sea)) { seas.extend([sea]) }
-    seas_by_zone[zone] = seas
-  }
+  for zone, series in @zones { seas_by_zone[zone] = series.unbroken_from(@first_hour) }
+  Storm { name, first_hour: @first_hour, end_hour: @last_hour + 1, seas_by_zone }
+}
 
-  Storm { name, first_hour: @first_hour, end_hour: @end_hour, seas_by_zone }
+fn Series.unbroken_from(self, first_hour: Hour) -> Seas {
+  if @start == first_hour and @strays.is_empty() { return @seas }
+
+  var seas = storm.no_seas
+  while @sea_at(first_hour + seas.size()) is some(sea) { seas.push(sea) }
+  seas
+}
+
+fn Series.sea_at(self, hour: Int) -> Sea? {
+  if @strays.get(hour) is some(sea) { return sea }
+  if @start <= hour < @start + @seas.size() { @seas.at(hour - @start) } else { none }
 }

@@ -1,5 +1,11 @@
 const header = "storm,zone,hour,level_m,height_m,period_s\n"
 
+fn read(text: Str) -> Forecasts {
+  var drafts = Drafts.new()
+  drafts.add(rows.read_any(layout, text, 1))
+  drafts.finish()
+}
+
 fn levels(storm: Storm, zone: Str) -> List<F64> { storm.seas(zone).list().map(sea => sea.level) }
 
 test "rows are gathered by storm and zone, and put in order of hour" {
@@ -44,3 +50,33 @@ test "a row that can't be placed in time makes the file unreadable" {
 
 expect read(header) fails Unreadable { message: "there are no storms" }
 expect read(header + ",,0,1,4,10\n") fails Unreadable { message: "line 2: the storm has no name" }
+
+type Entry { is_north: Bool, hour: Int where 0 <= it < 5, is_blank: Bool }
+
+test "rows in any order give the hours that have just one good row" (
+  first: Entry,
+  rest: List<Entry>,
+) {
+  entries = [first] + rest
+  var text: Text = header, warned = List<Text>()
+  for i, entry in entries {
+    text.add(
+      "a,{entry.is_north},{entry.hour},{entry.hour},{if entry.is_blank { "" } else { "4" }},10\n"
+    )
+    if entries[..i].any(other => (other.is_north, other.hour) == (entry.is_north, entry.hour)) {
+      warned.push("line {i + 2}: hour {entry.hour} is listed again")
+    } else if entry.is_blank {
+      warned.push("line {i + 2}: height_m isn't a number from 0 to 30")
+    }
+  }
+
+  var expected = List<F64>()
+  for hour in (entries.map(entry => entry.hour).min() else 0)..5 {
+    [Entry { is_blank: false, .. }] =
+      entries.filter(entry => entry.is_north and entry.hour == hour) else break
+    expected.push(F64(hour))
+  }
+
+  forecasts = read(text)
+  expect levels(forecasts.storms[0], "true") == expected and forecasts.warnings == warned
+}

@@ -1,6 +1,6 @@
 // dunes PROFILES EROSION STORMS [--runs]
 //
-// Only this module reads files and prints.
+// Only this module prints, and only it and input.stet read files.
 import cli
 import cores
 import io
@@ -8,7 +8,8 @@ import system
 import ./bulletin { Bulletin }
 import ./coast { Coast }
 import ./ensemble
-import ./forecasts
+import ./forecasts { Drafts }
+import ./input
 import ./inquiry
 import ./climate
 import ./storm { Storm }
@@ -33,26 +34,33 @@ const exit_output_lost: u8 = 3
 
 data Stop { exit_code: u8, message: Text }
 
-fn read_file<T: Owned>(file: cli.File, parse: fn(Str) -> T fails Unreadable) -> T {
-  text = io.read_text(file.path()) catch e {
-    fail Stop { exit_code: exit_bad_input, message: e.unquoted() }
-  }
+// Says which file a failure is about.
+fn reading<T: Owned>(file: cli.File, read: fn(Path) -> T fails Unreadable | io.Error) -> T {
+  read(file.path()) catch e {
+    message = match e {
+      io.Error(problem) => problem.unquoted()
+      Unreadable(fault) => "{file.path()}: {fault.message}"
+    }
 
-  parse(text) catch e {
-    fail Stop { exit_code: exit_bad_input, message: "{file.path()}: {e.message}" }
+    fail Stop { exit_code: exit_bad_input, message }
   }
 }
 
 fn run(options: Options) -> u8 {
   shore = Coast.new(
-    read_file(options.profiles, text => coast.read_profiles(text)),
-    read_file(options.erosion, text => coast.read_erosion(text)),
+    reading(options.profiles, path => {
+      input.read(path, coast.profiles_layout, Map<Text, coast.Survey>(), coast.add_profiles)
+    }),
+    reading(options.erosion, path => coast.read_erosion(io.read_text(path))),
   )
   if shore.stretches.is_empty() and shore.unusable.is_empty() {
     fail Stop { exit_code: exit_bad_input, message: "there are no stretches" }
   }
 
-  forecast = read_file(options.storms, text => forecasts.read(text))
+  forecast = reading(options.storms, path => {
+    input.read(path, forecasts.layout, Drafts.new(), Drafts.add).finish()
+  })
+
   for warning in forecast.warnings { io.print_error("dunes: storms, {warning}") }
 
   is_complete = if options.runs {

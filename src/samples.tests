@@ -39,7 +39,7 @@ pub fn plane_stretch(crest: F64, coefficient: F64 = 0.001) -> Stretch {
 
 pub fn seas_of(hours: [Sea]) -> Seas {
   var seas = storm.no_seas
-  seas.extend(hours)
+  for sea in hours { seas.push(sea) }
   seas
 }
 

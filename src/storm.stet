@@ -31,11 +31,10 @@ pub inline fn Seas.at(self, hour: Int) -> Sea {
 
 pub fn Seas.list(self) -> List<Sea> { List.filled_by(@size(), hour => @at(hour)) }
 
-pub fn Seas.extend(edit self, seas: [Sea]) {
-  @numbers.reserve(3 * seas.size)
-  for sea in seas {
-    @numbers.push(sea.level)
-    @numbers.push(sea.height)
-    @numbers.push(sea.period)
-  }
+pub fn Seas.reserve(edit self, hours: Size) { @numbers.reserve(3 * hours) }
+
+pub inline fn Seas.push(edit self, sea: Sea) {
+  @numbers.push(sea.level)
+  @numbers.push(sea.height)
+  @numbers.push(sea.period)
 }
