@@ -42,6 +42,7 @@ pub fn Beach.new(points: [Point]) -> Beach {
     room += node_room * node_width(i)
   }
 
+  nodes.shrink_to_fit()
   Beach {
     nodes,
     slope: toe.elevation / (toe.distance - shoreline(points).distance),

@@ -2,7 +2,7 @@
 // What holds for a whole kind on a beach then needn't be worked out for each of its hours.
 import parallel
 import ./runup
-import ./storm { Storm }
+import ./storm { Seas, Storm }
 import ./stretch { Stretch }
 import ./waves { Sea, Surf }
 
@@ -46,15 +46,19 @@ pub fn Brief.wave_count(self) -> F32 { F32(@wave_steps) * wave_step }
 pub type Climate {
   pub readonly kinds: List<Kind>,
   pub readonly kinds_by_level: List<Size>,  // lowest first
+  pub readonly seas: List<read Seas>,       // for each storm
   pub readonly hours: List<List<Brief>>,    // for each storm
   pub readonly storms_by_peak: List<Size>,  // roughly the worst first
   pub readonly least_peak: F64,             // what the water reaches in some hour, on any beach
 }
 
 pub fn Climate.new(storms: [Storm], zone: Str) -> Climate {
+  from storms
+
   var kinds = List<Kind>(), kind_at = List.filled(grid_size, no_kind)
-  var hours = List<List<Brief>>(), peaks = List<F64>()
+  var hours = List<List<Brief>>(), peaks = List<F64>(), seas = List<read Seas>()
   for storm in storms {
+    seas.push(storm.seas(zone))
     var peak = -F64.infinity()
     hours.push(storm.seas(zone).list().map(sea => {
       edit number = kind_at[grid_cell(sea)]
@@ -78,6 +82,7 @@ pub fn Climate.new(storms: [Storm], zone: Str) -> Climate {
   Climate {
     kinds_by_level: List.filled_by(kinds.size, i => Size(i)).sorted_by(i => kinds[i].level.low),
     kinds,
+    seas,
     hours,
     storms_by_peak: List.filled_by(storms.size, i => Size(i)).sorted_by(i => -peaks[i]),
     least_peak: peaks.max() else -F64.infinity(),

@@ -15,12 +15,14 @@ pub type Dune {
   pub readonly height: F64,  // of the surveyed crest, above the toe
   pub readonly volume: Sand,
   slices: List<Slice>,
+  before_crest: Sand,  // Taking less than this leaves the crest as it is.
 }
 
 // `points` begin at the toe, and none is lower.
 pub fn Dune.new(points: [Point]) -> Dune {
   toe_level = points[0].elevation
   var slices = List<Slice>(), volume = 0.0
+  slices.reserve_exact(points.size - 1)
   for i in 1..points.size {
     width = points[i].distance - points[i - 1].distance
     front = points[i - 1].elevation - toe_level
@@ -41,17 +43,24 @@ pub fn Dune.new(points: [Point]) -> Dune {
     slices[i].highest_behind = height
   }
 
+  // The margin keeps a point that's as high as the crest, but for rounding, out of `before_crest`.
+  top = points.find_where(point => point.elevation - toe_level >= 0.999 * height)
+    else panic("the crest is one of the points")
+
   Dune {
     toe_level,
     height,
     volume: sand.from_cubic_meters(volume) else panic("a survey's limits keep its volume in range"),
     slices,
+    before_crest: sand.from_cubic_meters(slices[max(top - 1, 0)].sand_in_front)
+      else panic("it's less than the volume"),
   }
 }
 
 // The height of the highest sand that's left, above the toe.
-pub fn Dune.height_after(self, removed: Sand) -> F64 {
+pub inline fn Dune.height_after(self, removed: Sand) -> F64 {
   if removed >= @volume { return 0.0 }
+  if removed < @before_crest { return @height }
   gone = sand.cubic_meters(removed)
   slice = @slices[@slices.partition_point(each => each.sand_in_front <= gone) - 1]
 

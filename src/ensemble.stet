@@ -25,7 +25,7 @@ pub fn run_batch(
   })
 
   // Like storms run aground together, and the short runs of the mildest fill the last lanes.
-  var relay = Relay.new(sites)
+  var relay = Relay.new()
   for i, site in sites {
     for storm in site.climate.storms_by_peak {
       var leg = Leg.new(sites, storms, i, storm)
@@ -48,7 +48,8 @@ pub fn run_batch(
 // Moves to the next hour that needs a march, or else puts the run among the results.
 fn goes_on(sites: [Site], edit leg: Leg, edit runs: List<List<Run>>) -> Bool {
   site = sites[leg.site]
-  site.pass_quiet_hours(edit leg.run, leg.hours_left(), site.stretch.dune.toe_level)
+  floor = if leg.run.has_no_dune_left() { F64.infinity() } else { site.stretch.dune.toe_level }
+  site.pass_quiet_hours(edit leg.run, leg.hours_left(), floor)
   if leg.hours_left().is_empty() { runs[leg.site][leg.storm] = leg.run }
   not leg.hours_left().is_empty()
 }

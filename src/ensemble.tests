@@ -26,12 +26,14 @@ fn any_storm(edit rng: Rng, hours: Size) -> Storm {
   Storm { name: "any", first_hour: 5, end_hour: 5 + hours, seas_by_zone }
 }
 
-// Whether an hour below the toe was marched shows only in a clearance above the dune's height.
+// Whether an hour below the toe was marched shows only in a clearance above the dune's height. No
+// more are marched once the dune is gone.
 fn is_same(stretch: Stretch, a: Run, b: Run) -> Bool {
   (a.next_hour, a.end_hour, a.budget, a.dune_height)
       == (b.next_hour, b.end_hour, b.budget, b.dune_height)
     and (a.overtopped_at, a.breached_at, a.failure) == (b.overtopped_at, b.breached_at, b.failure)
-    and min(a.clearance, stretch.dune.height) == min(b.clearance, stretch.dune.height)
+    and (a.has_no_dune_left()
+      or min(a.clearance, stretch.dune.height) == min(b.clearance, stretch.dune.height))
 }
 
 test "a run is the same alone as among other stretches and storms" (seed: u32) {

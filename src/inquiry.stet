@@ -32,7 +32,7 @@ pub fn find_all(stretches: [Stretch], storms: [Storm]) -> List<Finding> {
 
 fn find_in_zone(sites: [Site], storms: [Storm]) -> List<Finding> {
   outlooks = outlook.of_each_storm(sites)
-  var relay = Relay.new(sites)
+  var relay = Relay.new()
   var inquiry = Inquiry {
     cases: sites.map(_ => Case { is_played: List.filled(storms.size, false) }),
   }

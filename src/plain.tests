@@ -4,6 +4,7 @@
 import math { pi, tau }
 import ./beach { Beach }
 import ./run { Run }
+import ./runup
 import ./storm { Storm }
 import ./stretch { Stretch }
 import ./waves { Arrival, Sea, Surf }
@@ -12,10 +13,15 @@ pub fn play(stretch: Stretch, storm: Storm) -> Run {
   var run = Run.new(stretch, storm.first_hour, storm.end_hour)
   for sea in storm.seas(stretch.constants.zone).list() {
     if not run.wants_an_hour() { break }
-    run.advance(stretch, sea, march(stretch.beach, sea, run.budget.beach_fill()))
+    advance(edit run, stretch, sea, march(stretch.beach, sea, run.budget.beach_fill()))
   }
 
   run
+}
+
+pub fn advance(edit run: Run, stretch: Stretch, sea: Sea, arrival: Arrival) {
+  surf = if arrival is :surf(found) { found } else { Surf { setup: 0.0, height: 0.0 } }
+  run.advance(stretch, arrival, runup.water_at_shore(sea, surf, stretch.beach.slope), sea.period)
 }
 
 pub fn march(ground: Beach, sea: Sea, beach_fill: F64) -> Arrival {

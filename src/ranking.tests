@@ -1,3 +1,4 @@
+import ./plain
 import ./samples { plane_stretch }
 import ./waves { Sea, Surf }
 
@@ -15,7 +16,11 @@ fn run_of(fate: Fate) -> Run {
   ground = plane_stretch(6.0, 0.0)
   var run = Run.new(ground, hour, hour + 1)
   if fate is :has_no_forecast { return run }
-  run.advance(ground, Sea { level, height, period: 10.0 }, :surf(Surf { setup: 0.0, height }))
+  plain.advance(edit run, ground, Sea { level, height, period: 10.0 }, :surf(Surf {
+    setup: 0.0,
+    height,
+  }))
+
   run
 }
 

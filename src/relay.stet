@@ -2,6 +2,8 @@
 // takes up another run as soon as its last is over, so that no lane idles while there's work.
 import ./climate { Brief }
 import ./run { Hour, Run }
+import ./runup { Water }
+import ./stretch { Stretch }
 import ./site { Site }
 import ./storm { Seas, Storm }
 import ./waves { Forcing, Sea, Tile, lanes }
@@ -11,6 +13,7 @@ pub data Leg {
   site: Size,
   storm: Size,
   run: Run,
+  stretch: read Stretch,
   first_hour: Hour,
   seas: read Seas,
   hours: [Brief],
@@ -23,8 +26,9 @@ pub fn Leg.new(sites: [Site], storms: [Storm], site: Size, storm: Size) -> Leg {
     site,
     storm,
     run: Run.new(place.stretch, event.first_hour, event.end_hour),
+    stretch: place.stretch,
     first_hour: event.first_hour,
-    seas: event.seas(place.stretch.constants.zone),
+    seas: place.climate.seas[storm],
     hours: place.climate.hours[storm],
   }
 }
@@ -37,7 +41,6 @@ pub fn Leg.hours_left(self) -> [Brief] {
 }
 
 pub type Relay {
-  sites: [Site],
   tile: Tile = Tile.new(),
   // by lane. An idle lane keeps its last one, whose beach is still in the tile.
   legs: List<Leg> = [],
@@ -45,7 +48,7 @@ pub type Relay {
   is_busy: [Bool; lanes] = [false; lanes],
 }
 
-pub fn Relay.new(sites: [Site]) -> Relay { Relay { sites } }
+pub fn Relay.new() -> Relay { Relay {} }
 
 pub fn Relay.is_full(self) -> Bool { @legs.size == lanes and @idle.is_empty() }
 pub fn Relay.is_empty(self) -> Bool { @idle.size == @legs.size }
@@ -59,9 +62,7 @@ pub fn Relay.add(edit self, leg: Leg) {
   require not @is_full()
 
   lane = @idle.pop() else @legs.size
-  if lane == @legs.size or @legs[lane].site != leg.site {
-    @tile.place(lane, @sites[leg.site].stretch.beach)
-  }
+  if lane == @legs.size or @legs[lane].site != leg.site { @tile.place(lane, leg.stretch.beach) }
 
   if lane == @legs.size { @legs.push(leg) } else { @legs[lane] = leg }
   @is_busy[lane] = true
@@ -69,20 +70,42 @@ pub fn Relay.add(edit self, leg: Leg) {
 
 // Plays an hour of each leg. `goes_on` is then given its lane, and says if it needs another march.
 pub fn Relay.play_hour(edit self, goes_on: fn(Size, edit Leg) -> Bool) {
-  var forcing = Forcing.new(), seas = [Sea { level: 0.0, height: 0.0, period: 0.0 }; lanes]
-  for lane, leg in @legs {
-    if not @is_busy[lane] { continue }
-    seas[lane] = leg.seas.at(leg.hours_played())
-    forcing.set(lane, seas[lane], leg.run.budget.beach_fill())
-  }
-
-  shore = @tile.march(forcing)
+  @advance()
   for lane, edit leg in @legs {
-    if not @is_busy[lane] { continue }
-    leg.run.advance(@sites[leg.site].stretch, seas[lane], shore.arrival(lane))
-    if not goes_on(lane, edit leg) {
+    if @is_busy[lane] and not goes_on(lane, edit leg) {
       @is_busy[lane] = false
       @idle.push(lane)
     }
+  }
+}
+
+// Each step has its own loop, so that one lane's divisions and roots don't hold up the next lane's.
+simd fn Relay.advance(edit self) {
+  var forcing = Forcing.new(), slope = [0.0; lanes]
+  var level = [0.0; lanes], height = [0.0; lanes], period = [0.0; lanes]
+  for k, leg in @legs {
+    if not @is_busy[k] { continue }
+    sea = leg.seas.at(leg.hours_played())
+    forcing.set(k, sea, leg.run.budget.beach_fill())
+    (level[k], height[k], period[k]) = (sea.level, sea.height, sea.period)
+    slope[k] = leg.stretch.beach.slope
+  }
+
+  shore = @tile.march(forcing)
+  var mean = [0.0; lanes], reach = [0.0; lanes]
+  for k in 0..lanes {
+    sea = Sea { level: level[k], height: height[k], period: period[k] }
+    water = runup.water_at_shore(sea, shore.surf(k), slope[k])
+    (mean[k], reach[k]) = (water.mean, water.reach)
+  }
+
+  for k, edit leg in @legs {
+    if not @is_busy[k] { continue }
+    leg.run.advance(
+      leg.stretch,
+      shore.arrival(k),
+      Water { mean: mean[k], reach: reach[k] },
+      period[k],
+    )
   }
 }

@@ -2,7 +2,7 @@
 import ./runup { Water }
 import ./sand { Budget }
 import ./stretch { Stretch }
-import ./waves { Arrival, Failure, Sea }
+import ./waves { Arrival, Failure }
 
 // Hours are counted from the forecast's own zero.
 pub type Hour = Int where 0 <= it <= 1_000_000_000
@@ -38,6 +38,8 @@ pub fn Run.wants_an_hour(self) -> Bool { @failure is none and @next_hour < @end_
 // A run that failed, or that wasn't given every hour of its storm, never gets to its end.
 pub fn Run.is_complete(self) -> Bool { @failure is none and @next_hour == @end_hour }
 
+pub fn Run.has_no_dune_left(self) -> Bool { @breached_at is not none and @dune_height == 0.0 }
+
 pub fn Run.why_incomplete(self) -> Str {
   if @failure is some(failure) { failure.message } else { "there's no usable forecast" }
 }
@@ -51,8 +53,14 @@ pub fn Run.pass(edit self, hours: Size) {
   @next_hour += hours
 }
 
-// Plays the next hour, given what the march made of its sea.
-pub fn Run.advance(edit self, stretch: Stretch, sea: Sea, arrival: Arrival) {
+// Plays the next hour, given what the march made of its sea, and the water that its surf raises.
+pub inline fn Run.advance(
+  edit self,
+  stretch: Stretch,
+  arrival: Arrival,
+  water: Water,
+  period: F64,
+) {
   require @wants_an_hour()
 
   claim if old @breached_at is not none { @breached_at == old @breached_at }
@@ -63,12 +71,12 @@ pub fn Run.advance(edit self, stretch: Stretch, sea: Sea, arrival: Arrival) {
 
   match arrival {
     :failed(reason) => @failure = reason
-    :surf(surf) => @meet(stretch, runup.water_at_shore(sea, surf, stretch.beach.slope), sea.period)
+    :surf(_) => @meet(stretch, water, period)
   }
 }
 
 // The water is compared with the crest as it is at the end of the hour, when it's lowest.
-fn Run.meet(edit self, stretch: Stretch, water: Water, period: F64) {
+inline fn Run.meet(edit self, stretch: Stretch, water: Water, period: F64) {
   require @wants_an_hour()
 
   claim if not water.reach.is_finite() { @failure is not none }

@@ -1,3 +1,4 @@
+import ./plain
 import ./samples { plane_stretch }
 
 // Plays hours from 10 on, each with a mean level and a reach, and waves of 12 s.
@@ -62,10 +63,10 @@ test "water that isn't a number fails the run" {
 
 test "a failed march ends the run, and keeps what it had found" {
   ground = plane_stretch(4.0)
-  sea = Sea { level: 3.0, height: 5.0, period: 12.0 }
+  sea = waves.Sea { level: 3.0, height: 5.0, period: 12.0 }
   var run = Run.new(ground, 0, 3)
-  run.advance(ground, sea, :surf(waves.Surf { setup: 0.5, height: 4.0 }))
+  plain.advance(edit run, ground, sea, :surf(waves.Surf { setup: 0.5, height: 4.0 }))
   expect not run.is_complete()
-  run.advance(ground, sea, :failed(:dry_survey))
+  plain.advance(edit run, ground, sea, :failed(:dry_survey))
   expect run.failure == :dry_survey and run.overtopped_at == 0
 }

@@ -13,8 +13,8 @@ pub fn Site.new(stretch: Stretch, climates: Map<Text, Climate>) -> Site {
 
 // Passes the run's next hours for as long as the water is sure to stay below `floor`. `hours` is
 // all that's left of its forecast.
-pub fn Site.pass_quiet_hours(self, edit run: Run, hours: [Brief], floor: F64) {
-  require floor <= @stretch.dune.toe_level
+pub inline fn Site.pass_quiet_hours(self, edit run: Run, hours: [Brief], floor: F64) {
+  require floor <= @stretch.dune.toe_level or run.has_no_dune_left()
 
   run.pass(hours.find_where(hour => not (@ceiling.reach(hour) < floor)) else hours.size)
 }

@@ -89,7 +89,7 @@ pub type Forcing {
 pub fn Forcing.new() -> Forcing { Forcing {} }
 
 // `beach_fill` is the part of the beach's room that deposits have filled.
-pub fn Forcing.set(edit self, lane: Size, sea: Sea, beach_fill: F64) {
+pub inline fn Forcing.set(edit self, lane: Size, sea: Sea, beach_fill: F64) {
   require lane < lanes
 
   @is_set[lane] = 1
@@ -102,7 +102,14 @@ pub fn Forcing.set(edit self, lane: Size, sea: Sea, beach_fill: F64) {
 // Each lane's state where its march ended.
 pub type Shore { was_wet: Flags, is_unsolved: Flags, setup: Row, height: Row }
 
-pub fn Shore.arrival(self, lane: Size) -> Arrival {
+// This means nothing for a lane whose march failed.
+pub inline fn Shore.surf(self, lane: Size) -> Surf {
+  require lane < lanes
+
+  Surf { setup: @setup[lane], height: @height[lane] }
+}
+
+pub inline fn Shore.arrival(self, lane: Size) -> Arrival {
   require lane < lanes
 
   (setup, height) = (@setup[lane], @height[lane])
@@ -111,7 +118,7 @@ pub fn Shore.arrival(self, lane: Size) -> Arrival {
   } else if @was_wet[lane] == 0 {
     :failed(:dry_survey)
   } else {
-    :surf(Surf { setup, height })
+    :surf(@surf(lane))
   }
 }
 
