@@ -38,11 +38,21 @@ pub data Line { base: F32, rate: F32 }
 
 const unbounded = Line { base: F32.infinity(), rate: 0.0 }
 
-pub type Ceiling { pub readonly lines: List<Line> }
+// Each kind of sea has a line, and an elevation that the water stays below in all of its hours.
+pub type Ceiling { pub readonly lines: List<Line>, tops: List<F64> }
 
 pub fn Ceiling.new(ground: Beach, climate: Climate) -> Ceiling {
+  lines = find_lines(ground, climate)
+  tops = List.filled_by(lines.size, i => {
+    F64(climate.kinds[i].level.high + lines[i].base + lines[i].rate * climate.kinds[i].swell.high)
+  })
+
+  Ceiling { lines, tops }
+}
+
+fn find_lines(ground: Beach, climate: Climate) -> List<Line> {
   var lines = List.filled(climate.kinds.size, unbounded)
-  if not (0.0 <= ground.slope <= most_slope) { return Ceiling { lines } }
+  if not (0.0 <= ground.slope <= most_slope) { return lines }
 
   for numbers in climate.kinds_by_level.chunks(lanes) {
     var seas = Seas {}
@@ -66,11 +76,16 @@ pub fn Ceiling.new(ground: Beach, climate: Climate) -> Ceiling {
     }
   }
 
-  Ceiling { lines }
+  lines
 }
 
 // The water stays below this elevation. It's infinite unless the hour's march is sure to succeed.
 pub fn Ceiling.reach(self, hour: Brief) -> F32 { @lines[Int(hour.kind)].reach(hour) }
+
+// Whether the hour's march is sure to succeed, and to leave the water below an elevation.
+pub inline fn Ceiling.is_below(self, hour: Brief, elevation: F64) -> Bool {
+  @tops[Int(hour.kind)] < elevation or @reach(hour) < elevation
+}
 
 pub inline fn Line.reach(self, hour: Brief) -> F32 { hour.level() + @base + @rate * hour.swell() }
 

@@ -69,7 +69,8 @@ test "wherever there's a ceiling, the march succeeds and the water stays below i
     if most == F32.infinity() { continue }
     for fill in [0.0, rng.float(), 1.0] {
       :surf(surf) = plain.march(ground, sea, fill) else panic("the march failed")
-      expect runup.water_at_shore(sea, surf, ground.slope).reach < most - 0.001
+      reach = runup.water_at_shore(sea, surf, ground.slope).reach
+      expect reach < most - 0.001 and not ceiling.is_below(climate.hours[0][hour], reach + 0.001)
     }
   }
 }

@@ -21,7 +21,7 @@ inline fn Outlook.with_hour(self, hour: Brief, reach: F32, toe: F32, height: F32
 
 // Whether it's sure that these hours would fail no march, and bring no first overtopping or breach,
 // nor a clearance of `clearance` or less. A breached dune has nothing more to lose.
-pub fn Outlook.spares(self, stretch: Stretch, run: Run, clearance: F64) -> Bool {
+pub inline fn Outlook.spares(self, stretch: Stretch, run: Run, clearance: F64) -> Bool {
   require clearance >= 0.0
 
   if not (@reach < F32.infinity()) { return false }

@@ -102,7 +102,9 @@ fn read_unquoted(roles: [Role], text: Str, first_line: Int) -> List<Group>? {
   var last_name = bytes[..0], last_zone = bytes[..0]
   while at < bytes.size {
     if bytes[at] != '\n' and bytes[at] != '\r' {
-      var row = Row { line }, name = bytes[..0], zone = bytes[..0]
+      // These stay in registers, which a Row that's filled in by index wouldn't.
+      var first = 0.0, second = 0.0, third = 0.0
+      var hour: Hour = 0, name = bytes[..0], zone = bytes[..0]
       for column, role in roles {
         if column > 0 {
           if bytes[at] != ',' { return none }
@@ -110,10 +112,12 @@ fn read_unquoted(roles: [Role], text: Str, first_line: Int) -> List<Group>? {
         }
 
         match role {
-          :number(i) => row.numbers[i] = next_number(bytes, edit at)
+          :number(0) => first = next_number(bytes, edit at)
+          :number(1) => second = next_number(bytes, edit at)
+          :number(_) => third = next_number(bytes, edit at)
           :name => name = next_cell(bytes, edit at)
           :zone => zone = next_cell(bytes, edit at)
-          :hour => row.hour = try parse_hour(next_cell(bytes, edit at))
+          :hour => hour = try parse_hour(next_cell(bytes, edit at))
           :unused => _ = next_cell(bytes, edit at)
         }
       }
@@ -124,7 +128,7 @@ fn read_unquoted(roles: [Role], text: Str, first_line: Int) -> List<Group>? {
         (last_name, last_zone) = (name, zone)
       }
 
-      groups.push(row)
+      groups.push(Row { line, hour, numbers: [first, second, third] })
     }
 
     if bytes[at] == '\r' { at += 1 }

@@ -16,5 +16,5 @@ pub fn Site.new(stretch: Stretch, climates: Map<Text, Climate>) -> Site {
 pub inline fn Site.pass_quiet_hours(self, edit run: Run, hours: [Brief], floor: F64) {
   require floor <= @stretch.dune.toe_level or run.has_no_dune_left()
 
-  run.pass(hours.find_where(hour => not (@ceiling.reach(hour) < floor)) else hours.size)
+  run.pass(hours.find_where(hour => not @ceiling.is_below(hour, floor)) else hours.size)
 }

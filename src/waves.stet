@@ -49,8 +49,9 @@ pub table Failure | message: Str {
 
 pub type Arrival = surf(Surf) | failed(Failure)
 
-// One node of the grid, for every lane.
-type Step { bed: Row, room: Row }
+// One node of the grid, for every lane. Without the padding, a lane's nodes would compete for the
+// same few places in the processor's cache.
+type Step { bed: Row, room: Row, padding: [u8; 64] = [0; 64] }
 
 const no_ground = Step { bed: [F32.infinity(); lanes], room: [0.0; lanes] }
 
