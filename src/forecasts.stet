@@ -76,23 +76,25 @@ inline fn read_sea(row: Row) -> Sea {
   }
 }
 
-pub fn Drafts.finish(self) -> Forecasts {
+pub fn Drafts.finish(take self) -> Forecasts {
   claim if succeeds { result.storms.size > 0 }
 
+  var storms = List<Storm>()
+  for name, edit draft in @storms { storms.push(draft.finish(name)) }
+
   // With no storms at all, every dune would seem to hold.
-  storms = @storms.map((name, draft) => draft.finish(name))
   if storms.is_empty() { fail Unreadable { message: "there are no storms" } }
   Forecasts { storms, warnings: @warnings.sorted_by(each => each.0).map(each => each.1) }
 }
 
-fn Draft.finish(self, name: Str) -> Storm {
+fn Draft.finish(edit self, name: Str) -> Storm {
   var seas_by_zone = Map<Text, Seas>()
-  for zone, series in @zones { seas_by_zone[zone] = series.unbroken_from(@first_hour) }
+  for zone, edit series in @zones { seas_by_zone[zone] = series.take_unbroken_from(@first_hour) }
   Storm { name, first_hour: @first_hour, end_hour: @last_hour + 1, seas_by_zone }
 }
 
-fn Series.unbroken_from(self, first_hour: Hour) -> Seas {
-  if @start == first_hour and @strays.is_empty() { return @seas }
+fn Series.take_unbroken_from(edit self, first_hour: Hour) -> Seas {
+  if @start == first_hour and @strays.is_empty() { return replace(edit @seas, storm.no_seas) }
 
   var seas = storm.no_seas
   while @sea_at(first_hour + seas.size()) is some(sea) { seas.push(sea) }

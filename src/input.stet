@@ -5,6 +5,7 @@ import ./pieces { Cutter, Piece }
 import ./rows { Group, Layout }
 import ./sheet { Unreadable }
 
+const piece_size = 32 * 1024  // Larger pieces are no faster, and their rows take more memory.
 const most_attempts = 3
 
 // Starts from `empty`, and passes `add` the rows of each piece in order. A file that's rewritten
@@ -38,8 +39,11 @@ type Source { reader: io.Reader, cutter: Cutter? }
 
 fn Source.next(edit self) -> Piece? {
   edit cutter = try @cutter
-  while @reader.next() is some(bytes) {
-    if cutter.add(bytes) is some(piece) { return piece }
+  while @reader.fill(piece_size) > 0 {
+    size = min(@reader.buffered().size, piece_size)
+    piece = cutter.add(@reader.buffered()[..size])
+    @reader.skip(size)
+    if piece is not none { return piece }
   }
 
   (try @cutter.take()).finish()

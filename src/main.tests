@@ -306,3 +306,25 @@ test "input that can't be used at all gives no bulletin" with scenarios {
       == CommandResult { exit_code: 2, stderr: "dunes: there are no stretches\n" }
   })
 }
+
+test "a file of many pieces is read to its end, and its faults have their lines" with scenarios {
+  var rows = ""
+  for i in 0..1500 {
+    rows.add("a storm with a long name {i},n,0,1,0,9\na storm with a long name {i},s,0,1,0,9\n")
+  }
+
+  with_tool(() => {
+    result = run_storms(
+      rows + "a storm with a long name 0,s,1,7,0,9\n\"a storm with a long name 0\",n,1,,0,9"
+    )
+    expect result.stderr == "dunes: storms, line 3003: level_m isn't a number from -20 to 20\n"
+    expect result.stdout.starts_with("2 stretches in 1,500 storms: 1 overtopped, 1 unknown, 0 safe")
+
+    expect run_storms(rows + ",n,0,1,0,9\n")
+      == CommandResult { exit_code: 2, stderr: "dunes: storms: line 3002: the storm has no name\n" }
+
+    write_file("storms", concat([storms_header, ",n,0,1,0,9\n", rows, [0xff]]))
+    expect run_command("profiles erosion storms")
+      == CommandResult { exit_code: 2, stderr: "dunes: storms: it isn't UTF-8 text\n" }
+  })
+}
