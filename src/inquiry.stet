@@ -11,13 +11,18 @@ import ./storm { Storm }
 import ./stretch { Stretch }
 import ./waves
 
+// Few of these are played, so it takes many to keep a march's lanes full.
+const runs_in_batch = 8000
+const most_sites_in_batch = 256
+
 pub fn find_all(stretches: [Stretch], storms: [Storm]) -> List<Finding> {
   climates = climate.by_zone(stretches, storms)
+  batch_size = min(runs_in_batch.ceil_div(storms.size), most_sites_in_batch).round_up(outlook.lanes)
   var batches = List<List<Int>>()
   for _, in_zone in List
       .filled_by(stretches.size, i => i)
       .group_by(i => stretches[i].constants.zone) {
-    for batch in in_zone.chunks(outlook.lanes) { batches.push(batch) }
+    for batch in in_zone.chunks(batch_size) { batches.push(batch) }
   }
 
   var numbered = parallel
@@ -31,7 +36,7 @@ pub fn find_all(stretches: [Stretch], storms: [Storm]) -> List<Finding> {
 }
 
 fn find_in_zone(sites: [Site], storms: [Storm]) -> List<Finding> {
-  outlooks = outlook.of_each_storm(sites)
+  outlooks = sites.chunks(outlook.lanes).map(group => outlook.of_each_storm(group))
   var relay = Relay.new()
   var inquiry = Inquiry {
     cases: sites.map(_ => Case { is_played: List.filled(storms.size, false) }),
@@ -39,7 +44,8 @@ fn find_in_zone(sites: [Site], storms: [Storm]) -> List<Finding> {
 
   // The highest water goes first, as it's likely to give a clearance that few others could beat.
   for i in 0..sites.size {
-    if outlooks.find_max_by(each => each.at(i).reach) is some(storm) {
+    if outlooks[i / outlook.lanes].find_max_by(each => each.at(i % outlook.lanes).reach)
+        is some(storm) {
       inquiry.start(edit relay, sites, storms, i, storm)
     }
   }
@@ -52,7 +58,8 @@ fn find_in_zone(sites: [Site], storms: [Storm]) -> List<Finding> {
         run = Run.new(site.stretch, storms[storm].first_hour, storms[storm].end_hour)
         clearance = if is_about_clearance { inquiry.cases[i].clearance } else { 0.0 }
         is_spared = site.climate.hours[storm].size == run.end_hour - run.next_hour
-          and outlooks[storm].at(i).spares(site.stretch, run, clearance)
+          and outlooks[i / outlook.lanes][storm].at(i % outlook.lanes)
+            .spares(site.stretch, run, clearance)
         if not is_spared and not inquiry.cases[i].is_played[storm] {
           inquiry.start(edit relay, sites, storms, i, storm)
         }

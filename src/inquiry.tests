@@ -19,7 +19,7 @@ test "the findings are those of playing every hour of every storm" (seed: u32) {
   )
 }
 
-test "so they are with more stretches than a batch, and more runs than lanes" {
+test "so they are with more stretches and more runs than there are lanes" {
   var rng = random.new(1)
   worst = each(0.2, 1.2)
   expect_plain_findings(
@@ -49,4 +49,10 @@ test "a long, low storm breaches a dune that the highest water doesn't" {
   ]
   expect find_all([plane_stretch(6.0)], storms)[0].tally.breached == 1
   expect_plain_findings([plane_stretch(6.0)], storms)
+}
+
+test "each finding is its own stretch's, across zones and batches" {
+  var rng = random.new(2)
+  stretches = List.filled_by(3 * most_sites_in_batch, _ => any_stretch(edit rng))
+  expect_plain_findings(stretches, [surge(edit rng, "one", 0.5)])
 }
