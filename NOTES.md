@@ -12,6 +12,9 @@
    first rise.
 8. A rise that begins more than 50 m behind the first one never makes a stretch safe.
 9. Stretches that tie are listed in the files' order.
+10. Leaving out a march never changes what's printed. So the water never passes its ceiling, and an
+    hour whose march could fail has none. A change to the physics has to be made in src/ceiling.stet,
+    src/outlook.stet and src/plain.tests too.
 
 ## Other rules
 - A dune is breached when it has lost half of its height above its toe, or when the mean water level
@@ -28,6 +31,7 @@
 - Zones match by exact name. A stretch with no zone gets only the rows with no zone.
 - Broken CSV, a missing column, a row with no name or no valid hour, no storms or no stretches give
   no bulletin at all.
+- A file that's rewritten while it's read is read again. If that keeps happening, there's no bulletin.
 - Stretches that as many storms overtop are ranked by earliest hour and then by breaches. Unknown
   ones come next, and then safe ones, least clearance first, to the millimeter.
 - Stretches that still tie go in the order in which the profiles file first names them, whatever made
