@@ -328,3 +328,21 @@ test "a file of many pieces is read to its end, and its faults have their lines"
       == CommandResult { exit_code: 2, stderr: "dunes: storms: it isn't UTF-8 text\n" }
   })
 }
+
+// With more storms than lanes, a clearance is known by the time that the mildest are looked at.
+test "a gap in a mild storm's forecast leaves a stretch unknown, among many worse" with scenarios {
+  var rows = ""
+  for i in 0..each(100, 200) { rows.add("s{i},,0,1.5,3,10\n") }
+  hour_one = each("", "mild,,1,,1,8\n", "mild,elsewhere,1,0,1,8\n")
+
+  with_tool(() => {
+    result = run_coast(
+      "a,-800,-10\na,0,0\na,50,3\na,70,8\na,100,2\n",
+      "a,3,0.001,0.2\n",
+      rows + "mild,,0,0,1,8\n{hour_one}mild,,2,0,1,8\n",
+    )
+    expect result.exit_code == 1
+    expect rows_of(result)
+      == ["1 a unknown 0 0 1 - - storm mild, hour 1: there's no usable forecast"]
+  })
+}
