@@ -16,6 +16,9 @@ pub fn read<T: Owned + Copy>(
   empty: T,
   add: concurrent fn(edit T, [Group]),
 ) -> T {
+  claim if succeeds { last has_changed returned false }
+  claim after read_once returned _ { has_changed called }
+
   for _ in 0..most_attempts {
     before = io.stat(path)
     found = read_once(path, layout, empty, add) catch e {

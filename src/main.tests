@@ -1,5 +1,6 @@
 // These tests run the real main on a simulated machine.
 import random
+import sim
 import server/scenarios { CommandResult, run_command, write_file }
 
 const profiles: [u8] = embed "../sample/profiles.csv"
@@ -344,5 +345,24 @@ test "a gap in a mild storm's forecast leaves a stretch unknown, among many wors
     expect result.exit_code == 1
     expect rows_of(result)
       == ["1 a unknown 0 0 1 - - storm mild, hour 1: there's no usable forecast"]
+  })
+}
+
+// The old rows and the new ones' tail would make a sound forecast, in which both dunes are safe.
+test "a forecast that's rewritten during a run is never part old and part new" with scenarios {
+  with_tool(() => {
+    old_rows = "x,n,0,1,0,9\nx,s,0,1,0,9\n"
+    new_rows = "x,n,0,7,0,9\nx,s,0,1,0,9\ny,n,0,2,0,9\ny,s,0,2,0,9\n"
+    (after, before) = (run_storms(new_rows), run_storms(old_rows))
+    operation = each(1..=30)
+    (result, rewrite) = sim.pause_at_file_operation(
+      operation,
+      1m,
+      () => run_command("profiles erosion storms"),
+      _ => write_file("storms", storms_header + new_rows),
+    )
+
+    if operation == 30 { expect rewrite is none }  // So no operation was left out.
+    expect result == if rewrite is none { before } else { after }
   })
 }
