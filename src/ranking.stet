@@ -12,6 +12,9 @@ pub type Tally {
   pub readonly earliest: Hour?,
   pub readonly clearance_mm: Int?,  // the least in any storm, for a stretch that's safe
 }
+  claim (@earliest is none) == (@overtopped == 0)
+  claim if @overtopped == 0 { @breached == 0 }
+  claim if @clearance_mm is not none { @overtopped == 0 and @unknown == 0 }
 
 spec fn held_to_the_end(run: Run) -> Bool {
   run.overtopped_at is none
@@ -87,6 +90,19 @@ spec fn is_tie(a: Tally, b: Tally) -> Bool {
     and a.clearance_mm == b.clearance_mm
 }
 
+// The first of these that tells two stretches apart puts `a` above `b`: more storms that overtop
+// it, an earlier hour, more breaches, and less clearance.
+pub spec fn is_in_order(a: Tally, b: Tally) -> Bool {
+  if a.overtopped != b.overtopped { return a.overtopped > b.overtopped }
+  if a.earliest is some(hour) and b.earliest is some(other) {
+    return hour < other or (hour == other and a.breached >= b.breached)
+  }
+
+  if a.verdict() != :safe { return true }
+  if a.clearance_mm is some(mm) and b.clearance_mm is some(other) { return mm <= other }
+  b.verdict() == :safe
+}
+
 pub fn rank(edit entries: List<Entry>) {
   claim is_permutation(entries, old entries)
   claim every i in 0..entries.size {
@@ -94,6 +110,10 @@ pub fn rank(edit entries: List<Entry>) {
       entries[i].tally.overtopped >= entries[j].tally.overtopped
         and (entries[i].tally.verdict() != :safe or entries[j].tally.verdict() == :safe)
     }
+  }
+
+  claim every i in 0..entries.size {
+    every j in i..entries.size { is_in_order(entries[i].tally, entries[j].tally) }
   }
 
   claim every i in 0..entries.size {
