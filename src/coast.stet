@@ -79,10 +79,38 @@ fn read_constants(rows: Sheet) -> Constants {
   }
 }
 
-// Every stretch that either file names is in the result once.
+// How many times a name is among the stretches, usable or not.
+pub spec fn Coast.times_listed(self, name: Str) -> Int {
+  @stretches.count(each => each.name == name) + @unusable.count(each => each.name == name)
+}
+
 pub fn Coast.new(surveys: Map<Text, Survey>, erosions: Map<Text, Erosion>) -> Coast {
+  // Every stretch that either file names is in the result once, and there are no others.
+  claim every name: Text {
+    result.times_listed(name) == if surveys.has(name) or erosions.has(name) { 1 } else { 0 }
+  }
+
+  // One that's run has its own constants, and a survey with no bad row.
+  claim every stretch in result.stretches {
+    surveys.get(stretch.name) is some(:points(_))
+      and erosions.get(stretch.name) is some(:constants(constants))
+      and identical(stretch.constants, constants)
+  }
+
+  // Positions follow the profiles, and then the stretches that only the erosion file names.
+  claim every i, name in surveys.keys() + erosions.keys().filter(each => not surveys.has(each)) {
+    result.positions.get(name) == i
+  }
+
   var coast = Coast { stretches: [], unusable: [], positions: Map() }
-  for position, name in surveys.keys() + erosions.keys().filter(name => not surveys.has(name)) {
+  names = surveys.keys() + erosions.keys().filter(name => not surveys.has(name))
+  for position, name in names {
+    invariant every other: Text {
+      coast.times_listed(other) == names[..position].count_of(other)
+    }
+
+    invariant every i in 0..position { coast.positions.get(names[i]) == i }
+
     coast.positions[name] = position
     stretch = join(name, surveys, erosions) catch unusable {
       coast.unusable.push(unusable)
@@ -101,7 +129,12 @@ pub fn Coast.position(self, name: Str) -> Size {
 
 fn join(name: Str, surveys: Map<Text, Survey>, erosions: Map<Text, Erosion>) -> Stretch {
   claim if succeeds { surveys.get(name) is some(:points(_)) }
-  claim if succeeds { erosions.get(name) is some(:constants(_)) }
+  claim if succeeds {
+    erosions.get(name) is some(:constants(constants)) and identical(result.constants, constants)
+  }
+
+  claim if succeeds { result.name == name }
+  claim if fails Unusable(unusable) { unusable.name == name }
 
   found = surveys.get(name) else fail Unusable { name, reason: "it has no surveyed profile" }
   erosion = erosions.get(name) else fail Unusable { name, reason: "it has no erosion constants" }
