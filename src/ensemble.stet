@@ -20,9 +20,7 @@ pub fn run_batch(
   climates: Map<Text, Climate>,
 ) -> List<List<Run>> {
   sites = stretches.map(stretch => Site.new(stretch, climates))
-  var runs = sites.map(site => {
-    storms.map(storm => Run.new(site.stretch, storm.first_hour, storm.end_hour))
-  })
+  var runs = sites.map(site => { storms.map(storm => Run.new(site.stretch, storm)) })
 
   // Like storms run aground together, and the short runs of the mildest fill the last lanes.
   var relay = Relay.new()
@@ -49,7 +47,7 @@ pub fn run_batch(
 fn goes_on(sites: [Site], edit leg: Leg, edit runs: List<List<Run>>) -> Bool {
   site = sites[leg.site]
   floor = if leg.run.has_no_dune_left() { F64.infinity() } else { site.stretch.dune.toe_level }
-  site.pass_quiet_hours(edit leg.run, leg.hours_left(), floor)
+  leg.pass_quiet_hours(site, floor)
   if leg.hours_left().is_empty() { runs[leg.site][leg.storm] = leg.run }
   not leg.hours_left().is_empty()
 }

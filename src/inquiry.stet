@@ -55,7 +55,7 @@ fn find_in_zone(sites: [Site], storms: [Storm]) -> List<Finding> {
     for i, site in sites {
       if is_about_clearance and inquiry.cases[i].clearance == 0.0 { continue }
       for storm in site.climate.storms_by_peak {
-        run = Run.new(site.stretch, storms[storm].first_hour, storms[storm].end_hour)
+        run = Run.new(site.stretch, storms[storm])
         clearance = if is_about_clearance { inquiry.cases[i].clearance } else { 0.0 }
         is_spared = site.climate.hours[storm].size == run.end_hour - run.next_hour
           and outlooks[i / outlook.lanes][storm].at(i % outlook.lanes)
@@ -121,13 +121,12 @@ fn Inquiry.goes_on(edit self, sites: [Site], lane: Size, edit leg: Leg) -> Bool 
 
   // Water that's below the toe matters only if it's the highest of all the storms'.
   floor = min(site.stretch.dune.toe_level, site.climate.least_peak)
-  site.pass_quiet_hours(edit leg.run, leg.hours_left(), floor)
+  leg.pass_quiet_hours(site, floor)
 
-  left = leg.hours_left().size
-  if left > 0 {
+  if not leg.hours_left().is_empty() {
     rest = @outlooks[lane][leg.hours_played()]
     if not rest.spares(site.stretch, leg.run, found.clearance) { return true }
-    leg.run.pass(left)
+    leg.pass_the_rest()
   }
 
   found.runs.push(leg.run)

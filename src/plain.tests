@@ -10,7 +10,7 @@ import ./stretch { Stretch }
 import ./waves { Arrival, Sea, Surf }
 
 pub fn play(stretch: Stretch, storm: Storm) -> Run {
-  var run = Run.new(stretch, storm.first_hour, storm.end_hour)
+  var run = Run.new(stretch, storm)
   for sea in storm.seas(stretch.constants.zone).list() {
     if not run.wants_an_hour() { break }
     advance(edit run, stretch, sea, march(stretch.beach, sea, run.budget.beach_fill()))

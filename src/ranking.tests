@@ -1,5 +1,5 @@
 import ./plain
-import ./samples { plane_stretch }
+import ./samples { plane_stretch, storm_during }
 import ./waves { Sea, Surf }
 
 // How a storm of one hour goes, on a dune whose crest is at 6 m.
@@ -14,7 +14,7 @@ fn run_of(fate: Fate) -> Run {
   }
 
   ground = plane_stretch(6.0, 0.0)
-  var run = Run.new(ground, hour, hour + 1)
+  var run = Run.new(ground, storm_during(hour, hour + 1))
   if fate is :has_no_forecast { return run }
   plain.advance(edit run, ground, Sea { level, height, period: 10.0 }, :surf(Surf {
     setup: 0.0,

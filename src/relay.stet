@@ -9,15 +9,16 @@ import ./storm { Seas, Storm }
 import ./waves { Forcing, Sea, Tile, lanes }
 
 // A run that's under way.
-pub data Leg {
-  site: Size,
-  storm: Size,
-  run: Run,
+pub type Leg {
+  pub readonly site: Size,
+  pub readonly storm: Size,
+  pub readonly run: Run,
+  pub readonly hours: [Brief],
   stretch: read Stretch,
   first_hour: Hour,
   seas: read Seas,
-  hours: [Brief],
 }
+  claim identical(@stretch, @run.stretch)
 
 pub fn Leg.new(sites: [Site], storms: [Storm], site: Size, storm: Size) -> Leg {
   place = sites[site]
@@ -25,7 +26,7 @@ pub fn Leg.new(sites: [Site], storms: [Storm], site: Size, storm: Size) -> Leg {
   Leg {
     site,
     storm,
-    run: Run.new(place.stretch, event.first_hour, event.end_hour),
+    run: Run.new(place.stretch, event),
     stretch: place.stretch,
     first_hour: event.first_hour,
     seas: place.climate.seas[storm],
@@ -39,6 +40,13 @@ pub fn Leg.hours_played(self) -> Int { @run.next_hour - @first_hour }
 pub fn Leg.hours_left(self) -> [Brief] {
   if @run.failure is none { @hours[@hours_played()..] } else { [] }
 }
+
+// Passes the next hours for as long as the water is sure to stay below `floor`.
+pub inline fn Leg.pass_quiet_hours(edit self, site: Site, floor: F64) {
+  site.pass_quiet_hours(edit @run, @hours_left(), floor)
+}
+
+pub fn Leg.pass_the_rest(edit self) { @run.pass(@hours_left().size) }
 
 pub type Relay {
   tile: Tile = Tile.new(),

@@ -1,6 +1,8 @@
 // One storm on one stretch, an hour at a time.
+import ./dune { Dune }
 import ./runup { Water }
 import ./sand { Budget }
+import ./storm { Storm }
 import ./stretch { Stretch }
 import ./waves { Arrival, Failure }
 
@@ -17,17 +19,54 @@ pub type Run {
   pub readonly overtopped_at: Hour? = none,
   pub readonly breached_at: Hour? = none,
   pub readonly failure: Failure? = none,
+
+  // For proofs only: whose run this is, and what it has met.
+  pub readonly stretch: ProofOnly<Stretch>,
+  pub readonly storm: ProofOnly<Storm>,
+  pub readonly marches: ProofOnly<List<March>> = proof_only([]),
 }
+  claim @storm.first_hour <= @next_hour and @end_hour == @storm.end_hour
+  claim @budget.surveyed == @stretch.dune.volume
+  claim (@budget.removed == 0 and identical(@dune_height, @stretch.dune.height))
+    or identical(@dune_height, @stretch.dune.height_after(@budget.removed))
   claim if @breached_at is some(breached) { @overtopped_at is some(first) and first <= breached }
   claim if @overtopped_at is some(first) { first < @next_hour }
+  claim if @breached_at is some(breached) { breached < @next_hour }
+  claim is_first(@overtopped_at, @marches, march => march.overtops(@stretch.dune))
+  claim is_first(@breached_at, @marches, march => march.breaches(@stretch.dune))
 
-pub fn Run.new(stretch: Stretch, first_hour: Hour, end_hour: Hour) -> Run {
-  claim result.next_hour == first_hour and result.end_hour == end_hour
+// The water in an hour that was marched, and the height that it left the dune with.
+pub spec data March { hour: Int, water: Water, dune_height: F64 }
+
+// A dune stands while it has half of its height, and the mean water level isn't above it.
+pub spec fn March.breaches(self, dune: Dune) -> Bool {
+  not (@dune_height >= dune.height / 2.0 and @water.mean <= dune.toe_level + @dune_height)
+}
+
+pub spec fn March.overtops(self, dune: Dune) -> Bool {
+  @breaches(dune) or not (@water.reach <= dune.toe_level + @dune_height)
+}
+
+// Whether `hour` is the first in which something happened, or none if it never did.
+spec fn is_first(hour: Hour?, marches: [March], happened: fn(March) -> Bool) -> Bool {
+  first = hour else return every march in marches { not happened(march) }
+  (any march in marches { happened(march) and march.hour == first })
+    and every march in marches { not happened(march) or first <= march.hour }
+}
+
+pub spec fn Run.is_of(self, stretch: Stretch, storm: Storm) -> Bool {
+  identical(@stretch, stretch) and identical(@storm, storm)
+}
+
+pub fn Run.new(stretch: Stretch, storm: Storm) -> Run {
+  claim result.is_of(stretch, storm) and result.next_hour == storm.first_hour
   claim result.overtopped_at is none and result.failure is none
 
   Run {
-    next_hour: first_hour,
-    end_hour,
+    next_hour: storm.first_hour,
+    end_hour: storm.end_hour,
+    stretch: proof_only(stretch),
+    storm: proof_only(storm),
     budget: Budget.new(stretch.dune.volume, stretch.beach.room),
     dune_height: stretch.dune.height,
   }
@@ -62,12 +101,19 @@ pub inline fn Run.advance(
   period: F64,
 ) {
   require @wants_an_hour()
+  proved require identical(stretch, @stretch)
 
   claim if old @breached_at is not none { @breached_at == old @breached_at }
   claim if old @overtopped_at is not none { @overtopped_at == old @overtopped_at }
   claim if arrival is :failed(reason) { @failure == reason }
   claim @next_hour == old @next_hour + if @failure is none { 1 } else { 0 }
-  claim @end_hour == old @end_hour
+  claim @is_of(old @stretch, old @storm)
+  claim if @failure is none {
+    identical(
+      @marches,
+      old @marches + [March { hour: old @next_hour, water, dune_height: @dune_height }],
+    )
+  }
 
   match arrival {
     :failed(reason) => @failure = reason
@@ -78,6 +124,7 @@ pub inline fn Run.advance(
 // The water is compared with the crest as it is at the end of the hour, when it's lowest.
 inline fn Run.meet(edit self, stretch: Stretch, water: Water, period: F64) {
   require @wants_an_hour()
+  proved require identical(stretch, @stretch)
 
   claim if not water.reach.is_finite() { @failure is not none }
   claim if @failure is none and @overtopped_at is none {
@@ -103,5 +150,6 @@ inline fn Run.meet(edit self, stretch: Stretch, water: Water, period: F64) {
   if not stands and @breached_at is none { @breached_at = @next_hour }
   if not keeps_water_out and @overtopped_at is none { @overtopped_at = @next_hour }
   @clearance = min(@clearance, crest - water.reach)
+  @marches = proof_only(@marches + [March { hour: @next_hour, water, dune_height: @dune_height }])
   @next_hour += 1
 }

@@ -1,9 +1,9 @@
 import ./plain
-import ./samples { plane_stretch }
+import ./samples { plane_stretch, storm_during }
 
 // Plays hours from 10 on, each with a mean level and a reach, and waves of 12 s.
 fn play(ground: Stretch, hours: [(F64, F64)]) -> Run {
-  var run = Run.new(ground, 10, 10 + hours.size)
+  var run = Run.new(ground, storm_during(10, 10 + hours.size))
   for (mean, reach) in hours { run.meet(ground, Water { mean, reach }, 12.0) }
   run
 }
@@ -64,7 +64,7 @@ test "water that isn't a number fails the run" {
 test "a failed march ends the run, and keeps what it had found" {
   ground = plane_stretch(4.0)
   sea = waves.Sea { level: 3.0, height: 5.0, period: 12.0 }
-  var run = Run.new(ground, 0, 3)
+  var run = Run.new(ground, storm_during(0, 3))
   plain.advance(edit run, ground, sea, :surf(waves.Surf { setup: 0.5, height: 4.0 }))
   expect not run.is_complete()
   plain.advance(edit run, ground, sea, :failed(:dry_survey))

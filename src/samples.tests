@@ -1,5 +1,6 @@
 // Beaches that several modules' tests use.
 import random { Rng }
+import ./run { Hour }
 import ./storm { Seas, Storm }
 import ./waves { Sea }
 import ./stretch { Constants, Stretch }
@@ -51,6 +52,11 @@ pub fn storm_of(seas: [Sea]) -> Storm {
     end_hour: seas.size,
     seas_by_zone: Map.of_pairs([("", seas_of(seas))]),
   }
+}
+
+// For a test that gives a run its water by hand.
+pub fn storm_during(first_hour: Hour, end_hour: Hour) -> Storm {
+  Storm { name: "by hand", first_hour, end_hour, seas_by_zone: Map() }
 }
 
 pub fn any_stretch(edit rng: Rng) -> Stretch {
