@@ -38,10 +38,18 @@ pub data Line { base: F32, rate: F32 }
 
 const unbounded = Line { base: F32.infinity(), rate: 0.0 }
 
+// The limits above give nothing near these. They keep out a NaN, which would pass for low water.
+fn Line.is_bounded(self) -> Bool { -1000.0 <= @base <= 1000.0 and -20.0 <= @rate <= 20.0 }
+
+spec fn Line.is_sound(self) -> Bool { @is_bounded() or identical(self, unbounded) }
+
 // Each kind of sea has a line, and an elevation that the water stays below in all of its hours.
 pub type Ceiling { pub readonly lines: List<Line>, tops: List<F64> }
+  claim @tops.size == @lines.size and every line in @lines { line.is_sound() }
 
 pub fn Ceiling.new(ground: Beach, climate: Climate) -> Ceiling {
+  claim result.lines.size == climate.kinds.size
+
   lines = find_lines(ground, climate)
   tops = List.filled_by(lines.size, i => {
     F64(climate.kinds[i].level.high + lines[i].base + lines[i].rate * climate.kinds[i].swell.high)
@@ -51,6 +59,8 @@ pub fn Ceiling.new(ground: Beach, climate: Climate) -> Ceiling {
 }
 
 fn find_lines(ground: Beach, climate: Climate) -> List<Line> {
+  claim result.size == climate.kinds.size and every line in result { line.is_sound() }
+
   var lines = List.filled(climate.kinds.size, unbounded)
   if not (0.0 <= ground.slope <= most_slope) { return lines }
 
@@ -70,8 +80,8 @@ fn find_lines(ground: Beach, climate: Climate) -> List<Line> {
     setup = cross_inner_nodes(ground.nodes, inner, seas, outer)
     for k, number in numbers {
       if setup[k] <= most_setup and outer.swash_share[k] >= 0.0 {
-        lines[number] =
-          runup_line(climate.kinds[number], setup[k], outer.swash_share[k], ground.slope)
+        line = runup_line(climate.kinds[number], setup[k], outer.swash_share[k], ground.slope)
+        if line.is_bounded() { lines[number] = line }
       }
     }
   }
@@ -81,6 +91,27 @@ fn find_lines(ground: Beach, climate: Climate) -> List<Line> {
 
 // The water stays below this elevation. It's infinite unless the hour's march is sure to succeed.
 pub fn Ceiling.reach(self, hour: Brief) -> F32 { @lines[Int(hour.kind)].reach(hour) }
+
+// The same, for claims. An hour of some other climate may have no kind here, and so no ceiling.
+pub spec fn Ceiling.over(self, hour: Brief) -> F32 {
+  claim result == F32.infinity() or -1e4 <= result <= 1e4 by {
+    prove -32.0 <= hour.level() <= 32.0 and 0.0 <= hour.swell() <= 256.0
+    if hour.kind < @lines.size {
+      line_stays_in_range(@lines[Int(hour.kind)], hour.level(), hour.swell())
+    }
+  }
+
+  if hour.kind < @lines.size { @reach(hour) } else { F32.infinity() }
+}
+
+proof fn line_stays_in_range(line: Line, level: F32, swell: F32) {
+  require line.is_sound(), -32.0 <= level <= 32.0, 0.0 <= swell <= 256.0
+  claim if line.is_bounded() {
+    -1e4 <= level + line.base + line.rate * swell <= 1e4
+  } else {
+    level + line.base + line.rate * swell == F32.infinity()
+  }
+}
 
 // Whether the hour's march is sure to succeed, and to leave the water below an elevation.
 pub inline fn Ceiling.is_below(self, hour: Brief, elevation: F64) -> Bool {

@@ -16,7 +16,7 @@ pub type Dune {
   pub readonly volume: Sand,
   slices: List<Slice>,
   before_crest: Sand,  // Taking less than this leaves the crest as it is.
-}
+} where 0.0 <= toe_level <= 1000.0 and 0.0 <= height <= 1000.0  // far beyond any survey's ranges
 
 // `points` begin at the toe, and none is lower.
 pub fn Dune.new(points: [Point]) -> Dune {

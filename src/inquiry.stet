@@ -59,7 +59,7 @@ fn find_in_zone(sites: [Site], storms: [Storm]) -> List<Finding> {
         clearance = if is_about_clearance { inquiry.cases[i].clearance } else { 0.0 }
         is_spared = site.climate.hours[storm].size == run.end_hour - run.next_hour
           and outlooks[i / outlook.lanes][storm].at(i % outlook.lanes)
-            .spares(site.stretch, run, clearance)
+            .spares(site, run, site.climate.hours[storm], clearance)
         if not is_spared and not inquiry.cases[i].is_played[storm] {
           inquiry.start(edit relay, sites, storms, i, storm)
         }
@@ -125,7 +125,7 @@ fn Inquiry.goes_on(edit self, sites: [Site], lane: Size, edit leg: Leg) -> Bool 
 
   if not leg.hours_left().is_empty() {
     rest = @outlooks[lane][leg.hours_played()]
-    if not rest.spares(site.stretch, leg.run, found.clearance) { return true }
+    if not rest.spares(site, leg.run, leg.hours_left(), found.clearance) { return true }
     leg.pass_the_rest()
   }
 

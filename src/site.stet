@@ -2,13 +2,49 @@
 import ./ceiling { Ceiling }
 import ./climate { Brief, Climate }
 import ./run { Run }
+import ./sand { Sand }
 import ./stretch { Stretch }
 
-pub data Site { stretch: read Stretch, climate: read Climate, ceiling: Ceiling }
+pub type Site {
+  pub readonly stretch: read Stretch,
+  pub readonly climate: read Climate,
+  pub readonly ceiling: Ceiling,
+}
+  claim @ceiling.lines.size == @climate.kinds.size
+  claim identical(@ceiling, Ceiling.new(@stretch.beach, @climate))
 
 pub fn Site.new(stretch: Stretch, climates: Map<Text, Climate>) -> Site {
   climate = climates.get(stretch.constants.zone) else panic("each stretch's zone has a climate")
   Site { stretch, climate, ceiling: Ceiling.new(stretch.beach, climate) }
+}
+
+// The most sand that an hour can take, if its water stays a millimeter or more below its ceiling.
+// `wear_is_bounded` in proofs/outlook.stet compares this with what a run would take.
+pub spec fn Site.most_wear(self, hour: Brief) -> Int {
+  opaque
+
+  claim result >= 0
+
+  above_toe = F64(@ceiling.over(hour)) - 0.001 - @stretch.dune.toe_level
+  if not (0.0 < above_toe <= 1e4) { return 0 }
+  strikes = above_toe * min(above_toe, @stretch.dune.height) * F64(hour.wave_count())
+  (4_000_000.004 * @stretch.constants.coefficient * strikes + 0.6).floor().to_int() else 0
+}
+
+// Whether all of these hours have a ceiling, and a dune that's not yet breached would keep over
+// half of its height and stay above them all, even with the most wear that they could bring.
+pub spec fn Site.outlasts(self, run: Run, hours: [Brief]) -> Bool {
+  opaque
+  (every hour in hours { @ceiling.over(hour) < F32.infinity() })
+    and (run.breached_at is not none or any removed: Sand {
+      removed >= run.budget.removed + hours.sum(hour => @most_wear(hour))
+        and @stands_above(@stretch.dune.height_after(removed) - 1e-5, hours)
+    })
+}
+
+pub spec fn Site.stands_above(self, height: F64, hours: [Brief]) -> Bool {
+  height > @stretch.dune.height / 2.0
+    and every hour in hours { @stretch.dune.toe_level + height > F64(@ceiling.over(hour)) }
 }
 
 // Passes the run's next hours for as long as the water is sure to stay below `floor`. `hours` is

@@ -9,7 +9,7 @@ pub data Constants {
   toe_level: F64,     // the elevation of the dune's toe
   coefficient: F64,   // Cs, in Larson's formula
   loss_share: Share,  // of the eroded sand, which currents carry away
-}
+} where 0.0 <= coefficient <= 1.0
 
 pub data Stretch { name: Text, beach: Beach, dune: Dune, constants: Constants }
 
