@@ -44,23 +44,55 @@ pub fn Brief.swell(self) -> F32 { F32(@swell_steps) * swell_step }
 pub fn Brief.wave_count(self) -> F32 { F32(@wave_steps) * wave_step }
 
 pub type Climate {
+  pub readonly zone: Text,
   pub readonly kinds: List<Kind>,
   pub readonly kinds_by_level: List<Size>,  // lowest first
   pub readonly seas: List<read Seas>,       // for each storm
   pub readonly hours: List<List<Brief>>,    // for each storm
   pub readonly storms_by_peak: List<Size>,  // roughly the worst first
   pub readonly least_peak: F64,             // what the water reaches in some hour, on any beach
+  pub readonly storms: ProofOnly<List<Storm>>,
+}
+  claim @seas.size == @storms.size and @hours.size == @storms.size
+  claim every i, storm in @storms {
+    identical(@seas[i], storm.seas(@zone)) and is_brief_of(@hours[i], @seas[i])
+  }
+  claim every i in 0..@storms.size { @storms_by_peak.has(i) }
+
+// Whether there's a brief for each hour that has a forecast, and for no others.
+pub spec fn is_brief_of(hours: [Brief], seas: Seas) -> Bool {
+  hours.size == seas.size() and every i, hour in hours { hour == Brief.new(seas.at(i), hour.kind) }
+}
+
+pub spec fn Climate.is_of(self, storms: [Storm], zone: Str) -> Bool {
+  identical(@storms, storms) and @zone == zone
+}
+
+pub spec fn are_of(climates: Map<Text, Climate>, storms: [Storm]) -> Bool {
+  every zone, climate in climates { climate.is_of(storms, zone) }
 }
 
 pub fn Climate.new(storms: [Storm], zone: Str) -> Climate {
   from storms
 
+  claim result.is_of(storms, zone)
+
   var kinds = List<Kind>(), kind_at = List.filled(grid_size, no_kind)
   var hours = List<List<Brief>>(), peaks = List<F64>(), seas = List<read Seas>()
-  for storm in storms {
-    seas.push(storm.seas(zone))
-    var peak = -F64.infinity()
-    hours.push(storm.seas(zone).list().map(sea => {
+  for i, storm in storms {
+    invariant seas.size == i and hours.size == i and peaks.size == i
+    invariant every j in 0..i {
+      identical(seas[j], storms[j].seas(zone)) and is_brief_of(hours[j], seas[j])
+    }
+
+    forecast = storm.seas(zone)
+    var peak = -F64.infinity(), briefs = List<Brief>()
+    briefs.reserve_exact(forecast.size())
+    for hour in 0..forecast.size() {
+      invariant briefs.size == hour
+      invariant every k, brief in briefs { brief == Brief.new(forecast.at(k), brief.kind) }
+
+      sea = forecast.at(hour)
       edit number = kind_at[grid_cell(sea)]
       if number == no_kind {
         number = u16(kinds.size)
@@ -73,24 +105,41 @@ pub fn Climate.new(storms: [Storm], zone: Str) -> Climate {
       kind.flux.take_in(F32(sea.deep_flux()))
       kind.swell.take_in(F32(sea.swell()))
       peak = max(peak, runup.water_at_shore(sea, Surf { setup: 0.0, height: 0.0 }, 0.0).reach)
-      Brief.new(sea, number)
-    }))
+      briefs.push(Brief.new(sea, number))
+    }
 
+    seas.push(forecast)
+    hours.push(briefs)
     peaks.push(peak)
   }
 
   Climate {
+    zone,
     kinds_by_level: List.filled_by(kinds.size, i => Size(i)).sorted_by(i => kinds[i].level.low),
     kinds,
     seas,
     hours,
-    storms_by_peak: List.filled_by(storms.size, i => Size(i)).sorted_by(i => -peaks[i]),
+    storms_by_peak: highest_first(peaks),
     least_peak: peaks.max() else -F64.infinity(),
+    storms: proof_only(storms),
   }
+}
+
+fn highest_first(peaks: [F64]) -> List<Size> {
+  claim every i in 0..peaks.size { result.has(i) }
+
+  var order = List.filled_by(peaks.size, i => Size(i))
+  prove every i in 0..peaks.size { order[i] == i and order.has(i) }
+  spec unsorted = order
+  order.sort_by(i => -peaks[i])
+  proof permutation_has_same_items(order, unsorted)
+  order
 }
 
 // The climate of each zone that has a stretch in it.
 pub fn by_zone(stretches: [Stretch], storms: [Storm]) -> Map<Text, Climate> {
+  claim are_of(result, storms)
+
   zones = Set.of(stretches.map(stretch => stretch.constants.zone)).keys()
   var climates = Map<Text, Climate>()
   found = parallel.map(zones, zone => Climate.new(storms, zone))

@@ -125,8 +125,8 @@ fn Inquiry.goes_on(edit self, sites: [Site], lane: Size, edit leg: Leg) -> Bool 
 
   if not leg.hours_left().is_empty() {
     rest = @outlooks[lane][leg.hours_played()]
-    if not rest.spares(site, leg.run, leg.hours_left(), found.clearance) { return true }
-    leg.pass_the_rest()
+    leg.pass_if_spared(site, rest, found.clearance)
+    if not leg.hours_left().is_empty() { return true }
   }
 
   found.runs.push(leg.run)

@@ -28,7 +28,9 @@ pub spec fn Outlook.covers(self, site: Site, hours: [Brief]) -> Bool {
 // Keeps a sum from being rounded down, however many hours it has.
 const round_up = 1.000_001
 
-const most_strikes = 1e30  // A larger sum may have overflowed.
+// Nothing is known of a larger sum, which may have overflowed, or of more hours than a storm has.
+const most_strikes = 1e30
+const most_hours = 1_000_000_000
 
 inline fn Outlook.with_hour(self, hour: Brief, reach: F32, toe: F32, height: F32) -> Outlook {
   above_toe = greater(reach - toe, 0.0)
@@ -41,18 +43,18 @@ inline fn Outlook.with_hour(self, hour: Brief, reach: F32, toe: F32, height: F32
 pub inline fn Outlook.spares(self, site: Site, run: Run, hours: [Brief], clearance: F64) -> Bool {
   require clearance >= 0.0
 
-  claim if result and @covers(site, hours) and hours.size <= 1_000_000_000 {
-    site.outlasts(run, hours)
+  claim if result and @covers(site, hours) {
+    site.outlasts(run.budget.removed, run.breached_at is not none, hours)
   }
 
   proof {
     unfold @covers(site, hours)
-    unfold site.outlasts(run, hours)
+    unfold site.outlasts(run.budget.removed, run.breached_at is not none, hours)
   }
 
   if not (@reach < F32.infinity()) { return false }
   if run.breached_at is not none { return true }
-  if not (@strikes <= most_strikes) { return false }
+  if not (@strikes <= most_strikes) or hours.size > most_hours { return false }
 
   // Each hour's sand may be rounded up by a unit.
   stretch = site.stretch

@@ -2,7 +2,8 @@
 import ./dune { Dune }
 import ./runup { Water }
 import ./sand { Budget }
-import ./storm { Storm }
+import ./site { Site }
+import ./storm { Seas, Storm }
 import ./stretch { Stretch }
 import ./waves { Arrival, Failure }
 
@@ -25,7 +26,8 @@ pub type Run {
   pub readonly storm: ProofOnly<Storm>,
   pub readonly marches: ProofOnly<List<March>> = proof_only([]),
 }
-  claim @storm.first_hour <= @next_hour and @end_hour == @storm.end_hour
+  claim @end_hour == @storm.end_hour
+  claim 0 <= @next_hour - @storm.first_hour <= @storm.seas(@stretch.constants.zone).size()
   claim @budget.surveyed == @stretch.dune.volume
   claim (@budget.removed == 0 and identical(@dune_height, @stretch.dune.height))
     or identical(@dune_height, @stretch.dune.height_after(@budget.removed))
@@ -58,9 +60,17 @@ pub spec fn Run.is_of(self, stretch: Stretch, storm: Storm) -> Bool {
   identical(@stretch, stretch) and identical(@storm, storm)
 }
 
+pub spec fn Run.hours_played(self) -> Int { @next_hour - @storm.first_hour }
+pub spec fn Run.forecast(self) -> Seas { @storm.seas(@stretch.constants.zone) }
+
+// Whether the run has gone as far as it can.
+pub spec fn Run.is_over(self) -> Bool {
+  @failure is not none or @hours_played() == @forecast().size()
+}
+
 pub fn Run.new(stretch: Stretch, storm: Storm) -> Run {
   claim result.is_of(stretch, storm) and result.next_hour == storm.first_hour
-  claim result.overtopped_at is none and result.failure is none
+  claim result.overtopped_at is none and result.failure is none and result.budget.removed == 0
 
   Run {
     next_hour: storm.first_hour,
@@ -84,8 +94,9 @@ pub fn Run.why_incomplete(self) -> Str {
 }
 
 // Lets hours go by that are known to make no difference.
-pub fn Run.pass(edit self, hours: Size) {
+pub fn Run.pass(edit self, hours: Size, _site: Site, _storm: Size) {
   require @next_hour + hours <= @end_hour and (hours == 0 or @failure is none)
+  proved require _site.may_leave_out(self, _storm, hours)
 
   claim identical(self, Run { ..old self, next_hour: old @next_hour + hours })
 
@@ -101,7 +112,7 @@ pub inline fn Run.advance(
   period: F64,
 ) {
   require @wants_an_hour()
-  proved require identical(stretch, @stretch)
+  proved require identical(stretch, @stretch) and @hours_played() < @forecast().size()
 
   claim if old @breached_at is not none { @breached_at == old @breached_at }
   claim if old @overtopped_at is not none { @overtopped_at == old @overtopped_at }
@@ -124,7 +135,7 @@ pub inline fn Run.advance(
 // The water is compared with the crest as it is at the end of the hour, when it's lowest.
 inline fn Run.meet(edit self, stretch: Stretch, water: Water, period: F64) {
   require @wants_an_hour()
-  proved require identical(stretch, @stretch)
+  proved require identical(stretch, @stretch) and @hours_played() < @forecast().size()
 
   claim if not water.reach.is_finite() { @failure is not none }
   claim if @failure is none and @overtopped_at is none {

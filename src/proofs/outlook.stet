@@ -4,7 +4,7 @@ part of outlook
 // Whether `strikes` stands for this much wear in this many hours, or for more than any dune has.
 spec fn accounts_for(strikes: F32, coefficient: F64, wear: Int, hours: Int) -> Bool {
   opaque
-  if strikes > most_strikes or hours > 1_000_000_000 { return true }
+  if strikes > most_strikes or hours > most_hours { return true }
   worn = 4.0 * coefficient * F64(strikes)
   strikes >= 0.0
     and (worn > 3e8
@@ -129,7 +129,7 @@ proof fn sum_is_rounded_up(
   after = sum * round_up + strikes
   if sum > most_strikes {
     prove after > most_strikes
-  } else if hours < 1_000_000_000 {
+  } else if hours < most_hours {
     prove 0.0 <= sum <= 1e30
     prove sum <= after <= 2e30
     prove 4.0 * coefficient * F64(sum) <= 4.0 * coefficient * F64(after)
@@ -143,7 +143,7 @@ proof fn wear_adds_up(sum: F32, strikes: F32, coefficient: F64, wear: Int, more:
   spec worn = 4.0 * coefficient * F64(sum * round_up + strikes)
 
   require 0.0 <= sum <= 1e30, 0.0 <= strikes <= 1e11, 0.0 <= coefficient <= 1.0, worn <= 3e8
-  require 0 <= hours < 1_000_000_000,
+  require 0 <= hours < most_hours,
     0 <= wear <= 400_000_000_000_000,
     0 <= more <= 1_000_000_000_000_000_000
   require F64(wear) <= 4.0 * coefficient * F64(sum) * 1e6 + 0.7 * F64(hours)
@@ -159,12 +159,12 @@ proof fn wear_adds_up(sum: F32, strikes: F32, coefficient: F64, wear: Int, more:
 proof fn wear_is_counted(strikes: F32, coefficient: F64, wear: Int, hours: Int, worn: Int) {
   require strikes <= most_strikes, 0.0 <= coefficient <= 1.0, hours >= 0, hours > 0 or wear == 0
   require sand.from_cubic_meters(4.0 * coefficient * strikes) is some(amount) and amount == worn
-  claim if accounts_for(strikes, coefficient, wear, hours) and hours <= 1_000_000_000 {
+  claim if accounts_for(strikes, coefficient, wear, hours) and hours <= most_hours {
     wear <= worn + hours
   }
 
   unfold accounts_for(strikes, coefficient, wear, hours)
-  if accounts_for(strikes, coefficient, wear, hours) and 0 < hours <= 1_000_000_000 {
+  if accounts_for(strikes, coefficient, wear, hours) and 0 < hours <= most_hours {
     volume = 4.0 * coefficient * F64(strikes)
     prove 0.0 <= strikes
     prove 0.0 <= volume <= 1e31
@@ -188,12 +188,12 @@ proof fn margin_is_enough(
       and removed >= run.budget.removed + hours.sum(hour => site.most_wear(hour))
       and height > site.stretch.dune.height / 2.0
       and site.stretch.dune.toe_level + height - outlook.reach > clearance {
-    site.outlasts(run, hours)
+    site.outlasts(run.budget.removed, run.breached_at is not none, hours)
   }
 
   crest = site.stretch.dune.toe_level + height
   unfold outlook.covers(site, hours)
-  unfold site.outlasts(run, hours)
+  unfold site.outlasts(run.budget.removed, run.breached_at is not none, hours)
   if outlook.covers(site, hours) and crest - outlook.reach > clearance {
     prove every hour in hours { crest > F64(site.ceiling.over(hour)) } by {
       crest_is_above(crest, outlook.reach, site.ceiling.over(hour), clearance)
@@ -217,7 +217,7 @@ proof fn rounds_to_nearest(volume: F64, units: Int) {
 proof fn whole_units_cover(units: F64, wear: Int, hours: Int, worn: Int) {
   require 0 <= wear <= 400_000_000_000_000,
     0 <= worn <= 200_000_000_000_000,
-    0 < hours <= 1_000_000_000
+    0 < hours <= most_hours
   require 0.0 <= units <= F64(worn) + 0.6, F64(wear) <= units + 0.7 * F64(hours)
   claim wear <= worn + hours
 
