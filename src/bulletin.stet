@@ -3,24 +3,51 @@ import unicode
 import ./coast { Coast }
 import ./ranking { Entry, Tally, Verdict }
 import ./run { Run }
+import ./site { Site }
 import ./storm { Storm }
+import ./stretch { Stretch }
 
 pub data Bulletin { storm_count: Size, entries: List<Entry> }
 
 // What the storms do to one stretch. `problem` is about the first whose run stopped early.
-pub data Finding { tally: Tally, problem: Text? }
+pub type Finding {
+  pub readonly tally: Tally,
+  pub readonly problem: Text?,
 
-// `played` has the storm of each run. The dune is known to hold in the other storms.
-pub fn Finding.of(storms: [Storm], played: [Size], runs: [Run]) -> Finding {
+  // For proofs only: the runs that were played, and the number of each one's storm.
+  pub readonly site: ProofOnly<Site>,
+  pub readonly played: ProofOnly<List<Size>>,
+  pub readonly runs: ProofOnly<List<Run>>,
+}
+  claim accounts_for_each_storm(@site, @played, @runs)
+  claim @tally.counts(@runs, @site.climate.storms.size - @runs.size)
+  claim (@tally.verdict() == :safe)
+    == ranking.holds_in_every_storm(@runs, @site.climate.storms.size - @runs.size)
+
+// Whether each storm was played once, or else spares the dune.
+pub spec fn accounts_for_each_storm(site: Site, played: [Size], runs: [Run]) -> Bool {
+  site.has_played(played, runs)
+    and every storm in 0..site.climate.storms.size { played.has(storm) or site.is_spared_by(storm) }
+}
+
+pub spec fn Finding.is_of(self, stretch: Stretch, storms: [Storm]) -> Bool {
+  identical(@site.stretch, stretch) and identical(@site.climate.storms, storms)
+}
+
+// `played` has the storm of each run.
+pub fn Finding.of(site: Site, storms: [Storm], played: [Size], runs: [Run]) -> Finding {
   require runs.size == played.size and runs.size <= storms.size
+  proved require identical(site.climate.storms, storms)
+    and accounts_for_each_storm(site, played, runs)
 
-  claim (result.tally.verdict() == :safe)
-    == ranking.holds_in_every_storm(runs, storms.size - runs.size)
-  claim result.tally.overtopped + result.tally.held + result.tally.unknown == storms.size
+  claim result.is_of(site.stretch, storms)
 
   Finding {
     tally: Tally.of(runs, storms.size - runs.size),
     problem: first_problem(storms, played, runs),
+    site: proof_only(site),
+    played: proof_only(played),
+    runs: proof_only(runs),
   }
 }
 

@@ -51,9 +51,10 @@ pub fn Ceiling.new(ground: Beach, climate: Climate) -> Ceiling {
   claim result.lines.size == climate.kinds.size
 
   lines = find_lines(ground, climate)
-  tops = List.filled_by(lines.size, i => {
-    F64(climate.kinds[i].level.high + lines[i].base + lines[i].rate * climate.kinds[i].swell.high)
-  })
+  var tops = List.filled(lines.size, 0.0)
+  for i, kind in climate.kinds {
+    tops[i] = F64(kind.level.high + lines[i].base + lines[i].rate * kind.swell.high)
+  }
 
   Ceiling { lines, tops }
 }

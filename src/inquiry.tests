@@ -5,9 +5,14 @@ import ./waves { Sea }
 
 fn expect_plain_findings(stretches: [Stretch], storms: [Storm]) {
   numbers = List.filled_by(storms.size, i => Size(i))
-  expect find_all(stretches, storms) == stretches.map(stretch => {
-    Finding.of(storms, numbers, storms.map(storm => plain.play(stretch, storm)))
+  climates = climate.by_zone(stretches, storms)
+  expected = stretches.map(stretch => {
+    runs = storms.map(storm => plain.play(stretch, storm))
+    Finding.of(Site.new(stretch, climates), storms, numbers, runs)
   })
+
+  expect find_all(stretches, storms).map(each => (each.tally, each.problem))
+    == expected.map(each => (each.tally, each.problem))
 }
 
 test "the findings are those of playing every hour of every storm" (seed: u32) {

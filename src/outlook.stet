@@ -73,10 +73,13 @@ pub inline fn Outlook.spares(self, site: Site, run: Run, hours: [Brief], clearan
   height > stretch.dune.height / 2.0 and stretch.dune.toe_level + height - @reach > clearance
 }
 
+pub spec fn cover_from_each_hour(outlooks: [Outlook], site: Site, hours: [Brief]) -> Bool {
+  outlooks.size >= hours.size and every i in 0..hours.size { outlooks[i].covers(site, hours[i..]) }
+}
+
 // Sets each item of `outlooks` to the outlook from that hour on.
 pub fn from_each_hour(site: Site, hours: [Brief], edit outlooks: List<Outlook>) {
-  claim outlooks.size >= hours.size
-  claim every i in 0..hours.size { outlooks[i].covers(site, hours[i..]) }
+  claim cover_from_each_hour(outlooks, site, hours)
 
   (toe, height) = (F32(site.stretch.dune.toe_level), F32(site.stretch.dune.height))
   var rest = Outlook {}
@@ -106,15 +109,40 @@ type Lines { base: Row = [0.0; lanes], rate: Row = [0.0; lanes] }
 
 inline fn Lines.at(self, site: Size) -> Line { Line { base: @base[site], rate: @rate[site] } }
 
-// Takes sites in one zone, and returns their outlooks for each whole storm.
-pub simd fn of_each_storm(sites: [Site]) -> List<Outlooks> {
-  require 0 < sites.size <= lanes
-  require sites.all(site => site.climate.kinds.size == sites[0].climate.kinds.size)
+// Whether lane `k` has the site's outlook for each whole storm.
+pub spec fn cover(outlooks: [Outlooks], k: Size, site: Site) -> Bool {
+  k < lanes
+    and outlooks.size == site.climate.hours.size
+    and every storm, hours in site.climate.hours { outlooks[storm].at(k).covers(site, hours) }
+}
 
-  claim result.size == sites[0].climate.hours.size
-  claim every storm, hours in sites[0].climate.hours {
-    every k, site in sites { result[storm].at(k).covers(site, hours) }
+// Takes sites in one zone, and returns the outlooks of each group of `lanes` of them.
+pub fn of_each_site(sites: [Site]) -> List<List<Outlooks>> {
+  proved require every site in sites { identical(site.climate, sites[0].climate) }
+
+  claim every i, site in sites {
+    i / lanes < result.size and cover(result[i / lanes], i % lanes, site)
   }
+
+  var groups = List<List<Outlooks>>()
+  for group in 0..sites.size.ceil_div(lanes) {
+    invariant groups.size == group
+    invariant every i, site in sites {
+      if i < group * lanes { cover(groups[i / lanes], i % lanes, site) }
+    }
+
+    first = group * lanes
+    groups.push(of_each_storm(sites[first..min(first + lanes, sites.size)]))
+  }
+
+  groups
+}
+
+simd fn of_each_storm(sites: [Site]) -> List<Outlooks> {
+  require 0 < sites.size <= lanes
+  proved require every site in sites { identical(site.climate, sites[0].climate) }
+
+  claim every k, site in sites { cover(result, k, site) }
 
   var toe = [F32(0); lanes], height = [F32(0); lanes]
   var lines = List.filled(sites[0].climate.kinds.size, Lines {})

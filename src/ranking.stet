@@ -27,21 +27,27 @@ pub spec fn holds_in_every_storm(runs: [Run], spared: Int) -> Bool {
   runs.size + spared > 0 and every run in runs { held_to_the_end(run) }
 }
 
+// Whether these are the exact counts and the earliest hour of some runs, and of `spared` other
+// storms in which the dune holds.
+pub spec fn Tally.counts(self, runs: [Run], spared: Int) -> Bool {
+  @overtopped == runs.count(run => run.overtopped_at is not none)
+    and @breached == runs.count(run => run.breached_at is not none)
+    and @held == spared + runs.count(run => held_to_the_end(run))
+    and @overtopped + @held + @unknown == runs.size + spared
+    and (every run in runs {
+      if run.overtopped_at is some(hour) { @earliest is some(earliest) and earliest <= hour }
+    })
+    and if @earliest is some(hour) {
+      any run in runs { run.overtopped_at == hour }
+    } else {
+      true
+    }
+}
+
 // Takes one stretch's runs. `spared` counts the other storms, in which its dune is known to hold,
 // and with no less clearance than in those runs.
 pub fn Tally.of(runs: [Run], spared: Size = 0) -> Tally {
-  claim result.overtopped == runs.count(run => run.overtopped_at is not none)
-  claim result.breached == runs.count(run => run.breached_at is not none)
-  claim result.held == spared + runs.count(run => held_to_the_end(run))
-  claim result.overtopped + result.held + result.unknown == runs.size + spared
-  claim every run in runs {
-    if run.overtopped_at is some(hour) { result.earliest is some(earliest) and earliest <= hour }
-  }
-
-  claim if result.earliest is some(hour) {
-    any run in runs { run.overtopped_at == hour }
-  }
-
+  claim result.counts(runs, spared)
   claim (result.verdict() == :safe) == holds_in_every_storm(runs, spared)
 
   overtopped = runs.count(run => run.overtopped_at is not none)

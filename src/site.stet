@@ -58,6 +58,22 @@ pub spec fn Site.has(self, run: Run, storm: Int) -> Bool {
   0 <= storm < @climate.storms.size and run.is_of(@stretch, @climate.storms[storm])
 }
 
+// A whole storm may be left out only if every hour has a forecast, and the dune outlasts them.
+pub spec fn Site.is_spared_by(self, storm: Int) -> Bool {
+  opaque
+  0 <= storm < @climate.storms.size
+    and @climate.hours[storm].size
+      == @climate.storms[storm].end_hour - @climate.storms[storm].first_hour
+    and @outlasts(0, false, @climate.hours[storm])
+}
+
+// Whether these are runs of different storms, each played as far as it can go.
+pub spec fn Site.has_played(self, storms: [Size], runs: [Run]) -> Bool {
+  runs.size == storms.size
+    and storms.all_distinct(storm => storm)
+    and every i, run in runs { @has(run, storms[i]) and run.is_over() }
+}
+
 // A run's next hours may be left out only if they have a forecast, and either the water is too low
 // to matter in each of them, or they're its last and the dune outlasts them.
 pub spec fn Site.may_leave_out(self, run: Run, storm: Int, count: Size) -> Bool {
