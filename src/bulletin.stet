@@ -20,6 +20,7 @@ pub type Finding {
   pub readonly runs: ProofOnly<List<Run>>,
 }
   claim accounts_for_each_storm(@site, @played, @runs)
+  claim (@problem is none) == every run in @runs { run.is_complete() }
   claim @tally.counts(@runs, @site.climate.storms.size - @runs.size)
   claim (@tally.verdict() == :safe)
     == ranking.holds_in_every_storm(@runs, @site.climate.storms.size - @runs.size)
@@ -51,21 +52,71 @@ pub fn Finding.of(site: Site, storms: [Storm], played: [Size], runs: [Run]) -> F
   }
 }
 
-// There's a finding for each of the coast's usable stretches.
-pub fn Bulletin.new(coast: Coast, storm_count: Size, findings: [Finding]) -> Bulletin {
-  require findings.size == coast.stretches.size
+// What "safe" means, whatever the code that made the finding: every hour of the storm has a
+// forecast for the stretch's zone, and either the storm spares the dune, or its run got to the end
+// with the dune standing and the water no higher than its crest in each hour that was marched.
+pub proof fn safe_in_each_storm(finding: Finding, stretch: Stretch, storms: [Storm], number: Size) {
+  require finding.is_of(stretch, storms) and finding.tally.verdict() == :safe
+  require number < storms.size
 
-  claim result.entries.size == coast.stretches.size + coast.unusable.size
-  claim every entry in result.entries {
-    if entry.tally.verdict() == :safe {
-      any i in 0..findings.size {
-        entry.name == coast.stretches[i].name and entry.tally == findings[i].tally
+  spec storm = storms[number]
+  claim storm.seas(stretch.constants.zone).size() >= storm.end_hour - storm.first_hour
+  claim finding.site.is_spared_by(number) or any run in finding.runs {
+    run.is_of(stretch, storm)
+      and run.failure is none
+      and run.next_hour == storm.end_hour
+      and every march in run.marches {
+        march.water.reach <= stretch.dune.toe_level + march.dune_height
+          and march.dune_height >= stretch.dune.height / 2.0
       }
-    }
   }
+
+  unfold finding.site.is_spared_by(number)
+  if finding.played.find(number) is some(i) {
+    prove finding.runs[i].is_of(stretch, storm) and finding.runs[i].overtopped_at is none
+    prove every march in finding.runs[i].marches { not march.overtops(stretch.dune) }
+  }
+}
+
+// Whether an entry has its own stretch's place and finding, or else is unknown in every storm.
+spec fn is_right(entry: Entry, coast: Coast, storm_count: Int, findings: [Finding]) -> Bool {
+  coast.positions.get(entry.name) == entry.position
+    and ((any i, stretch in coast.stretches {
+      i < findings.size
+        and entry.name == stretch.name
+        and entry.tally == findings[i].tally
+        and entry.problem == findings[i].problem
+    })
+      or (coast.unusable.any(each => each.name == entry.name and entry.problem == each.reason)
+        and entry.tally.verdict() == :unknown
+        and entry.tally.unknown == storm_count))
+}
+
+// There's a finding for each of the coast's usable stretches.
+pub fn Bulletin.new(coast: Coast, storms: [Storm], findings: [Finding]) -> Bulletin {
+  require findings.size == coast.stretches.size
+  proved require every i, finding in findings {
+    i < coast.stretches.size and finding.is_of(coast.stretches[i], storms)
+  }
+
+  claim result.storm_count == storms.size
+  claim result.entries.size == coast.stretches.size + coast.unusable.size
+  claim every name: Text {
+    result.entries.count(entry => entry.name == name) == coast.times_listed(name)
+  }
+
+  claim every entry in result.entries { is_right(entry, coast, storms.size, findings) }
+  claim ranking.are_ranked(result.entries)
 
   var entries = List<Entry>()
   for i, stretch in coast.stretches {
+    invariant entries.size == i
+      and every entry in entries { is_right(entry, coast, storms.size, findings) }
+    invariant every name: Text {
+      entries.count(entry => entry.name == name)
+        == coast.stretches[..i].count(each => each.name == name)
+    }
+
     entries.push(Entry {
       name: stretch.name,
       position: coast.position(stretch.name),
@@ -74,20 +125,30 @@ pub fn Bulletin.new(coast: Coast, storm_count: Size, findings: [Finding]) -> Bul
     })
   }
 
-  for unusable in coast.unusable {
+  for i, unusable in coast.unusable {
+    invariant entries.size == coast.stretches.size + i
+      and every entry in entries { is_right(entry, coast, storms.size, findings) }
+    invariant every name: Text {
+      entries.count(entry => entry.name == name)
+        == coast.stretches.count(each => each.name == name)
+          + coast.unusable[..i].count(each => each.name == name)
+    }
+
     entries.push(Entry {
       name: unusable.name,
       position: coast.position(unusable.name),
-      tally: Tally.not_run(storm_count),
+      tally: Tally.not_run(storms.size),
       problem: unusable.reason,
     })
   }
 
   ranking.rank(edit entries)
-  Bulletin { storm_count, entries }
+  Bulletin { storm_count: storms.size, entries }
 }
 
 fn first_problem(storms: [Storm], played: [Size], runs: [Run]) -> Text? {
+  claim (result is none) == every run in runs { run.is_complete() }
+
   stopped = List.filled_by(runs.size, i => i).filter(i => not runs[i].is_complete())
   first = try stopped.min_by(i => played[i])
   "storm {storms[played[first]].name}, hour {runs[first].next_hour}: {runs[first].why_incomplete()}"

@@ -10,10 +10,11 @@ const runs_in_batch = 2000
 
 // Cuts the coast into pieces that have enough runs to keep a march's lanes full.
 pub fn batches(stretches: [Stretch], storm_count: Size) -> List<[Stretch]> {
+  claim identical(result.flat_map(batch => batch), stretches)
+
   stretches.chunks(runs_in_batch.ceil_div(storm_count)).list()
 }
 
-// Returns a list for each stretch, which has a run for each storm.
 pub fn run_batch(
   stretches: [Stretch],
   storms: [Storm],
@@ -21,12 +22,7 @@ pub fn run_batch(
 ) -> List<List<Run>> {
   proved require climate.are_of(climates, storms)
 
-  claim result.size == stretches.size
-  claim every i, stretch in stretches {
-    result[i].size == storms.size and every j, storm in storms {
-      result[i][j].is_of(stretch, storm) and result[i][j].is_over()
-    }
-  }
+  claim run.are_all_over(result, stretches, storms)
 
   sites = stretches.map(stretch => Site.new(stretch, climates))
   prove every i, site in sites {

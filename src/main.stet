@@ -80,7 +80,7 @@ fn print(bytes: [u8]) {
 
 // This and `print_runs` return whether every storm was run to its end on every stretch.
 fn print_bulletin(shore: Coast, storms: [Storm]) -> Bool {
-  report = Bulletin.new(shore, storms.size, inquiry.find_all(shore.stretches, storms))
+  report = Bulletin.new(shore, storms, inquiry.find_all(shore.stretches, storms))
   print(report.text())
   report.is_complete()
 }

@@ -69,7 +69,7 @@ fn least_clearance_mm(runs: [Run]) -> Int? {
 
 // For a stretch whose data couldn't be used.
 pub fn Tally.not_run(storm_count: Size) -> Tally {
-  claim result.verdict() == :unknown
+  claim result.verdict() == :unknown and result.unknown == storm_count
 
   Tally {
     overtopped: 0,
@@ -109,24 +109,19 @@ pub spec fn is_in_order(a: Tally, b: Tally) -> Bool {
   b.verdict() == :safe
 }
 
+pub spec fn are_ranked(entries: [Entry]) -> Bool {
+  every i, above in entries {
+    every below in entries[i..] {
+      above.tally.overtopped >= below.tally.overtopped
+        and (above.tally.verdict() != :safe or below.tally.verdict() == :safe)
+        and is_in_order(above.tally, below.tally)
+        and (not is_tie(above.tally, below.tally) or above.position <= below.position)
+    }
+  }
+}
+
 pub fn rank(edit entries: List<Entry>) {
-  claim is_permutation(entries, old entries)
-  claim every i in 0..entries.size {
-    every j in i..entries.size {
-      entries[i].tally.overtopped >= entries[j].tally.overtopped
-        and (entries[i].tally.verdict() != :safe or entries[j].tally.verdict() == :safe)
-    }
-  }
-
-  claim every i in 0..entries.size {
-    every j in i..entries.size { is_in_order(entries[i].tally, entries[j].tally) }
-  }
-
-  claim every i in 0..entries.size {
-    every j in i..entries.size {
-      if is_tie(entries[i].tally, entries[j].tally) { entries[i].position <= entries[j].position }
-    }
-  }
+  claim is_permutation(entries, old entries) and are_ranked(entries)
 
   entries.sort_by(entry => {
     tally = entry.tally

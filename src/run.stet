@@ -68,6 +68,15 @@ pub spec fn Run.is_over(self) -> Bool {
   @failure is not none or @hours_played() == @forecast().size()
 }
 
+// Whether there's a list for each stretch, with a run for each storm that has gone as far as it
+// can.
+pub spec fn are_all_over(runs: [List<Run>], stretches: [Stretch], storms: [Storm]) -> Bool {
+  runs.size == stretches.size and every i, stretch in stretches {
+    runs[i].size == storms.size
+      and every j, storm in storms { runs[i][j].is_of(stretch, storm) and runs[i][j].is_over() }
+  }
+}
+
 pub fn Run.new(stretch: Stretch, storm: Storm) -> Run {
   claim result.is_of(stretch, storm) and result.next_hour == storm.first_hour
   claim result.overtopped_at is none and result.failure is none and result.budget.removed == 0

@@ -1,7 +1,7 @@
 // Each storm's run on each stretch, as CSV, with the account of its sand.
 import csv
 import ./coast { Unusable }
-import ./run { Hour, Run }
+import ./run { Hour, Run, are_all_over }
 import ./sand { Sand }
 import ./storm { Storm }
 import ./stretch { Stretch }
@@ -10,17 +10,24 @@ pub const header = "stretch,storm,result,overtopped_hour,breached_hour,crest_m,r
 
 const usual_row_size = 64
 
-pub type RunLog { storm_cells: List<Text> }
+pub type RunLog { storm_cells: List<Text>, pub readonly storms: ProofOnly<List<Storm>> }
 
 pub fn RunLog.new(storms: [Storm]) -> RunLog {
-  RunLog { storm_cells: storms.map(storm => cell(storm.name)) }
+  claim identical(result.storms, storms)
+
+  RunLog { storm_cells: storms.map(storm => cell(storm.name)), storms: proof_only(storms) }
 }
 
 // The rows of a few stretches, and whether all their runs got to the end.
 pub data Page { rows: List<u8>, is_complete: Bool }
 
-// `runs` has a list for each stretch, with a run for each storm.
 pub fn RunLog.page(self, stretches: [Stretch], runs: [List<Run>]) -> Page {
+  proved require are_all_over(runs, stretches, @storms)
+
+  claim result.is_complete == every row in runs {
+    every each in row { each.is_complete() }
+  }
+
   var rows = List<u8>(), is_complete = true
   rows.reserve(stretches.size * @storm_cells.size * usual_row_size)
   for i, stretch in stretches {
