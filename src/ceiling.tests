@@ -1,5 +1,5 @@
 import random { Rng }
-import ./plain
+import ./plain_march
 import ./samples { any_beach, between, line, storm_of }
 import ./survey { Point }
 import ./waves { Sea }
@@ -68,7 +68,7 @@ test "wherever there's a ceiling, the march succeeds and the water stays below i
     most = ceiling.reach(climate.hours[0][hour])
     if most == F32.infinity() { continue }
     for fill in [0.0, rng.float(), 1.0] {
-      :surf(surf) = plain.march(ground, sea, fill) else panic("the march failed")
+      :surf(surf) = plain_march.march(ground, sea, fill) else panic("the march failed")
       reach = runup.water_at_shore(sea, surf, ground.slope).reach
       expect reach < most - 0.001 and not ceiling.is_below(climate.hours[0][hour], reach + 0.001)
     }
@@ -83,7 +83,7 @@ fn ceiling_for(ground: Beach, sea: Sea) -> F32 {
 test "on an ordinary beach the ceiling is within 30 cm of the water" {
   ground = Beach.new(line([(-900.0, -11.0), (-200.0, -4.0), (0.0, 0.0), (50.0, 3.0)]))
   sea = Sea { level: each(0.0, 1.5), height: each(0.0, 1.0, 4.0), period: 11.0 }
-  :surf(surf) = plain.march(ground, sea, 0.0) else panic("the march failed")
+  :surf(surf) = plain_march.march(ground, sea, 0.0) else panic("the march failed")
   expect 0.0 < ceiling_for(ground, sea) - runup.water_at_shore(sea, surf, ground.slope).reach < 0.3
 }
 

@@ -2,10 +2,13 @@
 //
 // At each node a lane solves the dispersion relation for the wavelength, shoals the waves, takes
 // out the energy that they lose by breaking (Thornton and Guza, 1983), and raises the mean water
-// level by the momentum that they give up. plain.tests has the same march for one lane.
+// level by the momentum that they give up. plain_march.stet has the same march for one lane.
 // ceiling.stet bounds what a march can give, so a change to these steps has to be made there too.
+part proofs/waves
+
 import math { pi, tau }
-import ./beach { Beach }
+import ./beach { Beach, Node }
+import ./plain_march { Given, Wave }
 
 // Each node waits for a long chain of divisions and roots at the one before it. It takes this many
 // lanes to keep the processor busy meanwhile.
@@ -60,16 +63,32 @@ pub type Tile {
   steps: List<Step> = [],
   node_counts: Flags = [0; lanes],
   start: Step = no_ground,  // each beach's furthest node from the shore
+  pub readonly grounds: ProofOnly<List<List<Node>>> =
+    proof_only(range_list(0, lanes).map(_ => List<Node>())),
 }
+  claim @grounds.size == lanes
+  claim every k in 0..lanes { has_nodes(@steps, @node_counts[k], @start, k, @grounds[k]) }
 
 pub fn Tile.new() -> Tile { Tile {} }
 
 pub fn Tile.place(edit self, lane: Size, ground: Beach) {
   require lane < lanes
 
+  claim identical(@grounds, (old @grounds).with_item_at(lane, ground.nodes))
+    and ground.nodes.size > 0
+
+  @grounds = proof_only(@grounds.with_item_at(lane, ground.nodes))
   @steps.grow_to(ground.nodes.size, no_ground)
   @node_counts[lane] = u32(ground.nodes.size)
   for i, node in ground.nodes {
+    invariant @steps.size == max(old @steps.size, ground.nodes.size)
+    invariant every j in 0..i { identical(@steps[j].node(lane), ground.nodes[j]) }
+    invariant every j in 0..old @steps.size {
+      every k in 0..lanes {
+        k == lane or identical(@steps[j].node(k), (old @steps)[j].node(k))
+      }
+    }
+
     @steps[i].bed[lane] = node.bed
     @steps[i].room[lane] = node.room
   }
@@ -88,6 +107,16 @@ pub type Forcing {
 }
 
 pub fn Forcing.new() -> Forcing { Forcing {} }
+
+pub spec fn Forcing.has(self, lane: Size, sea: Sea, beach_fill: F64) -> Bool {
+  lane < lanes and @is_set[lane] != 0 and identical(@given(lane), Given.new(sea, beach_fill))
+}
+
+spec fn Forcing.given(self, k: Size) -> Given {
+  require k < lanes
+
+  Given { level: @level[k], height: @height[k], period: @period[k], fill: @fill[k] }
+}
 
 // `beach_fill` is the part of the beach's room that deposits have filled.
 pub inline fn Forcing.set(edit self, lane: Size, sea: Sea, beach_fill: F64) {
@@ -127,6 +156,16 @@ pub inline fn Shore.arrival(self, lane: Size) -> Arrival {
 // just the square of the waves' root-mean-square height. `slowness` is one over the speed at which
 // energy travels, and `group_ratio` is that speed over the crests'.
 pub simd fn Tile.march(self, forcing: Forcing) -> Shore {
+  // A lane's answer is the plain march's, whatever is in the other lanes.
+  claim every k in 0..lanes {
+    if forcing.is_set[k] != 0 and @grounds[k].size > 0 {
+      identical(
+        result.arrival(k),
+        plain_march.wave_at(@grounds[k], forcing.given(k), 0).arrival(forcing.given(k)),
+      )
+    }
+  }
+
   var omega = [F32(0); lanes], deep_wavenumber = [F32(0); lanes], deep_speed = [F32(0); lanes]
   var per_wavenumber = [F32(0); lanes], breaking = [F32(0); lanes], fading = [F32(0); lanes]
   var flux = [F32(0); lanes], swash_flux = [F32(0); lanes]
@@ -141,6 +180,23 @@ pub simd fn Tile.march(self, forcing: Forcing) -> Shore {
     swash_flux[k] = flux[k]
   }
 
+  prove every k in 0..lanes {
+    identical(
+      (omega[k], deep_wavenumber[k], deep_speed[k]),
+      (forcing.given(k).omega(), forcing.given(k).deep_wavenumber(), forcing.given(k).deep_speed()),
+    )
+      and identical(
+        (per_wavenumber[k], breaking[k], fading[k]),
+        (
+          1.0 / deep_wavenumber[k],
+          breaking_scale / forcing.period[k],
+          deep_wavenumber[k] / (tau * swash_reach),
+        ),
+      )
+      and identical(flux[k], Wave.new(forcing.given(k)).flux)
+      and identical(swash_flux[k], flux[k])
+  }
+
   // An infinite depth before the first node means that there's no setup at that node.
   var last_depth = [F32.infinity(); lanes], last_stress = [F32(0); lanes], setup = [F32(0); lanes]
   var is_unsolved = [u32(0); lanes], depth = [F32(0); lanes], per_depth = [F32(0); lanes]
@@ -150,16 +206,42 @@ pub simd fn Tile.march(self, forcing: Forcing) -> Shore {
   // A lane is active at the nodes below its count, which drops to 0 when it runs aground.
   var counts = [u32(0); lanes], longest: u32 = 0
   for k in 0..lanes {
+    invariant every j in 0..k {
+      forcing.is_set[j] == 0 or counts[j] == @grounds[j].size <= longest
+    }
+
     counts[k] = if forcing.is_set[k] != 0 { @node_counts[k] } else { 0 }
     longest = max(longest, counts[k])
+  }
+
+  prove every k in 0..lanes {
+    forcing.is_set[k] == 0 or identical(@wave(forcing, k, Int(longest)), Wave.new(forcing.given(k)))
+  } by {
+    unfold plain_march.wave_at(@grounds[k], forcing.given(k), Int(longest))
   }
 
   // Each node takes several short loops, and not one long one, so that the processor can work on
   // other lanes while it waits for a division or a root. Those are shared out among the loops.
   for node, step in reverse @steps[..Int(longest)] {
+    invariant every k in 0..lanes {
+      if forcing.is_set[k] != 0 {
+        (Lane {
+          flux: flux[k],
+          swash_flux: swash_flux[k],
+          setup: setup[k],
+          last_depth: last_depth[k],
+          last_stress: last_stress[k],
+          is_unsolved: is_unsolved[k],
+          count: counts[k],
+        }).stands_for(@wave(forcing, k, node), @grounds[k].size)
+      }
+    }
+
     (node_number, gap) = (u32(node), beach.gaps[node])
     var any_afloat: u32 = 0
     for k in 0..lanes {
+      invariant every j in 0..k { any_afloat != 0 or counts[j] == 0 }
+
       water = forcing.level[k] + setup[k] - forcing.fill[k].mul_add(step.room[k], step.bed[k])
       is_wet = water >= shoreline_depth
       counts[k] = if (node_number < counts[k]) & (not is_wet) { 0 } else { counts[k] }
@@ -170,13 +252,41 @@ pub simd fn Tile.march(self, forcing: Forcing) -> Shore {
       y[k] = guess_dispersion(deep_wavenumber[k] * depth[k])
     }
 
-    if any_afloat == 0 { break }
+    if any_afloat == 0 {
+      prove every k in 0..lanes {
+        if forcing.is_set[k] != 0 and @grounds[k].size > 0 {
+          ends_as(flux[k], swash_flux[k], setup[k], is_unsolved[k], @wave(forcing, k, 0))
+        }
+      } by {
+        unfold plain_march.wave_at(@grounds[k], forcing.given(k), node)
+        stays_stopped(@grounds[k], forcing.given(k), node, 0)
+      }
+
+      break
+    }
+
+    prove every k in 0..lanes {
+      if forcing.is_set[k] != 0 and @wave(forcing, k, node + 1).course != :unsolved {
+        (node_number < counts[k])
+          == (node < @grounds[k].size and @wave(forcing, k, node).course != :aground)
+      }
+    } by {
+      unfold plain_march.wave_at(@grounds[k], forcing.given(k), node)
+    }
 
     for k in 0..lanes {
       (solution, is_solved) = solve_dispersion(deep_wavenumber[k] * depth[k], y[k])
       is_unsolved[k] = if (node_number < counts[k]) & (not is_solved) { 1 } else { is_unsolved[k] }
       y[k] = solution
       per_depth[k] = 1.0 / depth[k]
+    }
+
+    prove every k in 0..lanes {
+      if forcing.is_set[k] != 0 {
+        (is_unsolved[k] != 0) == (@wave(forcing, k, node).course == :unsolved)
+      }
+    } by {
+      unfold plain_march.wave_at(@grounds[k], forcing.given(k), node)
     }
 
     // The loss is implicit, so no gap is wide enough to take more energy than there is.
@@ -206,6 +316,40 @@ pub simd fn Tile.march(self, forcing: Forcing) -> Shore {
       last_depth[k] = if is_active { depth[k] } else { F32.infinity() }
       last_stress[k] = if is_active { stress } else { 0.0 }
     }
+
+    prove identical(breaking_scale, plain_march.breaking_scale)
+    prove every k in 0..lanes {
+      if forcing.is_set[k] != 0 and is_unsolved[k] == 0 {
+        identical(flux[k], @wave(forcing, k, node).flux)
+      }
+    } by {
+      unfold plain_march.wave_at(@grounds[k], forcing.given(k), node)
+      unfold plain_march.wave_at(@grounds[k], forcing.given(k), node + 1)
+    }
+
+    prove every k in 0..lanes {
+      if forcing.is_set[k] != 0 {
+        (Lane {
+          flux: flux[k],
+          swash_flux: swash_flux[k],
+          setup: setup[k],
+          last_depth: last_depth[k],
+          last_stress: last_stress[k],
+          is_unsolved: is_unsolved[k],
+          count: counts[k],
+        }).stands_for(@wave(forcing, k, node), @grounds[k].size)
+      }
+    } by {
+      unfold plain_march.wave_at(@grounds[k], forcing.given(k), node)
+      unfold plain_march.wave_at(@grounds[k], forcing.given(k), node + 1)
+      cases node < @grounds[k].size
+    }
+  }
+
+  prove every k in 0..lanes {
+    if forcing.is_set[k] != 0 and @grounds[k].size > 0 {
+      ends_as(flux[k], swash_flux[k], setup[k], is_unsolved[k], @wave(forcing, k, 0))
+    }
   }
 
   var height = [F32(0); lanes]
@@ -217,7 +361,16 @@ pub simd fn Tile.march(self, forcing: Forcing) -> Shore {
     was_wet[k] = if water >= shoreline_depth { forcing.is_set[k] } else { 0 }
   }
 
-  Shore { was_wet, is_unsolved, setup, height }
+  shore = Shore { was_wet, is_unsolved, setup, height }
+  prove every k in 0..lanes {
+    if forcing.is_set[k] != 0 and @grounds[k].size > 0 {
+      identical(shore.arrival(k), @wave(forcing, k, 0).arrival(forcing.given(k)))
+    }
+  } by {
+    is_wet_at_the_start(@grounds[k], forcing.given(k), 0)
+  }
+
+  shore
 }
 
 pub inline fn wavenumber_in_deep_water(period: F32) -> F32 {

@@ -1,5 +1,4 @@
 import random
-import ./plain as exact
 import ./samples { any_beach, between, line }
 
 // The plain version: one beach, in double precision, with the textbook's formulas.
@@ -18,7 +17,7 @@ fn plain_wavenumber(omega: F64, depth: F64) -> F64 {
   low
 }
 
-fn plain_march(ground: Beach, sea: Sea, fill: F64, last_wet_depth: F64) -> Surf? {
+fn textbook_march(ground: Beach, sea: Sea, fill: F64, last_wet_depth: F64) -> Surf? {
   omega = 2.0 * pi / sea.period
   deep_length = 9.81 * sea.period * sea.period / (2.0 * pi)
   deep_group_speed = deep_length / sea.period / 2.0
@@ -94,9 +93,9 @@ test "each lane agrees with the plain version, and exactly with a march of its o
   for (lane, ground, sea, fill) in cases {
     // Rounding may put a node that's at the shoreline on either side of it.
     arrival = shore.arrival(lane)
-    expect [0.099, 0.101].any(depth => agrees(arrival, plain_march(ground, sea, fill, depth)))
+    expect [0.099, 0.101].any(depth => agrees(arrival, textbook_march(ground, sea, fill, depth)))
     expect arrival == march_alone(ground, sea, fill)
-    expect arrival == exact.march(ground, sea, fill)
+    expect arrival == plain_march.march(ground, sea, fill)
   }
 }
 
