@@ -2,6 +2,7 @@
 // takes up another run as soon as its last is over, so that no lane idles while there's work.
 import ./climate { Brief }
 import ./outlook { Outlook }
+import ./plain_march
 import ./run { Hour, Run }
 import ./runup { Water }
 import ./stretch { Stretch }
@@ -82,7 +83,7 @@ pub inline fn Leg.pass_if_spared(edit self, site: Site, outlook: Outlook, cleara
 }
 
 inline fn Leg.advance(edit self, arrival: Arrival, water: Water, period: F64) {
-  require @hours_played() < @hours.size
+  proved require @run.is_due(arrival, water, period)
 
   claim @follows(old self)
 
@@ -102,10 +103,14 @@ pub type Relay {
 
 pub spec fn Relay.is_playing(self, lane: Int) -> Bool { 0 <= lane < lanes and @is_busy[lane] }
 
-// Whether each leg that's being played is of the site that it names.
+// Whether each lane has its leg's beach, and each leg is of the site that it names.
 pub spec fn Relay.is_among(self, sites: [Site]) -> Bool {
+  @has_each_beach() and every leg in @legs { leg.site < sites.size and leg.is_at(sites[leg.site]) }
+}
+
+spec fn Relay.has_each_beach(self) -> Bool {
   every lane, leg in @legs {
-    if @is_playing(lane) { leg.site < sites.size and leg.is_at(sites[leg.site]) }
+    identical(@tile.grounds[lane], leg.stretch.beach.nodes) and leg.stretch.beach.nodes.size > 0
   }
 }
 
@@ -139,14 +144,16 @@ pub fn Relay.next_lane(self) -> Size {
 pub fn Relay.add(edit self, leg: Leg) {
   from leg
   require not @is_full()
+  proved require @has_each_beach()
+  proved require every other in @legs {
+    other.site != leg.site or identical(other.stretch, leg.stretch)
+  }
 
   spec taken = (old self).next_lane()
-  claim @is_playing(taken) and identical(@legs[taken], leg)
-  claim every other in 0..lanes {
-    other == taken
-      or (@is_busy[other] == (old @is_busy)[other]
-        and if @is_busy[other] { identical(@legs[other], (old @legs)[other]) })
-  }
+  claim @is_playing(taken) and identical(@legs[taken], leg) and @has_each_beach()
+  claim @legs.size == max(old @legs.size, taken + 1) and taken <= old @legs.size
+  claim every other in 0..lanes { other == taken or @is_busy[other] == (old @is_busy)[other] }
+  claim every other, each in old @legs { other == taken or identical(@legs[other], each) }
 
   lane = @idle.pop() else @legs.size
   if lane == @legs.size or @legs[lane].site != leg.site { @tile.place(lane, leg.stretch.beach) }
@@ -166,14 +173,36 @@ pub fn Relay.play_hour(edit self, goes_on: fn(Size, edit Leg) -> Bool) {
   }
 }
 
+// Whether a lane has been given the leg's next sea, and its beach's deposits and slope.
+spec fn Leg.is_given(self, forcing: Forcing, lane: Size, sea: Sea, slope: F64) -> Bool {
+  @hours_played() < @seas.size()
+    and identical(sea, @seas.at(@hours_played()))
+    and forcing.has(lane, sea, @run.budget.beach_fill())
+    and identical(slope, @stretch.beach.slope)
+}
+
 // Each step has its own loop, so that one lane's divisions and roots don't hold up the next lane's.
 simd fn Relay.advance(edit self) {
+  proved require @has_each_beach()
+
+  claim @has_each_beach()
   claim @is_busy == old @is_busy and @idle == old @idle and @legs.size == old @legs.size
   claim every lane, leg in @legs { leg.follows((old @legs)[lane]) }
 
   var forcing = Forcing.new(), slope = [0.0; lanes]
   var level = [0.0; lanes], height = [0.0; lanes], period = [0.0; lanes]
   for k, leg in @legs {
+    invariant every j in 0..k {
+      if @is_busy[j] {
+        @legs[j].is_given(
+          forcing,
+          j,
+          Sea { level: level[j], height: height[j], period: period[j] },
+          slope[j],
+        )
+      }
+    }
+
     if not @is_busy[k] { continue }
     sea = leg.seas.at(leg.hours_played())
     forcing.set(k, sea, leg.run.budget.beach_fill())
@@ -189,7 +218,23 @@ simd fn Relay.advance(edit self) {
     (mean[k], reach[k]) = (water.mean, water.reach)
   }
 
+  prove every k, leg in @legs {
+    if @is_busy[k] {
+      leg.run.is_due(shore.arrival(k), Water { mean: mean[k], reach: reach[k] }, period[k])
+    }
+  } by {
+    unfold plain_march.arrival(
+      leg.stretch.beach,
+      Sea { level: level[k], height: height[k], period: period[k] },
+      leg.run.budget.beach_fill(),
+    )
+  }
+
   for k, edit leg in @legs {
+    invariant @legs.size == old @legs.size
+    invariant every j in 0..k { @legs[j].follows((old @legs)[j]) }
+    invariant every j in k..@legs.size { identical(@legs[j], (old @legs)[j]) }
+
     if not @is_busy[k] { continue }
     leg.advance(shore.arrival(k), Water { mean: mean[k], reach: reach[k] }, period[k])
   }

@@ -1,5 +1,6 @@
 // One storm on one stretch, an hour at a time.
 import ./dune { Dune }
+import ./plain_march
 import ./runup { Water }
 import ./sand { Budget }
 import ./site { Site }
@@ -112,6 +113,19 @@ pub fn Run.pass(edit self, hours: Size, _site: Site, _storm: Size) {
   @next_hour += hours
 }
 
+// Whether these are what the next hour's sea gives, on the run's own beach as it now is.
+pub spec fn Run.is_due(self, arrival: Arrival, water: Water, period: F64) -> Bool {
+  if @hours_played() >= @forecast().size() { return false }
+  sea = @forecast().at(@hours_played())
+  identical(arrival, plain_march.arrival(@stretch.beach, sea, @budget.beach_fill()))
+    and identical(period, sea.period)
+    and if arrival is :surf(surf) {
+      identical(water, runup.water_at_shore(sea, surf, @stretch.beach.slope))
+    } else {
+      true
+    }
+}
+
 // Plays the next hour, given what the march made of its sea, and the water that its surf raises.
 pub inline fn Run.advance(
   edit self,
@@ -121,7 +135,8 @@ pub inline fn Run.advance(
   period: F64,
 ) {
   require @wants_an_hour()
-  proved require identical(stretch, @stretch) and @hours_played() < @forecast().size()
+  proved require identical(stretch, @stretch)
+  proved require @is_due(arrival, water, period)
 
   claim if old @breached_at is not none { @breached_at == old @breached_at }
   claim if old @overtopped_at is not none { @overtopped_at == old @overtopped_at }

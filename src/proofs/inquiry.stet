@@ -23,7 +23,8 @@ spec fn Inquiry.is_recorded(self, site: Int, storm: Size) -> Bool {
 
 // Each run that's been started is in just one place: its site's case, or one lane.
 spec fn Inquiry.is_sound(self, relay: Relay, sites: [Site]) -> Bool {
-  @has_cases_for(sites)
+  relay.is_among(sites)
+    and @has_cases_for(sites)
     and (every site: Size {
       every storm: Size {
         @is_started(site, storm) == (@is_recorded(site, storm) or relay.carries(site, storm))
