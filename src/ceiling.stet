@@ -11,7 +11,8 @@
 // 3. Shoaling multiplies the steepness by (1 + drop / d)^2.5. Breaking then divides it by
 //    sqrt(1 + z), where z is a multiple of steepness^2.5. What's left is greatest when z is 4.
 //
-// ceiling.tests checks the facts about waves that these rest on, and the ceiling against marches.
+// None of this is proved. ceiling.tests checks the facts about waves that it rests on, and then
+// each bound on the way to the ceiling against real marches.
 import ./beach { Beach, Node }
 import ./climate { Brief, Climate, Kind }
 import ./runup
@@ -71,14 +72,11 @@ fn find_lines(ground: Beach, climate: Climate) -> List<Line> {
       seas.set(k, climate.kinds[numbers[min(k, numbers.size - 1)]])
     }
 
-    // Sand may settle on the inner nodes, or a march may end there.
-    shallows = climate.kinds[numbers[0]].level.low - 1.0
-    inner =
-      (ground.nodes.find_last_where(node => node.room > 0.0 or node.bed > shallows) else -1) + 1
+    inner = count_inner_nodes(ground.nodes, climate.kinds[numbers[0]].level.low)
     if inner == ground.nodes.size { continue }
 
     outer = cross_outer_nodes(ground.nodes, inner, seas)
-    setup = cross_inner_nodes(ground.nodes, inner, seas, outer)
+    setup = cross_inner_nodes(ground.nodes, inner, seas, outer).setup
     for k, number in numbers {
       if setup[k] <= most_setup and outer.swash_share[k] >= 0.0 {
         line = runup_line(climate.kinds[number], setup[k], outer.swash_share[k], ground.slope)
@@ -88,6 +86,11 @@ fn find_lines(ground: Beach, climate: Climate) -> List<Line> {
   }
 
   lines
+}
+
+// Sand may settle on the inner nodes, or a march may end there.
+fn count_inner_nodes(nodes: [Node], lowest_level: F32) -> Size {
+  (nodes.find_last_where(node => node.room > 0.0 or node.bed > lowest_level - 1.0) else -1) + 1
 }
 
 // The water stays below this elevation. It's infinite unless the hour's march is sure to succeed.
@@ -218,9 +221,16 @@ simd fn cross_outer_nodes(nodes: [Node], inner: Size, seas: Seas) -> Outer {
   Outer { head, tilt, sinking, swash_share }
 }
 
-// Returns the most setup that a march could end with, or an infinity. The bed isn't known here, so
-// this counts on the greatest tilt that breaking can leave, all the way to the shore.
-simd fn cross_inner_nodes(nodes: [Node], inner: Size, seas: Seas, outer: Outer) -> Row {
+// Upper bounds over the inner nodes.
+type Inner {
+  climb: Row,  // all the rises of the bed up to still water, and the last outer node's sinking
+  tilt: Row,
+  setup: Row,  // that a march could end with, or an infinity
+}
+
+// The bed isn't known here, so this counts on the greatest tilt that breaking can leave, all the
+// way to the shore.
+simd fn cross_inner_nodes(nodes: [Node], inner: Size, seas: Seas, outer: Outer) -> Inner {
   // Where the bed falls toward the shore, it has that much more to climb.
   var falls = F32(0)
   for i in 0..inner {
@@ -252,7 +262,7 @@ simd fn cross_inner_nodes(nodes: [Node], inner: Size, seas: Seas, outer: Outer) 
     }
   }
 
-  setup
+  Inner { climb, tilt, setup }
 }
 
 // The drops add up to at most the climb to still water, the setup itself, and all of its sinking.

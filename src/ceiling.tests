@@ -1,5 +1,5 @@
 import random { Rng }
-import ./plain_march
+import ./plain_march { Given, Wave }
 import ./samples { any_beach, between, line, storm_of }
 import ./survey { Point }
 import ./waves { Sea }
@@ -69,10 +69,77 @@ test "wherever there's a ceiling, the march succeeds and the water stays below i
     if most == F32.infinity() { continue }
     for fill in [0.0, rng.float(), 1.0] {
       :surf(surf) = plain_march.march(ground, sea, fill) else panic("the march failed")
-      reach = runup.water_at_shore(sea, surf, ground.slope).reach
+      runup.Water { mean, reach } = runup.water_at_shore(sea, surf, ground.slope)
+      expect mean <= reach
       expect reach < most - 0.001 and not ceiling.is_below(climate.hours[0][hour], reach + 0.001)
     }
   }
+}
+
+// Allows a thousandth for the march's rounding, which is a tenth of the ceiling's margin.
+fn is_within(value: F32, bound: F32) -> Bool { value <= bound + 0.001 * bound.abs() + 1e-5 }
+
+fn tilt_of(wave: Wave) -> F32 { wave.last_stress / (wave.last_depth * wave.last_depth) }
+
+// Slack in one bound can hide a slip in another from a test of the ceiling alone. So this follows
+// the march node by node, and returns whether there was a ceiling to check.
+fn expect_each_bound(ground: Beach, sea: Sea, kind: Kind, fill: F64) -> Bool {
+  var seas = Seas {}
+  for k in 0..lanes { seas.set(k, kind) }
+  count = count_inner_nodes(ground.nodes, kind.level.low)
+  if count == ground.nodes.size { return false }
+  outer = cross_outer_nodes(ground.nodes, count, seas)
+  inner = cross_inner_nodes(ground.nodes, count, seas, outer)
+  if not (inner.setup[0] <= most_setup and outer.swash_share[0] >= 0.0) { return false }
+
+  given = Given.new(sea, fill)
+  var wave = Wave.new(given), last_setup = F32(0)
+  for i in reverse count..ground.nodes.size {
+    last_setup = wave.setup
+    wave = wave.cross(given, ground.nodes[i], beach.gaps[i])
+  }
+
+  expect wave.course == :afloat
+  expect is_within(wave.setup + tilt_of(wave) * wave.last_depth, outer.head[0])
+  expect is_within(tilt_of(wave), outer.tilt[0])
+  expect is_within(last_setup - wave.setup, outer.sinking[0])
+
+  var bed = ground.nodes[count].bed, rises = F32(0)
+  for i, node in reverse ground.nodes[..count] {
+    wave = wave.cross(given, node, beach.gaps[i])
+    if wave.course != :afloat { break }
+    next_bed = given.fill.mul_add(node.room, node.bed)
+    (rises, bed) = (rises + max(next_bed - bed, 0.0), next_bed)
+
+    expect is_within(rises + given.level - bed + outer.sinking[0], inner.climb[0])
+    expect is_within(tilt_of(wave), inner.tilt[0])
+    expect is_within(wave.setup, inner.setup[0])
+  }
+
+  expect is_within(wave.swash_flux, outer.swash_share[0] * Wave.new(given).flux)
+  true
+}
+
+test "each bound on the way to a ceiling holds in a real march" (seed: u32) {
+  var rng = random.new(seed)
+  (ground, seas) = (any_ground(edit rng), any_like_seas(edit rng))
+  climate = Climate.new([storm_of(seas)], "")
+  for hour, sea in seas {
+    kind = climate.kinds[Int(climate.hours[0][hour].kind)]
+    for fill in [0.0, rng.float(), 1.0] { _ = expect_each_bound(ground, sea, kind, fill) }
+  }
+}
+
+test "so it does where the waves climb bar after bar, with or without sand on them" {
+  var pairs: List<(F64, F64)> = [(-2000.0, -15.0), (-400.0, -3.0)]
+  for bar in 0..4 {
+    pairs.extend([(-300.0 + 70.0 * F64(bar), -0.2), (-265.0 + 70.0 * F64(bar), each(-1.5, -6.0))])
+  }
+
+  ground = Beach.new(line(pairs + [(0.0, 0.0), (30.0, 1.0)]))
+  sea = Sea { level: each(0.5, 2.0), height: each(0.5, 5.0), period: 12.0 }
+  kind = Climate.new([storm_of([sea])], "").kinds[0]
+  expect expect_each_bound(ground, sea, kind, each(0.0, 0.5, 1.0))
 }
 
 fn ceiling_for(ground: Beach, sea: Sea) -> F32 {

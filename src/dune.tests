@@ -1,4 +1,5 @@
-import ./samples { line }
+import random
+import ./samples { between, line }
 import ./survey
 
 fn cubic_meters(volume: F64) -> Sand { sand.from_cubic_meters(volume) else panic("it's in range") }
@@ -39,4 +40,31 @@ test "the sand behind the scarp is what wasn't removed" (heights: Heights, scarp
   }
 
   expect Dune.new(points).height_after(cubic_meters(dug)).is_near(crest - 2.0, 1e-4)
+}
+
+// Leaving out marches rests on this, with the same margin as in Site.outlasts. The ranges here
+// reach a survey's limits.
+test "taking more sand never raises the crest" (seed: u32) {
+  var rng = random.new(seed), points = line([(0.0, 2.0)])
+  (scale, width) = (10.0.pow(between(edit rng, -2.0, 2.15)), 10.0.pow(between(edit rng, -3.0, 4.0)))
+  for i in 1..=rng.between(1, 12) {
+    height = if rng.chance(0.3) { scale } else { scale * rng.float() }
+    points.push(Point { distance: width * (F64(i) + rng.float()), elevation: 2.0 + height })
+  }
+
+  // The crest changes its course at the slices' edges, so look a unit or two to each side of those.
+  dune = Dune.new(points)
+  edges =
+    dune.slices.map(slice => cubic_meters(slice.sand_in_front)) + [dune.before_crest, dune.volume]
+  var amounts = List.filled_by(50, _ => Int(rng.below(dune.volume + 1)))
+  for edge in edges {
+    for step in -2..=2 { amounts.push(max(edge + step, 0)) }
+  }
+
+  var lowest = dune.height
+  for removed in amounts.sorted() {
+    height = dune.height_after(removed)
+    expect 0.0 <= height <= dune.height and height - 1e-5 <= lowest
+    lowest = min(lowest, height)
+  }
 }
