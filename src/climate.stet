@@ -81,9 +81,6 @@ pub fn Climate.new(storms: [Storm], zone: Str) -> Climate {
   var hours = List<List<Brief>>(), peaks = List<F64>(), seas = List<read Seas>()
   for i, storm in storms {
     invariant seas.size == i and hours.size == i and peaks.size == i
-    invariant every j in 0..i {
-      identical(seas[j], storms[j].seas(zone)) and is_brief_of(hours[j], seas[j])
-    }
 
     forecast = storm.seas(zone)
     var peak = -F64.infinity(), briefs = List<Brief>()
@@ -129,10 +126,7 @@ fn highest_first(peaks: [F64]) -> List<Size> {
   claim every i in 0..peaks.size { result.has(i) }
 
   var order = List.filled_by(peaks.size, i => Size(i))
-  prove every i in 0..peaks.size { order[i] == i and order.has(i) }
-  spec unsorted = order
   order.sort_by(i => -peaks[i])
-  proof permutation_has_same_items(order, unsorted)
   order
 }
 

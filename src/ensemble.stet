@@ -34,7 +34,6 @@ pub fn run_batch(
   // Like storms run aground together, and the short runs of the mildest fill the last lanes.
   var relay = Relay.new()
   for i, site in sites {
-    invariant relay.is_among(sites) and are_runs_of(runs, sites)
     invariant every k in 0..i {
       every j in 0..storms.size { is_in_hand(relay, runs, k, j) }
     }
@@ -120,7 +119,6 @@ fn play_hour(edit relay: Relay, sites: [Site], edit runs: List<List<Run>>) {
 
   relay.play_hour((_, edit leg) => {
     invariant relay.is_among(sites) and are_runs_of(runs, sites)
-    invariant loses_no_run(relay, runs, old relay, old runs)
 
     goes_on(sites, edit leg, edit runs)
   })

@@ -151,14 +151,17 @@ fn Inquiry.start_unspared(
   site = sites[i]
   for done, storm in site.climate.storms_by_peak {
     invariant @is_sound(relay, sites) and @keeps_started(old self)
-    invariant every each in site.climate.storms_by_peak[..done] {
-      @is_started(i, each) or site.is_spared_by(each)
+    invariant every k, each in site.climate.storms_by_peak {
+      k >= done or @is_started(i, each) or site.is_spared_by(each)
     }
 
     (run, hours) = (Run.new(site.stretch, storms[storm]), site.climate.hours[storm])
     clearance = if is_about_clearance { @cases[i].clearance } else { 0.0 }
     is_spared = hours.size == run.end_hour - run.next_hour
       and outlooks[storm].at(i % outlook.lanes).spares(site, run, hours, clearance)
+
+    // This step keeps the proof quick.
+    prove if is_spared { site.is_spared_by(storm) } by { unfold site.is_spared_by(storm) }
     if not is_spared { @start(edit relay, sites, storms, i, storm) }
   }
 }

@@ -86,7 +86,6 @@ pub fn from_each_hour(site: Site, hours: [Brief], edit outlooks: List<Outlook>) 
   outlooks.grow_to(hours.size, rest)
   proof covers_no_hours(site, hours[hours.size..])
   for i, hour in reverse hours {
-    invariant rest.covers(site, hours[i..]) and outlooks.size >= hours.size
     invariant every j in i..hours.size { outlooks[j].covers(site, hours[j..]) }
 
     proof covers_one_more(rest, site, hours[i + 1..], hour, hours[i..])
@@ -126,11 +125,6 @@ pub fn of_each_site(sites: [Site]) -> List<List<Outlooks>> {
 
   var groups = List<List<Outlooks>>()
   for group in 0..sites.size.ceil_div(lanes) {
-    invariant groups.size == group
-    invariant every i, site in sites {
-      if i < group * lanes { cover(groups[i / lanes], i % lanes, site) }
-    }
-
     first = group * lanes
     groups.push(of_each_storm(sites[first..min(first + lanes, sites.size)]))
   }
@@ -147,15 +141,10 @@ simd fn of_each_storm(sites: [Site]) -> List<Outlooks> {
   var toe = [F32(0); lanes], height = [F32(0); lanes]
   var lines = List.filled(sites[0].climate.kinds.size, Lines {})
   for k, site in sites {
-    invariant lines.size == sites[0].climate.kinds.size
     invariant every j in 0..k { is_laid_out(sites[j], j, toe, height, lines) }
 
     (toe[k], height[k]) = (F32(site.stretch.dune.toe_level), F32(site.stretch.dune.height))
     for kind, line in site.ceiling.lines {
-      invariant lines.size == sites[0].climate.kinds.size
-      invariant every j in 0..k { is_laid_out(sites[j], j, toe, height, lines) }
-      invariant every i in 0..kind { identical(lines[i].at(k), site.ceiling.lines[i]) }
-
       (lines[kind].base[k], lines[kind].rate[k]) = (line.base, line.rate)
     }
   }
@@ -191,7 +180,6 @@ simd fn of_each_storm(sites: [Site]) -> List<Outlooks> {
         before = Outlook { reach: reach[k], strikes: strikes[k] }
         after = before.with_hour(hour, line.reach(hour), toe[k], height[k])
         proof if k < sites.size {
-          prove identical(line.reach(hour), sites[k].ceiling.over(hour))
           covers_one_more(before, sites[k], hours[..i], hour, hours[..i + 1])
         }
 

@@ -18,7 +18,7 @@ pub fn march(ground: Beach, sea: Sea, beach_fill: F64) -> Arrival {
   wave.arrival(given)
 }
 
-// The same for claims, which can't follow a loop of any length.
+// The same, for claims.
 pub spec fn arrival(ground: Beach, sea: Sea, beach_fill: F64) -> Arrival {
   opaque
   given = Given.new(sea, beach_fill)
@@ -67,7 +67,7 @@ pub fn Wave.new(given: Given) -> Wave {
   Wave { flux, swash_flux: flux }
 }
 
-pub const breaking_scale = F32(1.5 * F64(pi).sqrt() / F64(0.42).powi(4))
+const breaking_scale = F32(1.5 * F64(pi).sqrt() / F64(0.42).powi(4))
 
 pub fn Wave.cross(self, given: Given, node: Node, gap: F32) -> Wave {
   if @course != :afloat { return self }

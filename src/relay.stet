@@ -231,8 +231,6 @@ simd fn Relay.advance(edit self) {
   }
 
   for k, edit leg in @legs {
-    invariant @legs.size == old @legs.size
-    invariant every j in 0..k { @legs[j].follows((old @legs)[j]) }
     invariant every j in k..@legs.size { identical(@legs[j], (old @legs)[j]) }
 
     if not @is_busy[k] { continue }

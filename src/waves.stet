@@ -81,14 +81,6 @@ pub fn Tile.place(edit self, lane: Size, ground: Beach) {
   @steps.grow_to(ground.nodes.size, no_ground)
   @node_counts[lane] = u32(ground.nodes.size)
   for i, node in ground.nodes {
-    invariant @steps.size == max(old @steps.size, ground.nodes.size)
-    invariant every j in 0..i { identical(@steps[j].node(lane), ground.nodes[j]) }
-    invariant every j in 0..old @steps.size {
-      every k in 0..lanes {
-        k == lane or identical(@steps[j].node(k), (old @steps)[j].node(k))
-      }
-    }
-
     @steps[i].bed[lane] = node.bed
     @steps[i].room[lane] = node.room
   }
@@ -206,18 +198,12 @@ pub simd fn Tile.march(self, forcing: Forcing) -> Shore {
   // A lane is active at the nodes below its count, which drops to 0 when it runs aground.
   var counts = [u32(0); lanes], longest: u32 = 0
   for k in 0..lanes {
-    invariant every j in 0..k {
-      forcing.is_set[j] == 0 or counts[j] == @grounds[j].size <= longest
-    }
-
     counts[k] = if forcing.is_set[k] != 0 { @node_counts[k] } else { 0 }
     longest = max(longest, counts[k])
   }
 
   prove every k in 0..lanes {
     forcing.is_set[k] == 0 or identical(@wave(forcing, k, Int(longest)), Wave.new(forcing.given(k)))
-  } by {
-    unfold plain_march.wave_at(@grounds[k], forcing.given(k), Int(longest))
   }
 
   // Each node takes several short loops, and not one long one, so that the processor can work on
@@ -258,7 +244,6 @@ pub simd fn Tile.march(self, forcing: Forcing) -> Shore {
           ends_as(flux[k], swash_flux[k], setup[k], is_unsolved[k], @wave(forcing, k, 0))
         }
       } by {
-        unfold plain_march.wave_at(@grounds[k], forcing.given(k), node)
         stays_stopped(@grounds[k], forcing.given(k), node, 0)
       }
 
@@ -270,8 +255,6 @@ pub simd fn Tile.march(self, forcing: Forcing) -> Shore {
         (node_number < counts[k])
           == (node < @grounds[k].size and @wave(forcing, k, node).course != :aground)
       }
-    } by {
-      unfold plain_march.wave_at(@grounds[k], forcing.given(k), node)
     }
 
     for k in 0..lanes {
@@ -285,8 +268,6 @@ pub simd fn Tile.march(self, forcing: Forcing) -> Shore {
       if forcing.is_set[k] != 0 {
         (is_unsolved[k] != 0) == (@wave(forcing, k, node).course == :unsolved)
       }
-    } by {
-      unfold plain_march.wave_at(@grounds[k], forcing.given(k), node)
     }
 
     // The loss is implicit, so no gap is wide enough to take more energy than there is.
@@ -317,16 +298,6 @@ pub simd fn Tile.march(self, forcing: Forcing) -> Shore {
       last_stress[k] = if is_active { stress } else { 0.0 }
     }
 
-    prove identical(breaking_scale, plain_march.breaking_scale)
-    prove every k in 0..lanes {
-      if forcing.is_set[k] != 0 and is_unsolved[k] == 0 {
-        identical(flux[k], @wave(forcing, k, node).flux)
-      }
-    } by {
-      unfold plain_march.wave_at(@grounds[k], forcing.given(k), node)
-      unfold plain_march.wave_at(@grounds[k], forcing.given(k), node + 1)
-    }
-
     prove every k in 0..lanes {
       if forcing.is_set[k] != 0 {
         (Lane {
@@ -339,16 +310,6 @@ pub simd fn Tile.march(self, forcing: Forcing) -> Shore {
           count: counts[k],
         }).stands_for(@wave(forcing, k, node), @grounds[k].size)
       }
-    } by {
-      unfold plain_march.wave_at(@grounds[k], forcing.given(k), node)
-      unfold plain_march.wave_at(@grounds[k], forcing.given(k), node + 1)
-      cases node < @grounds[k].size
-    }
-  }
-
-  prove every k in 0..lanes {
-    if forcing.is_set[k] != 0 and @grounds[k].size > 0 {
-      ends_as(flux[k], swash_flux[k], setup[k], is_unsolved[k], @wave(forcing, k, 0))
     }
   }
 

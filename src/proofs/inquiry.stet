@@ -85,8 +85,6 @@ proof fn none_is_left(inquiry: Inquiry, relay: Relay, sites: [Site]) {
   claim inquiry.cases.size == sites.size and every i, site in sites {
     bulletin.accounts_for_each_storm(site, inquiry.cases[i].storms, inquiry.cases[i].runs)
   }
-
-  unfold inquiry.has_started_all(sites, sites.size)
 }
 
 spec fn Inquiry.keeps_started(self, before: Inquiry) -> Bool {

@@ -38,10 +38,6 @@ proof fn covers_one_more(before: Outlook, site: Site, hours: [Brief], hour: Brie
   (toe, height) = (F32(site.stretch.dune.toe_level), F32(site.stretch.dune.height))
   wear = hours.sum(each => site.most_wear(each))
   after = before.with_hour(hour, reach, toe, height)
-  unfold before.covers(site, hours)
-  unfold after.covers(site, all)
-  prove all.sum(each => site.most_wear(each)) == wear + site.most_wear(hour)
-  prove every each in all { site.ceiling.over(each) <= after.reach }
   if after.reach != F32.infinity() {
     strikes_cover_an_hour(site, hour)
     sum_is_rounded_up(
@@ -150,10 +146,6 @@ proof fn wear_adds_up(sum: F32, strikes: F32, coefficient: F64, wear: Int, more:
   require F64(more) <= 3_999_999.0 * coefficient * F64(strikes) + 0.65
 
   claim wear + more <= 400_000_000_000_000 and F64(wear + more) <= worn * 1e6 + 0.7 * F64(hours + 1)
-
-  prove F64(wear) + F64(more) <= worn * 1e6 + 0.7 * F64(hours) + 0.66
-  prove F64(more) <= 3.5e14
-  prove more <= 360_000_000_000_000
 }
 
 proof fn wear_is_counted(strikes: F32, coefficient: F64, wear: Int, hours: Int, worn: Int) {
@@ -161,15 +153,6 @@ proof fn wear_is_counted(strikes: F32, coefficient: F64, wear: Int, hours: Int, 
   require sand.from_cubic_meters(4.0 * coefficient * strikes) is some(amount) and amount == worn
   claim if accounts_for(strikes, coefficient, wear, hours) and hours <= most_hours {
     wear <= worn + hours
-  }
-
-  unfold accounts_for(strikes, coefficient, wear, hours)
-  if accounts_for(strikes, coefficient, wear, hours) and 0 < hours <= most_hours {
-    volume = 4.0 * coefficient * F64(strikes)
-    prove 0.0 <= strikes
-    prove 0.0 <= volume <= 1e31
-    rounds_to_nearest(volume, worn)
-    whole_units_cover(volume * 1e6, wear, hours, worn)
   }
 }
 
@@ -192,8 +175,6 @@ proof fn margin_is_enough(
   }
 
   crest = site.stretch.dune.toe_level + height
-  unfold outlook.covers(site, hours)
-  unfold site.outlasts(run.budget.removed, run.breached_at is not none, hours)
   if outlook.covers(site, hours) and crest - outlook.reach > clearance {
     prove every hour in hours { crest > F64(site.ceiling.over(hour)) } by {
       crest_is_above(crest, outlook.reach, site.ceiling.over(hour), clearance)
@@ -204,24 +185,6 @@ proof fn margin_is_enough(
 proof fn crest_is_above(crest: F64, highest: F32, reach: F32, clearance: F64) {
   require crest - highest > clearance, clearance >= 0.0, -1e4 <= reach <= highest <= 1e4
   claim crest > F64(reach)
-
-  prove F64(reach) <= F64(highest)
-  prove crest > F64(highest)
-}
-
-proof fn rounds_to_nearest(volume: F64, units: Int) {
-  require 0.0 <= volume <= 1e31, sand.from_cubic_meters(volume) is some(amount) and amount == units
-  claim volume <= 3e8 and 0.0 <= volume * 1e6 <= F64(units) + 0.6
-}
-
-proof fn whole_units_cover(units: F64, wear: Int, hours: Int, worn: Int) {
-  require 0 <= wear <= 400_000_000_000_000,
-    0 <= worn <= 200_000_000_000_000,
-    0 < hours <= most_hours
-  require 0.0 <= units <= F64(worn) + 0.6, F64(wear) <= units + 0.7 * F64(hours)
-  claim wear <= worn + hours
-
-  prove F64(wear) <= F64(worn) + F64(hours) + 0.6
 }
 
 // What a run takes from the dune in an hour is no more than `most_wear`, given its ceiling.

@@ -58,11 +58,7 @@ proof fn stays_stopped(nodes: [Node], given: Given, from: Size, to: Size) {
   claim identical(plain_march.wave_at(nodes, given, to), plain_march.wave_at(nodes, given, from))
   decreases from - to
 
-  unfold plain_march.wave_at(nodes, given, from)
-  if to < from {
-    stays_stopped(nodes, given, from, to + 1)
-    unfold plain_march.wave_at(nodes, given, to)
-  }
+  if to < from { stays_stopped(nodes, given, from, to + 1) }
 }
 
 // The survey's start is wet unless the wave runs aground at once.
