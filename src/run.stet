@@ -103,7 +103,8 @@ pub fn Run.why_incomplete(self) -> Str {
   if @failure is some(failure) { failure.message } else { "there's no usable forecast" }
 }
 
-// Lets hours go by that are known to make no difference.
+// Lets hours go by that are known to make no difference. Only the proof reads the site and the
+// storm's number.
 pub fn Run.pass(edit self, hours: Size, _site: Site, _storm: Size) {
   require @next_hour + hours <= @end_hour and (hours == 0 or @failure is none)
   proved require _site.may_leave_out(self, _storm, hours)
@@ -143,6 +144,15 @@ pub inline fn Run.advance(
   claim if arrival is :failed(reason) { @failure == reason }
   claim @next_hour == old @next_hour + if @failure is none { 1 } else { 0 }
   claim @is_of(old @stretch, old @storm)
+
+  // A march that gave an answer takes what Larson's formula says, as far as the dune has it.
+  claim if arrival is :surf(_)
+      and water.reach.is_finite()
+      and sand.from_cubic_meters(stretch.erosion_in_an_hour(water.reach, period, old @dune_height))
+        is some(amount) {
+    @failure is none and @budget.removed == min(old @budget.removed + amount, stretch.dune.volume)
+  }
+
   claim if @failure is none {
     identical(
       @marches,
