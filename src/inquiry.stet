@@ -164,6 +164,9 @@ fn Inquiry.start_unspared(
     prove if is_spared { site.is_spared_by(storm) } by { unfold site.is_spared_by(storm) }
     if not is_spared { @start(edit relay, sites, storms, i, storm) }
   }
+
+  // The order by peak has every storm in it.
+  proof each_storm_was_seen(self, site, i)
 }
 
 // Does nothing if the run has been started before.

@@ -79,6 +79,19 @@ proof fn one_more_is_started(inquiry: Inquiry, sites: [Site], i: Size) {
   claim inquiry.has_started_all(sites, i + 1)
 }
 
+proof fn each_storm_was_seen(inquiry: Inquiry, site: Site, i: Size) {
+  require every each in site.climate.storms_by_peak {
+    inquiry.is_started(i, each) or site.is_spared_by(each)
+  }
+
+  claim every storm in 0..site.climate.storms.size {
+    inquiry.is_started(i, storm) or site.is_spared_by(storm)
+  }
+
+  // This step keeps the proof quick.
+  prove every storm in 0..site.climate.storms.size { site.climate.storms_by_peak.has(storm) }
+}
+
 proof fn none_is_left(inquiry: Inquiry, relay: Relay, sites: [Site]) {
   require inquiry.is_sound(relay, sites), inquiry.has_started_all(sites, sites.size)
   require every lane in 0..waves.lanes { not relay.is_busy[lane] }
