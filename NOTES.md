@@ -14,7 +14,7 @@
 9. Stretches that tie are listed in the files' order.
 10. Leaving out a march never changes what's printed. So the water never passes its ceiling, and an
     hour whose march could fail has none. A change to the physics has to be made in src/ceiling.stet,
-    src/outlook.stet and src/plain.tests too.
+    src/outlook.stet, src/site.stet and src/plain_march.stet too.
 
 ## Other rules
 - A dune is breached when it has lost half of its height above its toe, or when the mean water level
