@@ -1,4 +1,5 @@
 import system { FakeDisk }
+import unix { FileInfo }
 import ./coast
 
 with Fs, Disk, FileInfo, FileControl = FakeDisk.new()
@@ -34,4 +35,9 @@ test "a fault in a file that has changed since isn't reported" {
 
 test "a file that keeps changing is refused" {
   expect read_while_rewritten("xxxx") fails io.Error { reason: :changed, .. }
+}
+
+test "a file that appears just before it's opened is read again if it changes" {
+  FileInfo.stat.answer_next(:failed(:missing))
+  expect read_while_rewritten("xx") == ["xx"]
 }
