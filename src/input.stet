@@ -35,6 +35,11 @@ pub fn read<T: Owned + Copy>(
 }
 
 fn has_changed(path: Path, before: io.Stat?) -> Bool {
+  // Only what's known not to be a file, such as a pipe, passes without a second look.
+  claim if succeeds and not result {
+    (before is some(seen) and seen.kind != :file) or last io.stat(path) returned before
+  }
+
   before?.kind == :file and io.stat(path) != before
 }
 
