@@ -40,7 +40,8 @@ fn has_changed(path: Path, before: io.Stat?) -> Bool {
     (before is some(seen) and seen.kind != :file) or last io.stat(path) returned before
   }
 
-  before?.kind == :file and io.stat(path) != before
+  if before is some(seen) and seen.kind != :file { return false }
+  io.stat(path) != before
 }
 
 type Source { reader: io.Reader, cutter: Cutter? }
