@@ -366,3 +366,28 @@ test "a forecast that's rewritten during a run is never part old and part new" w
     expect result == if rewrite is none { before } else { after }
   })
 }
+
+// Half a row would be the end of the run, so the file is the last that the program looks at.
+test "any of the files that's finished while it's being read is read again" with scenarios {
+  with_tool(() => {
+    storm_rows = "x,n,0,1,0,9\nx,s,0,7,0,9\n"
+    expected = run_storms(storm_rows)
+    (name, whole) = each(
+      ("profiles", twin_profiles),
+      ("erosion", twin_erosion),
+      ("storms", storms_header + storm_rows),
+    )
+
+    write_file(name, whole.cut_last(',').0)
+    operation = each(1..=30)
+    (result, rewrite) = sim.pause_at_file_operation(
+      operation,
+      1m,
+      () => run_command("profiles erosion storms"),
+      _ => write_file(name, whole),
+    )
+
+    if operation == 30 { expect rewrite is none }  // So no operation was left out.
+    expect if rewrite is none { result.exit_code == 2 } else { result == expected }
+  })
+}
