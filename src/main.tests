@@ -178,6 +178,15 @@ test "with no high rise near the first, the first is the dune" with scenarios {
   })
 }
 
+// Distances have to increase, so a sheer face is written with a tiny step.
+test "a dune with next to no sand is breached when waves strike it" with scenarios {
+  with_tool(() => {
+    sheer = surveyed("Sheer", "40,3 {each("40.001", "40.0000001")},9")
+    result = run_coast(sheer, toes_at_3_m(["Sheer"]), gale)
+    expect rows_of(result) == ["1 Sheer overtopped 1 1 0 0 -"]
+  })
+}
+
 test "unknown stretches are in the files' order, whatever made them unknown" with scenarios {
   with_tool(() => {
     sound = "40,3 52,7 60,6.8 80,2.5"
