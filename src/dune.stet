@@ -17,6 +17,8 @@ pub type Dune {
   slices: List<Slice>,
   before_crest: Sand,  // Taking less than this leaves the crest as it is.
 } where 0.0 <= toe_level <= 1000.0 and 0.0 <= height <= 1000.0  // far beyond any survey's ranges
+  // A crest falls only as sand is taken, so waves could never wear down a dune that had none.
+  claim @volume > 0
 
 // `points` begin at the toe, and none is lower.
 pub fn Dune.new(points: [Point]) -> Dune {
