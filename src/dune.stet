@@ -49,10 +49,11 @@ pub fn Dune.new(points: [Point]) -> Dune {
   top = points.find_where(point => point.elevation - toe_level >= 0.999 * height)
     else panic("the crest is one of the points")
 
+  rounded = sand.from_cubic_meters(volume) else panic("a survey's limits keep its volume in range")
   Dune {
     toe_level,
     height,
-    volume: sand.from_cubic_meters(volume) else panic("a survey's limits keep its volume in range"),
+    volume: max(rounded, 1),
     slices,
     before_crest: sand.from_cubic_meters(slices[max(top - 1, 0)].sand_in_front)
       else panic("it's less than the volume"),
