@@ -102,3 +102,10 @@ test "a decimal is rounded as the library rounds it" (whole: i32, part: u32, zer
   var at: Size = 0
   expect next_number("{cell},", edit at) == cell.to_float() and at == cell.size
 }
+
+const header = "storm,zone,hour,level_m,height_m\n"
+
+// Looking at all the earlier lines again for each new one would take too long.
+test "many blank lines before the header are passed over quickly" {
+  expect read_in_pieces("\n".repeat(200_000) + header + "a,n,0,1,2\n", 1) == ["200002 a|n|0|1|2"]
+}
