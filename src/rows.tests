@@ -109,3 +109,15 @@ const header = "storm,zone,hour,level_m,height_m\n"
 test "many blank lines before the header are passed over quickly" {
   expect read_in_pieces("\n".repeat(200_000) + header + "a,n,0,1,2\n", 1) == ["200002 a|n|0|1|2"]
 }
+
+test "so is a long run of anything, before the header or after it" {
+  stuffing = each("\r\n", " ", "a", `"`, "\"\n", "\u{feff}").repeat(200_000)
+  row = "a,n,0,1,2\n"
+  text = each(
+    stuffing + header + row,
+    "\u{feff}" + stuffing + header + row,
+    header + stuffing + row,
+    header + row + stuffing,
+  )
+  expect read_in_pieces(text, 3) == read_whole(text)
+}
