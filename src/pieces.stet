@@ -5,7 +5,11 @@ import ./sheet { Sheet }
 // `header` is the file's header row, for every piece but the first, which has its own.
 pub data Piece { bytes: List<u8>, first_line: Int = 1, header: Text? = none }
 
-pub type Cutter { rest: Piece = Piece { bytes: [] }, is_in_quotes: Bool = false }
+pub type Cutter {
+  rest: Piece = Piece { bytes: [] },
+  is_in_quotes: Bool = false,
+  blank_size: Size = 0,  // of the blank lines found at the file's start
+}
 
 pub fn Cutter.new() -> Cutter { Cutter {} }
 
@@ -13,7 +17,7 @@ pub fn Cutter.new() -> Cutter { Cutter {} }
 pub fn Cutter.add(edit self, bytes: [u8]) -> Piece? {
   end = @last_row_end(bytes) else 0
   @rest.bytes.extend(bytes[..end])
-  if end == 0 or (@rest.header is none and is_blank(@rest.bytes)) {
+  if end == 0 or (@rest.header is none and @is_all_blank()) {
     @rest.bytes.extend(bytes[end..])
     return none
   }
@@ -43,9 +47,13 @@ fn Cutter.last_row_end(edit self, bytes: [u8]) -> Int? {
 }
 
 const byte_order_mark: [u8; 3] = [0xef, 0xbb, 0xbf]
+const line_ends = ascii_set("\r\n")
 
-fn is_blank(bytes: [u8]) -> Bool {
-  (bytes.strip_prefix(byte_order_mark) else bytes).all(byte => byte is '\r' | '\n')
+// Looks only at the bytes that are new since it was last asked.
+fn Cutter.is_all_blank(edit self) -> Bool {
+  bytes = @rest.bytes.strip_prefix(byte_order_mark) else @rest.bytes[..]
+  @blank_size = bytes.skip(@blank_size, line_ends)
+  @blank_size == bytes.size
 }
 
 simd fn count_lines(bytes: [u8]) -> Int { bytes.count(byte => byte == '\n') }
