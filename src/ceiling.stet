@@ -47,6 +47,7 @@ spec fn Line.is_sound(self) -> Bool { @is_bounded() or identical(self, unbounded
 // Each kind of sea has a line, and an elevation that the water stays below in all of its hours.
 pub type Ceiling { pub readonly lines: List<Line>, tops: List<F64> }
   claim @tops.size == @lines.size and every line in @lines { line.is_sound() }
+  claim every i, line in @lines { line.is_bounded() or not (@tops[i] < F64.infinity()) }
 
 pub fn Ceiling.new(ground: Beach, climate: Climate) -> Ceiling {
   claim result.lines.size == climate.kinds.size
@@ -119,6 +120,8 @@ proof fn line_stays_in_range(line: Line, level: F32, swell: F32) {
 
 // Whether the hour's march is sure to succeed, and to leave the water below an elevation.
 pub inline fn Ceiling.is_below(self, hour: Brief, elevation: F64) -> Bool {
+  claim if result { @over(hour) < F32.infinity() }
+
   @tops[Int(hour.kind)] < elevation or @reach(hour) < elevation
 }
 

@@ -74,8 +74,8 @@ pub spec fn Site.has_played(self, storms: [Size], runs: [Run]) -> Bool {
     and every i, run in runs { @has(run, storms[i]) and run.is_over() }
 }
 
-// A run's next hours may be left out only if they have a forecast, and either the water is too low
-// to matter in each of them, or they're its last and the dune outlasts them.
+// A run's next hours may be left out only if they have a forecast and a ceiling, and either the
+// water is too low to matter in each of them, or they're its last and the dune outlasts them.
 pub spec fn Site.may_leave_out(self, run: Run, storm: Int, count: Size) -> Bool {
   if not @has(run, storm) or run.hours_played() + count > @climate.hours[storm].size {
     return false
@@ -84,7 +84,7 @@ pub spec fn Site.may_leave_out(self, run: Run, storm: Int, count: Size) -> Bool 
   ahead = @climate.hours[storm][run.hours_played()..]
   floor = if run.has_no_dune_left() { F64.infinity() } else { @stretch.dune.toe_level }
   (every hour in ahead[..count] {
-    hour.kind < @ceiling.lines.size and @ceiling.is_below(hour, floor)
+    @ceiling.over(hour) < F32.infinity() and @ceiling.is_below(hour, floor)
   }) or (count == ahead.size and @outlasts(run.budget.removed, run.breached_at is not none, ahead))
 }
 
