@@ -2,7 +2,7 @@ import random { Rng }
 import ./beach
 import ./plain
 import ./sand
-import ./samples { any_stretch, between, line, plane_stretch, seas_of, surge }
+import ./samples { any_stretch, between, line, plane_stretch, seas_of, storm_of, surge }
 import ./storm { Seas }
 import ./stretch { Constants }
 import ./survey { Point }
@@ -131,6 +131,13 @@ test "a run without a whole forecast isn't complete" {
   storms = [calm, Storm { ..calm, end_hour: 4 }, Storm { ..calm, seas_by_zone: Map() }]
   expect run_all([plane_stretch(6.0)], storms)[0].map(run => run.is_complete())
     == [true, false, false]
+}
+
+test "a march that would fail is found, even once the dune is gone" {
+  flood = Sea { level: 7.0, height: 1.0, period: 8.0 }
+  storm = storm_of([flood, flood, Sea { ..flood, level: -11.0 }, flood])
+  run = run_all([plane_stretch(6.0, 1.0)], [storm])[0][0]
+  expect run.has_no_dune_left() and (run.failure, run.next_hour) == (:dry_survey, 2)
 }
 
 test "at the ends of every input's range, a drowned dune is overtopped and the march is solved" {

@@ -1,6 +1,6 @@
 import random
 import ./plain
-import ./samples { any_stretch, between, plane_stretch, storm_of, surge }
+import ./samples { any_stretch, between, line, plane_stretch, storm_of, surge }
 import ./waves { Sea }
 
 fn expect_plain_findings(stretches: [Stretch], storms: [Storm]) {
@@ -54,6 +54,22 @@ test "a long, low storm breaches a dune that the highest water doesn't" {
   ]
   expect find_all([plane_stretch(6.0)], storms)[0].tally.breached == 1
   expect_plain_findings([plane_stretch(6.0)], storms)
+}
+
+// With more stretches than lanes, some have a clearance before their second storm is looked at.
+test "the least clearance may come from lower water that wears the crest down" {
+  points = line([(-200.0, -10.0), (60.0, 3.0), (60.01, 6.0), (100.0, 3.0)])
+  scarp = Stretch.new("scarp", points, plane_stretch(6.0).constants)
+  still = Sea { ..calm, height: 0.0 }
+  storms = [
+    storm_of([Sea { ..still, level: 4.5 }]),
+    storm_of(List.filled(2, Sea { ..still, level: 4.45 })),
+  ]
+
+  // The first storm leaves the crest at 5.897 m, and the second at 5.8048 m.
+  for found in find_all(List.filled(2 * waves.lanes, scarp), storms) {
+    expect found.tally.clearance_mm == 1354
+  }
 }
 
 test "each finding is its own stretch's, across zones and batches" {

@@ -93,6 +93,17 @@ test "--runs lists every stretch and storm, with its sand" with scenarios {
   })
 }
 
+// With this many storms, each stretch is a batch of its own.
+test "--runs exits with 1 if a run in any batch wasn't finished" with scenarios {
+  var rows = ""
+  for i in 0..2000 { rows.add("s{i},n,0,1,0,9\ns{i},s,0,1,0,9\n") }
+  (last_rows, exit_code) = each(("", 0), ("x,n,0,1,0,9\n", 1), ("x,s,0,1,0,9\n", 1))
+
+  with_tool(() => {
+    expect run_storms(rows + last_rows, " --runs").exit_code == exit_code
+  })
+}
+
 // The rows of a survey that runs over one sea bed to the shoreline at 0 m, and then over `land`.
 fn surveyed(name: Str, land: Str) -> Text {
   points = "-900,-11 -500,-7.5 -200,-4 -60,-1.8 0,0 {land}"
