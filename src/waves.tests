@@ -1,4 +1,6 @@
 import random
+import ./runup
+import ./survey
 import ./samples { any_beach, between, line }
 
 // The plain version: one beach, in double precision, with the textbook's formulas.
@@ -18,16 +20,24 @@ fn plain_wavenumber(omega: F64, depth: F64) -> F64 {
 }
 
 fn textbook_march(ground: Beach, sea: Sea, fill: F64, last_wet_depth: F64) -> Surf? {
+  steps = List.filled_by(ground.nodes.size, i => {
+    (F64(ground.nodes[i].bed) + fill * F64(ground.nodes[i].room), 1.03.powi(i))
+  })
+
+  march_in_steps(steps, sea, last_wet_depth)
+}
+
+// Each step is the bed's elevation and the gap to the next one, counting from the toe.
+fn march_in_steps(steps: [(F64, F64)], sea: Sea, last_wet_depth: F64) -> Surf? {
   omega = 2.0 * pi / sea.period
   deep_length = 9.81 * sea.period * sea.period / (2.0 * pi)
   deep_group_speed = deep_length / sea.period / 2.0
   var flux = sea.height * sea.height / 16.0 * deep_group_speed
   var swash_flux = flux, setup = 0.0
   var behind: (F64, F64)? = none
-  for i, node in reverse ground.nodes {
-    depth = sea.level + setup - (F64(node.bed) + fill * F64(node.room))
+  for (bed, gap) in reverse steps {
+    depth = sea.level + setup - bed
     if depth < last_wet_depth { break }
-    gap = 1.03.powi(i)
     k = plain_wavenumber(omega, depth)
     n = 0.5 + k * depth / (2.0 * k * depth).sinh()
     group_speed = n * omega / k
@@ -97,6 +107,38 @@ test "each lane agrees with the plain version, and exactly with a march of its o
     expect arrival == march_alone(ground, sea, fill)
     expect arrival == plain_march.march(ground, sea, fill)
   }
+}
+
+// The comparison above shares the grid, so it can't see the grid's own error. This is how much
+// higher the water reaches with the same formulas in steps of 25 cm.
+fn shortfall(pairs: [(F64, F64)], sea: Sea) -> F64 {
+  points = line(pairs)
+  toe = points[points.size - 1].distance
+  count = ((toe - points[0].distance) / 0.25).to_int() else panic("it's a length")
+  steps = List.filled_by(count, i => (survey.elevation_at(points, toe - 0.25 * F64(i)), 0.25))
+  fine = march_in_steps(steps, sea, 0.1) else panic("the march should work")
+  slope = Beach.new(points).slope
+  runup.water_at_shore(sea, fine, slope).reach
+    - runup.water_at_shore(sea, surf_on(pairs, sea), slope).reach
+}
+
+test "on an open beach, much finer steps move the water by under 5 cm" {
+  (height, period) = each((2.0, 8.0), (4.0, 10.0), (6.0, 14.0))
+  pairs = [(-2000.0, -20.0), (-500.0, -7.5), (-60.0, -1.8), (0.0, 0.0), (each(30.0, 150.0), 3.0)]
+  expect shortfall(pairs, Sea { level: 1.5, height, period }).abs() < 0.05
+}
+
+// This is a known fault, and an open question in NOTES.md. The test keeps that note's figure true.
+test "behind a steep reef, the grid leaves the water too low" {
+  reef = [
+    (-1900.0, -40.0),
+    (-1015.0, -30.0),
+    (-985.0, -1.0),
+    (-20.0, -1.0),
+    (0.0, 0.0),
+    (150.0, 2.0),
+  ]
+  expect shortfall(reef, Sea { level: 0.5, height: 6.0, period: 14.0 }).is_near(0.88, 0.02)
 }
 
 test "the wavelength is solved from the shallowest water to the deepest" {
