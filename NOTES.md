@@ -1,5 +1,30 @@
 # Notes
 
+## Open questions
+Each of these can list a stretch as safe when it isn't.
+
+1. **How accurate must the march be behind a reef or a shoal?** The grid's gaps are 30 m wide a
+   kilometer out, too wide for waves that break on a steep face there, and the water comes out too
+   low. Take the points (-1900, -40), (-1015, -30), (-985, -1), (-20, -1), (0, 0), (150, 2),
+   (160, 2.8), (260, 2.8) and (270, 1), a toe of 2, and an hour of level 0.5, height 6 and period 14.
+   That's listed as safe by 0.56 m, but the same formulas in steps of 25 cm put the water 0.88 m
+   higher, over the crest. A grid that's ten times finer takes four times as long, changes 2 of the
+   800 verdicts in test/full_size.py's largest load, and still leaves this case 0.3 m short. The
+   alternatives are steps that follow each beach's depths, which need a new ceiling, or listing a
+   stretch as unknown when its waves break within one gap.
+2. **Should the dune have a greatest width?** By the rule in README.md, a hill far inland is part of
+   the dune if the ground never falls back to the toe's elevation. With a toe of 3, a 4 m dune, 2 km
+   of land at 3.1 m and then a 40 m hill, a 5 m surge floods that land, and the stretch is safe by
+   32 m. The alternative is to end the dune a set distance behind its toe. Until then, end each
+   survey just behind its dune.
+3. **Which marks do the surveys use for a missing value?** One that's within range is taken as
+   measured: an elevation of 99 or -99, or a distance of -999 or 9999 at a survey's end. A 99 on a
+   4 m dune makes it safe by 94 m. The alternative is to count those exact numbers as missing, which
+   would make a stretch unknown when one of them is real.
+4. **Can the center say how many storms and hours to expect?** A file that was cut short, and isn't
+   growing as it's read, can pass for a whole one with fewer storms or hours, or a shorter last
+   number. The alternative is a count to check it against, or a closing row.
+
 ## Rules that must always hold
 1. A stretch with missing data or a failed calculation is never listed as safe.
 2. Storm counts are exact: each storm is counted once for each stretch, and the earliest hour is
@@ -17,21 +42,25 @@
     src/outlook.stet, src/site.stet and src/plain_march.stet too.
 
 ## Other rules
-- A dune is breached when it has lost half of its height above its toe, or when the mean water level
-  stands above its crest. A breach counts as overtopping.
+- A dune is breached when it has lost over half of its height above its toe, or when the mean water
+  level stands above its crest. A breach counts as overtopping.
 - A rise that misses the 0.5 m or the 50 m by a nanometer or less meets it, to allow for rounding.
 - The ground between survey points is a straight line, however far apart they are. So a blank cell
   counts as missing data, but a survey row that was left out can't be noticed.
-- A number outside its range in src/sheet.stet counts as missing, which catches marks such as -999.
+- A number outside its range in src/sheet.stet counts as missing. That catches -999 and 9999, except
+  as a distance.
 - A stretch is unknown in every storm if it's in only one file, has a bad number or two rows of
   constants, or if its survey is out of order, starts on land or never rises above the toe.
 - A storm lasts from the first to the last hour that any of its rows names. A run stops at the first
   hour that's missing, repeated or bad for its zone, or whose water doesn't cover the survey's start.
+- That start is the grid's last node, which may be short of the first point by 3% of the way to the
+  toe and a meter more. It needs 0.1 m of water, above any sand that has settled there.
 - Overtopping that was found before a run stopped still counts, and the stretch gets a note.
 - Zones match by exact name. A stretch with no zone gets only the rows with no zone.
 - Broken CSV, a missing column, a row with no name or no valid hour, no storms or no stretches give
   no bulletin at all.
 - A file that's rewritten while it's read is read again. If that keeps happening, there's no bulletin.
+  An erosion file that's longer afterward is taken to have been added to, and isn't read again.
 - Stretches that as many storms overtop are ranked by earliest hour and then by breaches. Unknown
   ones come next, and then safe ones, least clearance first, to the millimeter.
 - Stretches that still tie go in the order in which the profiles file first names them, whatever made
@@ -44,3 +73,4 @@
   there's a bar or a ripple further out.
 - Eroded sand settles between the toe and 2 m below mean sea level, up to the toe's elevation. What
   doesn't fit is recorded as lost.
+- Sand is counted in cubic centimeters for each meter of shore, and every dune has at least one.

@@ -2,7 +2,8 @@
 import csv
 
 // The ranges take in any real coast or storm, and leave out the usual marks for a missing value,
-// such as -999 and 9999, or a buoy's 99.
+// such as -999 and 9999, or a buoy's 99. Those can't be told from a real distance, nor 99 from a
+// real elevation.
 pub table Quantity | low: F64   | high: F64 {
   distance_m       | -100_000.0 | 100_000.0
   elevation_m      | -900.0     | 150.0
