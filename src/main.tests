@@ -104,10 +104,13 @@ test "--runs exits with 1 if a run in any batch wasn't finished" with scenarios 
   })
 }
 
+fn points_of(name: Str, points: Str) -> Text {
+  points.words().map(point => "{name},{point}\n").join("")
+}
+
 // The rows of a survey that runs over one sea bed to the shoreline at 0 m, and then over `land`.
 fn surveyed(name: Str, land: Str) -> Text {
-  points = "-900,-11 -500,-7.5 -200,-4 -60,-1.8 0,0 {land}"
-  points.words().map(point => "{name},{point}\n").join("")
+  points_of(name, "-900,-11 -500,-7.5 -200,-4 -60,-1.8 0,0 {land}")
 }
 
 // Takes each file's rows, without its header.
@@ -195,6 +198,42 @@ test "a dune with next to no sand is breached when waves strike it" with scenari
     sheer = surveyed("Sheer", "40,3 {each("40.001", "40.0000001")},9")
     result = run_coast(sheer, toes_at_3_m(["Sheer"]), gale)
     expect rows_of(result) == ["1 Sheer overtopped 1 1 0 0 -"]
+  })
+}
+
+const swell = "swell,,0,0.5,1,8\nswell,,1,0.5,6,14\n"
+const steep_reef = "-1900,-40 -1015,-30 -985,-1 -20,-1 0,0 150,2"
+
+// In steps of 25 cm, the water is 0.31 m over the crest.
+test "a dune behind a steep reef is overtopped" with scenarios {
+  with_tool(() => {
+    reef = points_of("Reef", "{steep_reef} 160,2.8 230,2.8 240,1")
+    result = run_coast(reef, "Reef,2,0.001,0.2\n", swell)
+    expect result.exit_code == 0
+    expect rows_of(result) == ["1 Reef overtopped 1 0 0 1 -"]
+  })
+}
+
+test "behind any of three reefs, a crest 25 cm under the water is overtopped, and one above holds"
+    with scenarios {
+  (beach, toe, low, high) = each(
+    (steep_reef, 150, "2.86", "3.36"),
+    ("-2900,-30 -2050,-25 -2000,-1.5 -20,-1.5 0,0 160,2", 160, "2.70", "3.20"),
+    ("-1500,-22 -1030,-20 -1000,-0.8 -997,-0.8 -990,-5 -30,-4 0,0 140,2", 140, "2.85", "3.35"),
+  )
+
+  with_tool(() => {
+    surveys = [("Low", low), ("High", high)].map(((name, crest)) => {
+      points_of(name, "{beach} {toe + 10},{crest} {toe + 40},{crest} {toe + 50},1")
+    })
+
+    result =
+      run_coast(surveys.join(""), "Low,2,0,0\nHigh,2,0,0\n", "swell,,0,0.5,6,14\n", " --runs")
+    expect result.exit_code == 0
+    expect result.stdout.lines()[1..] == [
+      "Low,swell,overtopped,0,,{low},0.000000,0.000000,0.000000,",
+      "High,swell,held,,,{high},0.000000,0.000000,0.000000,",
+    ]
   })
 }
 
