@@ -1,6 +1,6 @@
 import random { Rng }
 import ./plain_march { Given, Wave }
-import ./samples { any_beach, between, line, storm_of }
+import ./samples { any_beach, between, by_ratio, line, storm_of }
 import ./survey { Point }
 import ./waves { Sea }
 
@@ -22,8 +22,6 @@ test "the facts about waves hold from the shallowest water to the deepest" {
     (y, last_x, last_slowness, last_tilt) = (y * 1.02, x, slowness, tilt)
   }
 }
-
-fn by_ratio(edit rng: Rng, low: F64, high: F64) -> F64 { low * (high / low).pow(rng.float()) }
 
 // A natural beach, or one with cliffs, trenches and reefs at any scale.
 fn any_ground(edit rng: Rng) -> Beach {

@@ -12,6 +12,8 @@ pub fn line(pairs: [(F64, F64)]) -> List<Point> {
 
 pub fn between(edit rng: Rng, low: F64, high: F64) -> F64 { low + (high - low) * rng.float() }
 
+pub fn by_ratio(edit rng: Rng, low: F64, high: F64) -> F64 { low * (high / low).pow(rng.float()) }
+
 // Rough ground with bars and troughs, from well under water up to a toe at `toe_level`.
 pub fn any_beach(edit rng: Rng, toe_level: F64) -> List<Point> {
   depth = between(edit rng, 3.0, 25.0)

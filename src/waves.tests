@@ -1,7 +1,7 @@
 import random
 import ./runup
 import ./survey
-import ./samples { any_beach, between, line }
+import ./samples { any_beach, between, by_ratio, line }
 
 // The plain version: one beach, in double precision, with the textbook's formulas.
 
@@ -111,15 +111,77 @@ test "each lane agrees with the plain version, and exactly with a march of its o
 
 // The comparison above shares the grid, so it can't see the grid's own error. This is how much
 // higher the water reaches with the same formulas in steps of 25 cm.
-fn shortfall(pairs: [(F64, F64)], sea: Sea) -> F64 {
+fn shortfall(pairs: [(F64, F64)], sea: Sea, fill: F64 = 0.0) -> F64 {
   points = line(pairs)
-  toe = points[points.size - 1].distance
-  count = ((toe - points[0].distance) / 0.25).to_int() else panic("it's a length")
-  steps = List.filled_by(count, i => (survey.elevation_at(points, toe - 0.25 * F64(i)), 0.25))
+  toe = points[points.size - 1]
+  count = ((toe.distance - points[0].distance) / 0.25).floor().to_int() else panic("it's a length")
+  var steps = List<(F64, F64)>(), share = fill
+  for i in 0..=count {
+    bed = survey.elevation_at(points, toe.distance - 0.25 * F64(i))
+    if bed < -2.0 { share = 0.0 }
+    steps.push((bed + share * max(toe.elevation - bed, 0.0), 0.25))
+  }
+
+  ground = Beach.new(points)
   fine = march_in_steps(steps, sea, 0.1) else panic("the march should work")
-  slope = Beach.new(points).slope
-  runup.water_at_shore(sea, fine, slope).reach
-    - runup.water_at_shore(sea, surf_on(pairs, sea), slope).reach
+  :surf(surf) = march_alone(ground, sea, fill) else panic("the march should work")
+  runup.water_at_shore(sea, fine, ground.slope).reach
+    - runup.water_at_shore(sea, surf, ground.slope).reach
+}
+
+// A bed that's nowhere steeper than 1 in 1. Its reefs, flats and trenches are of any width, and
+// none is above `top`. Behind them, the ground only rises to the toe.
+fn any_reefs(edit rng: random.Rng, top: F64, toe: F64) -> List<(F64, F64)> {
+  deepest = by_ratio(edit rng, 1.0, 80.0)
+  var pairs: List<(F64, F64)> = [(0.0, min(top, 0.0) - deepest)]
+  for _ in 0..rng.between(1, 6) {
+    (distance, last) = pairs[pairs.size - 1]
+    elevation = [last, top, top - deepest * rng.float()][rng.below(3)]
+    width = by_ratio(edit rng, 0.3, 1500.0)
+    pairs.push((distance + max(width, (elevation - last).abs()), elevation))
+  }
+
+  for part in [rng.float(), rng.float(), 1.0] {
+    (distance, last) = pairs[pairs.size - 1]
+    rise = part * (toe - last)
+    pairs.push((distance + rise / by_ratio(edit rng, 0.01, 1.0), last + rise))
+  }
+
+  pairs
+}
+
+// Half of the seas have the highest waves that the survey's depth allows.
+test "over any reef that's 1 m under water, much finer steps move the water by under 0.2 m" (
+  seed: u32,
+) {
+  var rng = random.new(seed)
+  top = if rng.chance(0.8) { between(edit rng, -4.0, 0.5) } else { between(edit rng, -21.0, -4.0) }
+  toe = by_ratio(edit rng, 1.0, 12.0)
+  fill = if rng.chance(0.3) { between(edit rng, 0.0, 0.5) } else { 0.0 }
+  pairs = any_reefs(edit rng, top, toe)
+
+  // Sand raises the reefs that it settles on.
+  crest = if top < -2.0 { top } else { top + fill * (toe - top) }
+  level = min(crest + by_ratio(edit rng, 1.0, 10.0), 20.0)
+  highest = min((level - pairs[0].1) / 2.0, 30.0)
+  height = if rng.chance(0.5) { highest } else { highest * rng.float() }
+  sea = Sea { level, height, period: between(edit rng, 1.0, 30.0) }
+  expect shortfall(pairs, sea, fill).abs() < 0.2
+}
+
+test "so it is however far out or narrow the reef is" {
+  (out, width) = (each(300.0, 20_000.0, 95_000.0), each(0.01, 3.0))
+  pairs = [
+    (-out - 100.0, -22.0),
+    (-out - 25.0, -20.0),
+    (-out, -0.5),
+    (-out + width, -0.5),
+    (-out + width + 10.0, -4.0),
+    (-100.0, -4.0),
+    (0.0, 0.0),
+    (100.0, 2.0),
+  ]
+  expect shortfall(pairs, Sea { level: 0.5, height: 8.0, period: 14.0 }).abs() < 0.2
 }
 
 test "on an open beach, much finer steps move the water by under 5 cm" {
