@@ -12,15 +12,12 @@ const max_nodes = 300  // These reach over 200 km, which is the longest survey.
 pub const node_distances: List<F64> =
   List.filled_by(max_nodes + 1, i => ((1.0 + gap_growth).powi(i) - 1.0) / gap_growth)
 
-// From each node to the next one out.
-pub const gaps: List<F32> =
-  List.filled_by(max_nodes, i => F32(node_distances[i + 1] - node_distances[i]))
-
 // Sand from the dune settles between the toe and this elevation.
 const lowest_deposit = -2.0
 
 // Deposits raise each node by the same part of its `room`, which reaches up to the toe's level.
-pub data Node { bed: F32, room: F32 }
+// `gap` is the distance to the next node out.
+pub data Node { bed: F32, room: F32, gap: F32 }
 
 pub type Beach {
   pub readonly nodes: List<Node>,
@@ -38,7 +35,8 @@ pub fn Beach.new(points: [Point]) -> Beach {
     bed = survey.elevation_at(points, distance)
     if bed < lowest_deposit { takes_deposits = false }
     node_room = if takes_deposits { max(toe.elevation - bed, 0.0) } else { 0.0 }
-    nodes.push(Node { bed: F32(bed), room: F32(node_room) })
+    gap = node_distances[i + 1] - node_distances[i]
+    nodes.push(Node { bed: F32(bed), room: F32(node_room), gap: F32(gap) })
     room += node_room * node_width(i)
   }
 

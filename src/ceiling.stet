@@ -179,7 +179,7 @@ simd fn cross_outer_nodes(nodes: [Node], inner: Size, seas: Seas) -> Outer {
   }
 
   for i in reverse inner..nodes.size {
-    (bed, gap) = (nodes[i].bed, beach.gaps[i])
+    (bed, gap) = (nodes[i].bed, nodes[i].gap)
     for k in 0..lanes {
       shallowest = seas.low_level[k] - sunk[k] - bed
       deepest = seas.high_level[k] + head[k] - bed
@@ -251,8 +251,8 @@ simd fn cross_inner_nodes(nodes: [Node], inner: Size, seas: Seas, outer: Outer) 
   // A bound on the setup gives one on the depths, and so a closer one on the tilt.
   for _ in 0..3 {
     var worst = [F32(0); lanes]  // of the depth over the square of the gap
-    for i, node in nodes[..inner] {
-      per_area = 1.0 / (beach.gaps[i] * beach.gaps[i])
+    for node in nodes[..inner] {
+      per_area = 1.0 / (node.gap * node.gap)
       for k in 0..lanes {
         worst[k] = greater((seas.high_level[k] + setup[k] - node.bed) * per_area, worst[k])
       }

@@ -94,7 +94,7 @@ fn expect_each_bound(ground: Beach, sea: Sea, kind: Kind, fill: F64) -> Bool {
   var wave = Wave.new(given), last_setup = F32(0)
   for i in reverse count..ground.nodes.size {
     last_setup = wave.setup
-    wave = wave.cross(given, ground.nodes[i], beach.gaps[i])
+    wave = wave.cross(given, ground.nodes[i])
   }
 
   expect wave.course == :afloat
@@ -103,8 +103,8 @@ fn expect_each_bound(ground: Beach, sea: Sea, kind: Kind, fill: F64) -> Bool {
   expect is_within(last_setup - wave.setup, outer.sinking[0])
 
   var bed = ground.nodes[count].bed, rises = F32(0)
-  for i, node in reverse ground.nodes[..count] {
-    wave = wave.cross(given, node, beach.gaps[i])
+  for node in reverse ground.nodes[..count] {
+    wave = wave.cross(given, node)
     if wave.course != :afloat { break }
     next_bed = given.fill.mul_add(node.room, node.bed)
     (rises, bed) = (rises + max(next_bed - bed, 0.0), next_bed)

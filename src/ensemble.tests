@@ -1,5 +1,4 @@
 import random { Rng }
-import ./beach
 import ./plain
 import ./sand
 import ./samples { any_stretch, between, line, plane_stretch, seas_of, storm_of, surge }
@@ -70,8 +69,7 @@ test "the beach that waves meet has gained the sand that wasn't lost" (seed: u32
   rises = ground.beach.nodes.map(node => F64(fill * node.room)) + [0.0]
   var gained = 0.0
   for i in 1..rises.size {
-    gained += (rises[i - 1] + rises[i]) / 2.0
-      * (beach.node_distances[i] - beach.node_distances[i - 1])
+    gained += (rises[i - 1] + rises[i]) / 2.0 * F64(ground.beach.nodes[i - 1].gap)
   }
 
   // The tolerance is a liter for each meter of shore.

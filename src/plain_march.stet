@@ -12,7 +12,7 @@ pub fn march(ground: Beach, sea: Sea, beach_fill: F64) -> Arrival {
   for i, node in reverse ground.nodes {
     invariant identical(wave, wave_at(ground.nodes, given, i))
 
-    wave = wave.cross(given, node, beach.gaps[i])
+    wave = wave.cross(given, node)
   }
 
   wave.arrival(given)
@@ -32,7 +32,7 @@ pub spec fn wave_at(nodes: [Node], given: Given, i: Int) -> Wave {
   decreases nodes.size - i
 
   if not (0 <= i < nodes.size) { return Wave.new(given) }
-  wave_at(nodes, given, i + 1).cross(given, nodes[i], beach.gaps.get(i) else 0.0)
+  wave_at(nodes, given, i + 1).cross(given, nodes[i])
 }
 
 pub data Given { level: F32, height: F32, period: F32, fill: F32 }
@@ -69,7 +69,7 @@ pub fn Wave.new(given: Given) -> Wave {
 
 const breaking_scale = F32(1.5 * F64(pi).sqrt() / F64(0.42).powi(4))
 
-pub fn Wave.cross(self, given: Given, node: Node, gap: F32) -> Wave {
+pub fn Wave.cross(self, given: Given, node: Node) -> Wave {
   if @course != :afloat { return self }
   depth = given.level + @setup - given.fill.mul_add(node.room, node.bed)
   if not (depth >= 0.1) { return Wave { ..self, course: :aground } }
@@ -82,11 +82,11 @@ pub fn Wave.cross(self, given: Given, node: Node, gap: F32) -> Wave {
 
   ratio_squared = @flux * slowness * per_depth * per_depth
   breaking = breaking_scale / given.period
-  loss = breaking * gap * slowness * (ratio_squared * ratio_squared * ratio_squared.sqrt())
+  loss = breaking * node.gap * slowness * (ratio_squared * ratio_squared * ratio_squared.sqrt())
   flux = @flux / loss.mul_add(2.0, 1.0).sqrt()
 
   stress = flux * slowness * group_ratio.mul_add(0.25, -0.0625)
-  weight = at_most(gap * (deep_wavenumber / (tau * 6.0)), 1.0)
+  weight = at_most(node.gap * (deep_wavenumber / (tau * 6.0)), 1.0)
   Wave {
     flux,
     swash_flux: weight.mul_add(flux - @swash_flux, @swash_flux),

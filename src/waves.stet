@@ -54,9 +54,9 @@ pub type Arrival = surf(Surf) | failed(Failure)
 
 // One node of the grid, for every lane. Without the padding, a lane's nodes would compete for the
 // same few places in the processor's cache.
-type Step { bed: Row, room: Row, padding: [u8; 64] = [0; 64] }
+type Step { bed: Row, room: Row, gap: Row, padding: [u8; 64] = [0; 64] }
 
-const no_ground = Step { bed: [F32.infinity(); lanes], room: [0.0; lanes] }
+const no_ground = Step { bed: [F32.infinity(); lanes], room: [0.0; lanes], gap: [0.0; lanes] }
 
 // Up to `lanes` beaches, with their nodes interleaved.
 pub type Tile {
@@ -83,10 +83,11 @@ pub fn Tile.place(edit self, lane: Size, ground: Beach) {
   for i, node in ground.nodes {
     @steps[i].bed[lane] = node.bed
     @steps[i].room[lane] = node.room
+    @steps[i].gap[lane] = node.gap
   }
 
   start = ground.nodes[ground.nodes.size - 1]
-  (@start.bed[lane], @start.room[lane]) = (start.bed, start.room)
+  (@start.bed[lane], @start.room[lane], @start.gap[lane]) = (start.bed, start.room, start.gap)
 }
 
 // What each lane is given for one march. A lane that's never set stays idle.
@@ -223,7 +224,7 @@ pub simd fn Tile.march(self, forcing: Forcing) -> Shore {
       }
     }
 
-    (node_number, gap) = (u32(node), beach.gaps[node])
+    node_number = u32(node)
     var any_afloat: u32 = 0
     for k in 0..lanes {
       invariant every j in 0..k { any_afloat != 0 or counts[j] == 0 }
@@ -278,7 +279,7 @@ pub simd fn Tile.march(self, forcing: Forcing) -> Shore {
       slowness[k] = y[k] * per_depth[k] / (group_ratio[k] * omega[k])
       ratio_squared = flux[k] * slowness[k] * per_depth[k] * per_depth[k]  // of height to depth
       ratio_to_fifth = ratio_squared * ratio_squared * ratio_squared.sqrt()
-      loss = breaking[k] * gap * slowness[k] * ratio_to_fifth
+      loss = breaking[k] * step.gap[k] * slowness[k] * ratio_to_fifth
       damping[k] = loss.mul_add(2.0, 1.0)
     }
 
@@ -286,7 +287,7 @@ pub simd fn Tile.march(self, forcing: Forcing) -> Shore {
       new_flux = flux[k] / damping[k].sqrt()
       stress = new_flux * slowness[k] * group_ratio[k].mul_add(0.25, -0.0625)
       new_setup = setup[k] - 2.0 * (stress - last_stress[k]) / (depth[k] + last_depth[k])
-      reach = gap * fading[k]
+      reach = step.gap[k] * fading[k]
       weight = if reach < 1.0 { reach } else { 1.0 }
       new_swash_flux = weight.mul_add(new_flux - swash_flux[k], swash_flux[k])
 

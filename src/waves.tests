@@ -21,7 +21,7 @@ fn plain_wavenumber(omega: F64, depth: F64) -> F64 {
 
 fn textbook_march(ground: Beach, sea: Sea, fill: F64, last_wet_depth: F64) -> Surf? {
   steps = List.filled_by(ground.nodes.size, i => {
-    (F64(ground.nodes[i].bed) + fill * F64(ground.nodes[i].room), 1.03.powi(i))
+    (F64(ground.nodes[i].bed) + fill * F64(ground.nodes[i].room), F64(ground.nodes[i].gap))
   })
 
   march_in_steps(steps, sea, last_wet_depth)

@@ -13,7 +13,7 @@ spec fn has_nodes(steps: [Step], count: u32, start: Step, k: Size, nodes: [Node]
 spec fn Step.node(self, k: Size) -> Node {
   require k < lanes
 
-  Node { bed: @bed[k], room: @room[k] }
+  Node { bed: @bed[k], room: @room[k], gap: @gap[k] }
 }
 
 // What a lane carries from one node to the next.
