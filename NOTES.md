@@ -3,25 +3,16 @@
 ## Open questions
 Each of these can list a stretch as safe when it isn't.
 
-1. **How accurate must the march be behind a reef or a shoal?** The grid's gaps are 30 m wide a
-   kilometer out, too wide for waves that break on a steep face there, and the water comes out too
-   low. Take the points (-1900, -40), (-1015, -30), (-985, -1), (-20, -1), (0, 0), (150, 2),
-   (160, 2.8), (260, 2.8) and (270, 1), a toe of 2, and an hour of level 0.5, height 6 and period 14.
-   That's listed as safe by 0.56 m, but the same formulas in steps of 25 cm put the water 0.88 m
-   higher, over the crest. A grid that's ten times finer takes four times as long, changes 2 of the
-   800 verdicts in test/full_size.py's largest load, and still leaves this case 0.3 m short. The
-   alternatives are steps that follow each beach's depths, which need a new ceiling, or listing a
-   stretch as unknown when its waves break within one gap.
-2. **Should the dune have a greatest width?** By the rule in README.md, a hill far inland is part of
+1. **Should the dune have a greatest width?** By the rule in README.md, a hill far inland is part of
    the dune if the ground never falls back to the toe's elevation. With a toe of 3, a 4 m dune, 2 km
    of land at 3.1 m and then a 40 m hill, a 5 m surge floods that land, and the stretch is safe by
    32 m. The alternative is to end the dune a set distance behind its toe. Until then, end each
    survey just behind its dune.
-3. **Which marks do the surveys use for a missing value?** One that's within range is taken as
+2. **Which marks do the surveys use for a missing value?** One that's within range is taken as
    measured: an elevation of 99 or -99, or a distance of -999 or 9999 at a survey's end. A 99 on a
    4 m dune makes it safe by 94 m. The alternative is to count those exact numbers as missing, which
    would make a stretch unknown when one of them is real.
-4. **Can the center say how many storms and hours to expect?** A file that was cut short, and isn't
+3. **Can the center say how many storms and hours to expect?** A file that was cut short, and isn't
    growing as it's read, can pass for a whole one with fewer storms or hours, or a shorter last
    number. The alternative is a count to check it against, or a closing row.
 
@@ -40,6 +31,8 @@ Each of these can list a stretch as safe when it isn't.
 10. Leaving out a march never changes what's printed. So the water never passes its ceiling, and an
     hour whose march could fail has none. A change to the physics has to be made in src/ceiling.stet,
     src/outlook.stet, src/site.stet and src/plain_march.stet too.
+11. Within the limits in README.md, a dune is never listed as safe when steps of 25 cm put the water
+    over 0.2 m above its crest.
 
 ## Other rules
 - A dune is breached when it has lost over half of its height above its toe, or when the mean water
@@ -53,8 +46,11 @@ Each of these can list a stretch as safe when it isn't.
   constants, or if its survey is out of order, starts on land or never rises above the toe.
 - A storm lasts from the first to the last hour that any of its rows names. A run stops at the first
   hour that's missing, repeated or bad for its zone, or whose water doesn't cover the survey's start.
-- That start is the grid's last node, which may be short of the first point by 3% of the way to the
-  toe and a meter more. It needs 0.1 m of water, above any sand that has settled there.
+- That start is the grid's last node, which is within 25 cm of the first point. It needs 0.1 m of
+  water, above any sand that has settled there.
+- An ordinary sandy beach keeps a coarser grid, so that the examples' answers stand, and its last
+  node may be up to 31 m short. That's a survey that starts 10 to 12 m deep within 1 km of the toe,
+  with an even bed and a foreshore that slopes by 0.03 to 0.15.
 - Overtopping that was found before a run stopped still counts, and the stretch gets a note.
 - Zones match by exact name. A stretch with no zone gets only the rows with no zone.
 - Broken CSV, a missing column, a row with no name or no valid hour, no storms or no stretches give

@@ -30,6 +30,7 @@ const least_depth = 0.2
 const most_tilt = 0.3
 const most_setup = 50.0
 const most_slope = 10.0
+const most_nodes = 50_000  // Each adds to the rounding.
 
 const per_root_gravity = F32(1.0 / F64(waves.gravity).sqrt())
 const shallow_tilt = 3.0 / 16.0  // for a steepness of 1
@@ -65,7 +66,7 @@ fn find_lines(ground: Beach, climate: Climate) -> List<Line> {
   claim result.size == climate.kinds.size and every line in result { line.is_sound() }
 
   var lines = List.filled(climate.kinds.size, unbounded)
-  if not (0.0 <= ground.slope <= most_slope) { return lines }
+  if not (0.0 <= ground.slope <= most_slope) or ground.nodes.size > most_nodes { return lines }
 
   for numbers in climate.kinds_by_level.chunks(lanes) {
     var seas = Seas {}

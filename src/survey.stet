@@ -113,3 +113,15 @@ pub fn elevation_at(points: [Point], distance: F64) -> F64 {
   (a, b) = (points[next - 1], points[next])
   a.elevation + (b.elevation - a.elevation) * (distance - a.distance) / (b.distance - a.distance)
 }
+
+// The extremes of the ground's elevation between two distances that the points cover.
+pub fn lowest_and_highest(points: [Point], from: F64, to: F64) -> (F64, F64) {
+  (first, last) = (elevation_at(points, from), elevation_at(points, to))
+  var low = min(first, last), high = max(first, last)
+  for point in points[points.partition_point(each => each.distance < from)..] {
+    if point.distance > to { break }
+    (low, high) = (min(low, point.elevation), max(high, point.elevation))
+  }
+
+  (low, high)
+}

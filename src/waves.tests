@@ -169,7 +169,7 @@ test "over any reef that's 1 m under water, much finer steps move the water by u
   expect shortfall(pairs, sea, fill).abs() < 0.2
 }
 
-test "so it is however far out or narrow the reef is" {
+test "so they do however far out or narrow the reef is" {
   (out, width) = (each(300.0, 20_000.0, 95_000.0), each(0.01, 3.0))
   pairs = [
     (-out - 100.0, -22.0),
@@ -184,23 +184,34 @@ test "so it is however far out or narrow the reef is" {
   expect shortfall(pairs, Sea { level: 0.5, height: 8.0, period: 14.0 }).abs() < 0.2
 }
 
+test "so they do where deep sand ends in a step, behind a reef" {
+  pairs = [
+    (0.0, -37.3),
+    (1477.0, -37.3),
+    (1511.5, -3.0),
+    (1538.7, -30.2),
+    (2889.9, -30.2),
+    (3707.2, 7.98),
+    (3711.1, 8.69),
+    (3766.1, 11.09),
+  ]
+  expect shortfall(pairs, Sea { level: 6.47, height: 21.9, period: 20.05 }, 0.47).abs() < 0.2
+}
+
+// Few drawn beaches are ordinary enough for the usual grid, whose error is the largest.
+test "so they do on an ordinary beach, in any sea" (seed: u32) {
+  var rng = random.new(seed)
+  (length, depth) = (between(edit rng, 600.0, 900.0), between(edit rng, 10.0, 12.0))
+  pairs = [(-length, -depth), (-200.0, -4.0), (0.0, 0.0), (between(edit rng, 35.0, 100.0), 3.0)]
+  level = between(edit rng, -9.0, 20.0)
+  sea = Sea { level, height: (level + depth) / 2.0, period: by_ratio(edit rng, 1.0, 30.0) }
+  expect shortfall(pairs, sea).abs() < 0.2
+}
+
 test "on an open beach, much finer steps move the water by under 5 cm" {
   (height, period) = each((2.0, 8.0), (4.0, 10.0), (6.0, 14.0))
   pairs = [(-2000.0, -20.0), (-500.0, -7.5), (-60.0, -1.8), (0.0, 0.0), (each(30.0, 150.0), 3.0)]
   expect shortfall(pairs, Sea { level: 1.5, height, period }).abs() < 0.05
-}
-
-// This is a known fault, and an open question in NOTES.md. The test keeps that note's figure true.
-test "behind a steep reef, the grid leaves the water too low" {
-  reef = [
-    (-1900.0, -40.0),
-    (-1015.0, -30.0),
-    (-985.0, -1.0),
-    (-20.0, -1.0),
-    (0.0, 0.0),
-    (150.0, 2.0),
-  ]
-  expect shortfall(reef, Sea { level: 0.5, height: 6.0, period: 14.0 }).is_near(0.88, 0.02)
 }
 
 test "the wavelength is solved from the shallowest water to the deepest" {
