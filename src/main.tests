@@ -192,6 +192,34 @@ test "with no high rise near the first, the first is the dune" with scenarios {
   })
 }
 
+test "a hill 2 km behind a low dune gives no protection" with scenarios {
+  with_tool(() => {
+    plain = surveyed("Plain", "40,3 50,4 60,3.1 2060,3.1 2200,40")
+    result = run_coast(plain, toes_at_3_m(["Plain"]), "surge,,0,0,1,8\nsurge,,1,5,3,10\n")
+    expect result.exit_code == 0
+    expect rows_of(result) == ["1 Plain overtopped 1 1 0 1 -"]
+  })
+}
+
+test "a dune's crest and sand reach 100 m behind its toe, and no further" with scenarios {
+  (land, crest, volume) = each(
+    ("240,7 260,2", "5.00", "100.000000"),
+    ("50,4 130,4 140,6 150,2", "6.00", "105.000000"),
+    ("50,4 140,4 141,9 150,2", "4.00", "95.000000"),
+    ("50,7 60,7 70,3 75,2", "7.00", "80.000000"),
+  )
+
+  with_tool(() => {
+    storm_rows = "calm,,0,0,1,8\nsurge,,0,3,6,13\n"
+    result = run_coast(surveyed("a", "40,3 {land}"), "a,3,1,1\n", storm_rows, " --runs")
+    expect result.exit_code == 0
+    expect result.stdout.lines()[1..] == [
+      "a,calm,held,,,{crest},0.000000,0.000000,0.000000,",
+      "a,surge,overtopped,0,0,3.00,{volume},0.000000,{volume},",
+    ]
+  })
+}
+
 // Distances have to increase, so a sheer face is written with a tiny step.
 test "a dune with next to no sand is breached when waves strike it" with scenarios {
   with_tool(() => {
