@@ -25,6 +25,13 @@ pub data Parts { beach: List<Point>, dune: List<Point> }
 pub fn split_at_toe(points: [Point], toe_level: F64) -> Parts {
   require toe_level > 0.0
 
+  // A dune's crest and sand come from these points alone, and none is over 100 m behind the toe.
+  claim if succeeds {
+    result.dune.size > 0 and every point in result.dune {
+      not (point.distance > result.dune[0].distance + 100.0 + rounding)
+    }
+  }
+
   for i in 1..points.size {
     if points[i].distance <= points[i - 1].distance { fail Flaw.out_of_order }
   }

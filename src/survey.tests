@@ -1,5 +1,7 @@
 import random
+import ./dune { Dune }
 import ./samples { line }
+import ./sand
 
 test "the dune runs from the toe to where the ground falls back, and leaves out a hill behind" {
   parts = split_at_toe(
@@ -68,6 +70,35 @@ test "exactly 0.5 m high and 50 m behind is a dune, whatever the toe's elevation
     dune = Ridge { start: ripple.start + 5000, height: 50 }
     expect_dune(toe, [ripple, dune], dune)
   }
+}
+
+// Many points are at 100 m or a centimeter from it, and some fall below the toe.
+test "of any land, the dune is all that's within 100 m of the toe, until the ground falls back" (
+  seed: u32,
+) {
+  var rng = random.new(seed), behind = 0
+  (start, toe) = (rng.between(-9_000_000, 9_000_000), rng.between(10, 3000))
+  var land = line([(meters(start), meters(toe))])
+  for i in 0..rng.between(1, 8) {
+    behind = max(behind + 1, [behind + rng.below(8000), rng.between(9999, 10_001)][rng.below(2)])
+    height = if i > 0 and rng.chance(0.1) { -rng.below(50) } else { rng.between(50, 4000) }
+    land.push(Point { distance: meters(start + behind), elevation: meters(toe + height) })
+  }
+
+  // Walk over it a centimeter at a time.
+  var crest = 0.0, volume = 0.0, last = 0.0
+  for cm in 1..=min(behind, 10_000) {
+    height = elevation_at(land, meters(start + cm)) - meters(toe)
+    if height < 1e-9 {
+      volume += 0.005 * last * last / (last - height)
+      break
+    }
+
+    (crest, volume, last) = (max(crest, height), volume + 0.005 * (last + height), height)
+  }
+
+  dune = Dune.new(split_at_toe(line([(meters(start - 9000), -2.0)]) + land, meters(toe)).dune)
+  expect dune.height.is_near(crest, 1e-6) and sand.cubic_meters(dune.volume).is_near(volume, 1e-5)
 }
 
 expect split_at_toe([], 3.0) fails :starts_on_land
