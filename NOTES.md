@@ -3,16 +3,11 @@
 ## Open questions
 Each of these can list a stretch as safe when it isn't.
 
-1. **Should the dune have a greatest width?** By the rule in README.md, a hill far inland is part of
-   the dune if the ground never falls back to the toe's elevation. With a toe of 3, a 4 m dune, 2 km
-   of land at 3.1 m and then a 40 m hill, a 5 m surge floods that land, and the stretch is safe by
-   32 m. The alternative is to end the dune a set distance behind its toe. Until then, end each
-   survey just behind its dune.
-2. **Which marks do the surveys use for a missing value?** One that's within range is taken as
+1. **Which marks do the surveys use for a missing value?** One that's within range is taken as
    measured: an elevation of 99 or -99, or a distance of -999 or 9999 at a survey's end. A 99 on a
    4 m dune makes it safe by 94 m. The alternative is to count those exact numbers as missing, which
    would make a stretch unknown when one of them is real.
-3. **Can the center say how many storms and hours to expect?** A file that was cut short, and isn't
+2. **Can the center say how many storms and hours to expect?** A file that was cut short, and isn't
    growing as it's read, can pass for a whole one with fewer storms or hours, or a shorter last
    number. The alternative is a count to check it against, or a closing row.
 
@@ -33,11 +28,14 @@ Each of these can list a stretch as safe when it isn't.
     src/outlook.stet, src/site.stet and src/plain_march.stet too.
 11. Within the limits in README.md, a dune is never listed as safe when steps of 25 cm put the water
     over 0.2 m above its crest.
+12. Ground more than 100 m behind the toe never counts as the dune's crest or sand.
 
 ## Other rules
 - A dune is breached when it has lost over half of its height above its toe, or when the mean water
   level stands above its crest. A breach counts as overtopping.
 - A rise that misses the 0.5 m or the 50 m by a nanometer or less meets it, to allow for rounding.
+  So does a survey point that's within a nanometer of the 100 m.
+- A rise's whole height decides whether it's the dune, even if it only reaches 0.5 m beyond the 100 m.
 - The ground between survey points is a straight line, however far apart they are. So a blank cell
   counts as missing data, but a survey row that was left out can't be noticed.
 - A number outside its range in src/sheet.stet counts as missing. That catches -999 and 9999, except

@@ -13,6 +13,7 @@ pub table Flaw   | message: Str {
 
 const least_dune_height = 0.5  // above the toe. A lower rise is a ripple.
 const furthest_setback = 50.0  // from where the first rise begins to where the dune does
+const greatest_width = 100.0   // from the toe to the back of the dune
 
 // Lets a survey that's exactly at a limit meet it. In floats, 2.3 - 1.8 is less than 0.5.
 const rounding = 1e-9
@@ -20,8 +21,9 @@ const rounding = 1e-9
 // A survey that's been cut in two at the dune's toe, which ends `beach` and begins `dune`.
 pub data Parts { beach: List<Point>, dune: List<Point> }
 
-// The dune ends where the ground falls back to `toe_level`, so a hill behind it never counts as
-// protection. All the ground in front of it is beach, ripples included.
+// The dune ends where the ground falls back to `toe_level`, or else at its greatest width, so a
+// hill behind it never counts as protection. All the ground in front of it is beach, ripples
+// included.
 pub fn split_at_toe(points: [Point], toe_level: F64) -> Parts {
   require toe_level > 0.0
 
@@ -50,7 +52,14 @@ pub fn split_at_toe(points: [Point], toe_level: F64) -> Parts {
     dune.push(points[i])
   }
 
-  Parts { beach: points[..rise] + [toe], dune }
+  Parts { beach: points[..rise] + [toe], dune: cut_off(dune, toe.distance + greatest_width) }
+}
+
+// The ground up to `end`, which is behind the first point. It may be between two points.
+fn cut_off(points: [Point], end: F64) -> List<Point> {
+  beyond = points.find_where(point => point.distance > end + rounding) else return points
+  if points[beyond - 1].distance >= end - rounding { return points[..beyond] }
+  points[..beyond] + [Point { distance: end, elevation: elevation_at(points, end) }]
 }
 
 // Returns the rise that is the dune. A rise is the index of its first point above `toe_level`.
