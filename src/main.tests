@@ -274,6 +274,27 @@ test "a reef that's sheer, awash or dry still gives an answer" with scenarios {
   })
 }
 
+test "a mark for a missing elevation leaves its stretch unknown" with scenarios {
+  with_tool(() => {
+    sound = "40,3 52,7 60,6.8 80,2.5"
+    result = run_coast(
+      surveyed("Crest", "40,3 52,99 60,6.8 80,2.5")
+        + surveyed("Written", "40,3 52,99.90 60,6.8 80,2.5")
+        + surveyed("Hole", sound).replace("-7.5", "-99.99")
+        + surveyed("Real", sound).replace("-900,-11", "-999,-12"),
+      toes_at_3_m(["Crest", "Written", "Hole", "Real"]),
+      gale,
+    )
+    expect result.exit_code == 1
+    expect rows_of(result) == [
+      "1 Crest unknown 0 0 1 - - profiles, line 8: elevation_m is a mark for a missing value",
+      "2 Written unknown 0 0 1 - - profiles, line 17: elevation_m is a mark for a missing value",
+      "3 Hole unknown 0 0 1 - - profiles, line 21: elevation_m is a mark for a missing value",
+      "4 Real safe 0 0 0 - 3.11 m",
+    ]
+  })
+}
+
 test "unknown stretches are in the files' order, whatever made them unknown" with scenarios {
   with_tool(() => {
     sound = "40,3 52,7 60,6.8 80,2.5"
