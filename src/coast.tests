@@ -1,3 +1,6 @@
+import random
+import ./pieces
+
 const profiles_header = "stretch,distance_m,elevation_m\n"
 const erosion_header = "stretch,toe_m,coefficient,loss_share\n"
 const good_profile = "a,0,-5\na,100,0\na,150,5\na,170,1\n"
@@ -38,6 +41,41 @@ test "a missing elevation spoils its own stretch, wherever it is" {
   coast = read(profile + good_profile.replace("a", "b"), good_erosion + "b,3,0,0\n")
   expect coast.stretches.map(stretch => stretch.name) == ["b"]
   expect coast.unusable.map(unusable => unusable.name) == ["a"]
+}
+
+// Writes a number of thousandths with its point moved, and any padding, sign and quotes.
+fn any_spelling(edit rng: random.Rng, thousandths: Int) -> Text {
+  places = if rng.chance(0.5) { 3 } else { rng.between(1, 4) }
+  (whole, part) = (thousandths.abs() / Int(10).pow(places), thousandths.abs() % Int(10).pow(places))
+  digits = "{"0".repeat(rng.below(2))}{whole}.{part.zero_pad(places)}{"0".repeat(rng.below(16))}"
+  sign = if thousandths < 0 { "-" } else { ["", "+"][rng.below(2)] }
+  exponent = if places == 3 { "" } else { "e{places - 3}" }
+  around = ["", "", " ", `"`][rng.below(4)]
+  "{around}{sign}{digits}{exponent}{around}"
+}
+
+// The distances are the marks too, and the elevations next to a mark are real ones.
+test "a mark spoils its stretch in any row and any spelling, and no other number does" (seed: u32) {
+  var rng = random.new(seed), text = ""
+  marks = [-99_990, -99_900, -99_000, 99_000, 99_900, 99_990]
+  (marked_row, miss) = (rng.below(6), [0, 0, -1, 1][rng.below(4)])
+  for row, elevation in [-5000, -3000, -1000, 6000, 1000, 2000] {
+    written = if row == marked_row { marks[rng.below(6)] + miss } else { elevation }
+    text.add("a,{any_spelling(edit rng, marks[row])},{any_spelling(edit rng, written)}\n")
+  }
+
+  // The first piece of a file and the later ones have different readers.
+  piece = pieces.Piece { header: profiles_header, first_line: 2, bytes: [] }
+  var later = Map<Text, Survey>()
+  add_profiles(edit later, rows.read(profiles_layout, piece, text))
+  for surveys in [read_profiles(profiles_header + text), later] {
+    if miss == 0 {
+      note = "profiles, line {marked_row + 2}: elevation_m is a mark for a missing value"
+      expect surveys.get("a") is some(:spoiled(found)) and found == note
+    } else {
+      expect surveys.get("a") is some(:points(_))
+    }
+  }
 }
 
 test reason {
