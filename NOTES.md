@@ -3,11 +3,7 @@
 ## Open questions
 Each of these can list a stretch as safe when it isn't.
 
-1. **Which marks do the surveys use for a missing value?** One that's within range is taken as
-   measured: an elevation of 99 or -99, or a distance of -999 or 9999 at a survey's end. A 99 on a
-   4 m dune makes it safe by 94 m. The alternative is to count those exact numbers as missing, which
-   would make a stretch unknown when one of them is real.
-2. **Can the center say how many storms and hours to expect?** A file that was cut short, and isn't
+1. **Can the center say how many storms and hours to expect?** A file that was cut short, and isn't
    growing as it's read, can pass for a whole one with fewer storms or hours, or a shorter last
    number. The alternative is a count to check it against, or a closing row.
 
@@ -29,6 +25,7 @@ Each of these can list a stretch as safe when it isn't.
 11. Within the limits in README.md, a dune is never listed as safe when steps of 25 cm put the water
     over 0.2 m above its crest.
 12. Ground more than 100 m behind the toe never counts as the dune's crest or sand.
+13. A stretch with a mark for an elevation is never listed as safe.
 
 ## Other rules
 - A dune is breached when it has lost over half of its height above its toe, or when the mean water

@@ -2,8 +2,8 @@
 import csv
 
 // The ranges take in any real coast or storm, and leave out the usual marks for a missing value,
-// such as -999 and 9999, or a buoy's 99. Those can't be told from a real distance, nor 99 from a
-// real elevation.
+// such as -999 and 9999, or a buoy's 99. An elevation has marks within its range too. A distance
+// has none, since -999 is a real one in most surveys.
 pub table Quantity | low: F64   | high: F64 {
   distance_m       | -100_000.0 | 100_000.0
   elevation_m      | -900.0     | 150.0
@@ -14,6 +14,8 @@ pub table Quantity | low: F64   | high: F64 {
   height_m         | 0.0        | 30.0
   period_s         | 1.0        | 30.0
 }
+
+const elevation_marks = [99.0, 99.9, 99.99]  // with either sign
 
 // A fault that can't be pinned on one stretch or storm, so that none of the file can be trusted.
 pub data Unreadable { message: Text }
@@ -79,10 +81,15 @@ pub inline fn Quantity.check(self, number: F64, line: Int) -> F64 {
   claim succeeds == (@low <= number <= @high and not is_mark)
   claim if succeeds { result == number }
 
-  if @low <= number <= @high { return number }
-  fail @out_of_range(line)
+  if not (@low <= number <= @high) { fail @out_of_range(line) }
+  if self == :elevation_m and elevation_marks.has(number.abs()) { fail @marked_missing(line) }
+  number
 }
 
 fn Quantity.out_of_range(self, line: Int) -> BadNumber {
   BadNumber { message: at_line(line, "{@name} isn't a number from {@low} to {@high}") }
+}
+
+fn Quantity.marked_missing(self, line: Int) -> BadNumber {
+  BadNumber { message: at_line(line, "{@name} is a mark for a missing value") }
 }
