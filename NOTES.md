@@ -56,8 +56,7 @@ Each of these can list a stretch as safe when it isn't.
   ones come next, and then safe ones, least clearance first, to the millimeter.
 - Stretches that still tie go in the order in which the profiles file first names them, whatever made
   them unknown. Those that only the erosion file names follow, in its order.
-- `--runs` isn't ranked. It lists the stretches that were run, and then those whose data couldn't be
-  used, each in the files' order.
+- `--runs` isn't ranked. It lists every stretch in that same order, whether or not it could be used.
 - Each storm starts from the surveyed profile. Runup uses the surveyed slope from the shoreline to
   the toe throughout, and is likely too high where that's much steeper than a natural beach.
 - The shoreline is where the ground last rises through mean sea level in front of the toe, even if

@@ -13,7 +13,7 @@ import ./input
 import ./inquiry
 import ./climate
 import ./storm { Storm }
-import ./run_log { RunLog }
+import ./run_log { Page, RunLog }
 import ./sheet { Unreadable }
 
 // Ranks stretches of beach by how many storms overtop their dunes.
@@ -72,8 +72,10 @@ fn run(options: Options) -> u8 {
   if is_complete { 0 } else { exit_incomplete }
 }
 
-fn print(bytes: [u8]) {
-  io.with_stdout(add => add(bytes)) catch e {
+fn print(bytes: [u8]) { print_pieces(add => add(bytes)) }
+
+fn print_pieces(write: fn(fn([u8]) fails io.Error) fails io.Error) {
+  io.with_stdout(write) catch e {
     fail Stop { exit_code: exit_output_lost, message: "the output is incomplete: {e}" }
   }
 }
@@ -85,24 +87,40 @@ fn print_bulletin(shore: Coast, storms: [Storm]) -> Bool {
   report.is_complete()
 }
 
+// How far `--runs` has got.
+data Progress { is_complete: Bool = true, unusable_listed: Size = 0 }
+
 // Each batch is printed while the next ones are run, so only a few are in memory.
 fn print_runs(shore: Coast, storms: [Storm]) -> Bool {
   climates = climate.by_zone(shore.stretches, storms)
   log = RunLog.new(storms)
   print(run_log.header)
-  all_finished = cores.fold(
+  done = cores.fold(
     ensemble.batches(shore.stretches, storms.size),
     :in_order,
-    true,
+    Progress {},
     batch => log.page(batch, ensemble.run_batch(batch, storms, climates)),
-    (edit is_complete, take page) => {
-      print(page.rows)
-      is_complete = is_complete and page.is_complete
-    },
+    (edit progress, take page) => print_page(shore, log, page, edit progress),
   )
 
-  for unusable in shore.unusable { print(log.unusable_rows(unusable)) }
-  all_finished and shore.unusable.is_empty()
+  for unusable in shore.unusable[done.unusable_listed..] { print(log.unusable_rows(unusable)) }
+  done.is_complete and shore.unusable.is_empty()
+}
+
+// Before each of its stretches go those that couldn't be used, and that the files name earlier.
+fn print_page(shore: Coast, log: RunLog, page: Page, edit progress: Progress) {
+  progress.is_complete = progress.is_complete and page.is_complete
+  print_pieces(add => {
+    for section in page.sections {
+      for unusable in shore.unusable[progress.unusable_listed..] {
+        if shore.position(unusable.name) > shore.position(section.stretch) { break }
+        add(log.unusable_rows(unusable))
+        progress.unusable_listed += 1
+      }
+
+      add(section.rows)
+    }
+  })
 }
 
 fn main() -> u8 {

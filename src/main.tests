@@ -317,6 +317,34 @@ test "unknown stretches are in the files' order, whatever made them unknown" wit
   })
 }
 
+test "--runs lists the stretches that couldn't be used in their places" with scenarios {
+  with_tool(() => {
+    sound = "40,3 52,7 60,6.8 80,2.5"
+    result = run_coast(
+      points_of("North", "5,0.4 {sound}")
+        + surveyed("Middle", sound)
+        + surveyed("Bluff", sound)
+        + surveyed("South", "40,3 52,6.9 60,6.8 80,2.5"),
+      toes_at_3_m(["Inlet", "South", "Middle", "North"]),
+      "calm,,0,0,1,8\nbreeze,,0,0.2,1.5,8\n",
+      " --runs",
+    )
+    expect result.exit_code == 1
+    expect result.stdout.lines()[1..] == [
+      "North,calm,unknown,,,,,,,the survey doesn't start below mean sea level",
+      "North,breeze,unknown,,,,,,,the survey doesn't start below mean sea level",
+      "Middle,calm,held,,,7.00,0.000000,0.000000,0.000000,",
+      "Middle,breeze,held,,,7.00,0.000000,0.000000,0.000000,",
+      "Bluff,calm,unknown,,,,,,,it has no erosion constants",
+      "Bluff,breeze,unknown,,,,,,,it has no erosion constants",
+      "South,calm,held,,,6.90,0.000000,0.000000,0.000000,",
+      "South,breeze,held,,,6.90,0.000000,0.000000,0.000000,",
+      "Inlet,calm,unknown,,,,,,,it has no surveyed profile",
+      "Inlet,breeze,unknown,,,,,,,it has no surveyed profile",
+    ]
+  })
+}
+
 // What the files may say of a stretch: its survey behind the shoreline, and its rows of constants.
 // Zone n is calm, zone s is flooded, and zone w has no forecast.
 table Listing      | verdict: Str | land: Str?       | constants: Str {
@@ -335,7 +363,7 @@ table Listing      | verdict: Str | land: Str?       | constants: Str {
 type Listings = List<Listing> where 1 <= it.size <= 30
 
 // Stretches with the same verdict all tie here. Each file has its own order, and mixes their rows.
-test "stretches that tie are in the order that the files first name them" (
+test "--runs, and stretches that tie, are in the order that the files first name them" (
   listings: Listings,
   seed: u32,
 ) with scenarios {
@@ -364,8 +392,12 @@ test "stretches that tie are in the order that the files first name them" (
   with_tool(() => {
     write_file("profiles", "stretch,distance_m,elevation_m\n" + profile_rows)
     write_file("erosion", "stretch,zone,toe_m,coefficient,loss_share\n" + erosion_rows.join("\n"))
-    listed = rows_of(run_storms("x,n,0,0,1,8\nx,s,0,8,1,8\n"))
+    storm_rows = "x,n,0,0,1,8\nx,s,0,8,1,8\n"
+    listed = rows_of(run_storms(storm_rows))
     expect listed.map(row => row.words().list()[1..3].join(" ")) == expected
+
+    runs = run_storms(storm_rows, " --runs").stdout
+    expect runs.lines()[1..].map(row => row.cut(',').0.to_int() else -1) == named
   })
 }
 

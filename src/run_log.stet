@@ -19,7 +19,8 @@ pub fn RunLog.new(storms: [Storm]) -> RunLog {
 }
 
 // The rows of a few stretches, and whether all their runs got to the end.
-pub data Page { rows: List<u8>, is_complete: Bool }
+pub data Page { sections: List<Section>, is_complete: Bool }
+pub data Section { stretch: Text, rows: List<u8> }
 
 pub fn RunLog.page(self, stretches: [Stretch], runs: [List<Run>]) -> Page {
   proved require are_all_over(runs, stretches, @storms)
@@ -28,9 +29,10 @@ pub fn RunLog.page(self, stretches: [Stretch], runs: [List<Run>]) -> Page {
     every each in row { each.is_complete() }
   }
 
-  var rows = List<u8>(), is_complete = true
-  rows.reserve(stretches.size * @storm_cells.size * usual_row_size)
+  var sections = List<Section>(), is_complete = true
   for i, stretch in stretches {
+    var rows = List<u8>()
+    rows.reserve(@storm_cells.size * usual_row_size)
     name = cell(stretch.name)
     dune = stretch.dune
     surveyed_crest = (dune.toe_level + dune.height).to_fixed(2)
@@ -56,9 +58,11 @@ pub fn RunLog.page(self, stretches: [Stretch], runs: [List<Run>]) -> Page {
 
       rows.push('\n')
     }
+
+    sections.push(Section { stretch: stretch.name, rows })
   }
 
-  Page { rows, is_complete }
+  Page { sections, is_complete }
 }
 
 pub fn RunLog.unusable_rows(self, unusable: Unusable) -> Text {

@@ -81,7 +81,8 @@ write("storms.csv", "storm,zone,hour,level_m,height_m,period_s",
       (row for j in range(STORMS) for row in storm(j)))
 
 runs = collections.defaultdict(list)
-for row in csv.DictReader(io.StringIO(run("--runs"))):
+for number, row in enumerate(csv.DictReader(io.StringIO(run("--runs")))):
+    assert (row["stretch"], row["storm"]) == (f"s{number // STORMS}", f"storm{number % STORMS}"), row
     runs[row["stretch"]].append(row)
     if row["result"] != "unknown":
         removed, deposited, lost = (
