@@ -1,11 +1,11 @@
 # Notes
 
 ## Open questions
-Each of these can list a stretch as safe when it isn't.
-
-1. **Can the center say how many storms and hours to expect?** A file that was cut short, and isn't
-   growing as it's read, can pass for a whole one with fewer storms or hours, or a shorter last
-   number. The alternative is a count to check it against, or a closing row.
+1. **Does settled sand count as the bed, for the limits on the march's accuracy?** It's taken to. That
+   sand ends in a sheer step, so once the step is over 25 cm high, the 0.2 m isn't promised. With up to
+   70% of the beach's room filled, 30 of 20,000 drawn beaches missed it, the worst with an error of 1 m.
+   The shortest steps at that edge on every beach still leave 8, the worst among them, and make the
+   bulletin take twice as long as it does now.
 
 ## Rules that must always hold
 1. A stretch with missing data or a failed calculation is never listed as safe.
