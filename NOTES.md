@@ -1,11 +1,7 @@
 # Notes
 
 ## Open questions
-1. **Does settled sand count as the bed, for the limits on the march's accuracy?** It's taken to. That
-   sand ends in a sheer step, so once the step is over 25 cm high, the 0.2 m isn't promised. With up to
-   70% of the beach's room filled, 30 of 20,000 drawn beaches missed it, the worst with an error of 1 m.
-   The shortest steps at that edge on every beach still leave 8, the worst among them, and make the
-   bulletin take twice as long as it does now.
+None.
 
 ## Rules that must always hold
 1. A stretch with missing data or a failed calculation is never listed as safe.
@@ -26,6 +22,10 @@
     over 0.2 m above its crest.
 12. Ground more than 100 m behind the toe never counts as the dune's crest or sand.
 13. A stretch with a mark for an elevation is never listed as safe.
+14. A stretch with an estimated run is never listed as safe, and its note says what was estimated.
+15. An estimate gives the counts, hours, clearance and sand that the same numbers would give in the
+    files. It never replaces a usable number.
+16. A stretch that needs no estimate has the same results with `--estimate` as without.
 
 ## Other rules
 - A dune is breached when it has lost over half of its height above its toe, or when the mean water
@@ -38,9 +38,16 @@
 - A number outside its range in src/sheet.stet counts as missing. That catches -999 and 9999, except
   as a distance.
 - A stretch is unknown in every storm if it's in only one file, has a bad number or two rows of
-  constants, or if its survey is out of order, starts on land or never rises above the toe.
+  constants, or if its survey is out of order, starts on land or never rises above the toe. With
+  `--estimate`, only a start above half of the toe's elevation counts as on land.
+- An extended survey may reach past the range of distances that a file can have.
 - A storm lasts from the first to the last hour that any of its rows names. A run stops at the first
-  hour that's missing, repeated or bad for its zone, or whose water doesn't cover the survey's start.
+  hour that's missing, repeated or bad for its zone, unless `--estimate` filled it, or whose water
+  doesn't cover the survey's start. An extended survey starts at -20 m.
+- A row's usable numbers count for `--estimate` even if its others are bad. A gap may be filled across
+  a repeated hour. A number that's filled after the hour where a run stops still makes it estimated.
+- Without `--estimate`, a row is warned of for its first bad number. With it, there's a warning for each
+  one that stays missing. A row that repeats an hour is only warned of as that.
 - That start is the grid's last node, which is within 25 cm of the first point. It needs 0.1 m of
   water, above any sand that has settled there.
 - An ordinary sandy beach keeps a coarser grid, so that the examples' answers stand, and its last
@@ -53,7 +60,8 @@
 - A file that's rewritten while it's read is read again. If that keeps happening, there's no bulletin.
   An erosion file that's longer afterward is taken to have been added to, and isn't read again.
 - Stretches that as many storms overtop are ranked by earliest hour and then by breaches. Unknown
-  ones come next, and then safe ones, least clearance first, to the millimeter.
+  ones come next, then provisional ones and then safe ones, each least clearance first, to the
+  millimeter.
 - Stretches that still tie go in the order in which the profiles file first names them, whatever made
   them unknown. Those that only the erosion file names follow, in its order.
 - `--runs` isn't ranked. It lists every stretch in that same order, whether or not it could be used.
