@@ -1,5 +1,6 @@
 // A surveyed line across a beach, from the sea to the back of the dune. Everything is in meters,
 // and elevations are above mean sea level.
+import ./sheet
 
 // `distance` grows toward the land.
 pub data Point { distance: F64, elevation: F64 }
@@ -15,17 +16,32 @@ const least_dune_height = 0.5  // above the toe. A lower rise is a ripple.
 const furthest_setback = 50.0  // from where the first rise begins to where the dune does
 const greatest_width = 100.0   // from the toe to the back of the dune
 
+// A survey that starts above `deep_enough` can be extended, at 1 in `bed_run`, to `extended_to`.
+const deep_enough = -6.0
+const bed_run = 30.0
+const extended_to = -20.0
+
 // Lets a survey that's exactly at a limit meet it. In floats, 2.3 - 1.8 is less than 0.5.
 const rounding = 1e-9
 
 // A survey that's been cut in two at the dune's toe, which ends `beach` and begins `dune`.
-pub data Parts { beach: List<Point>, dune: List<Point> }
+pub data Parts { beach: List<Point>, dune: List<Point>, is_extended: Bool }
 
 // The dune ends where the ground falls back to `toe_level`, or else at its greatest width, so a
 // hill behind it never counts as protection. All the ground in front of it is beach, ripples
-// included.
-pub fn split_at_toe(points: [Point], toe_level: F64) -> Parts {
+// included, and so is any that's added to a short survey.
+pub fn split_at_toe(points: [Point], toe_level: F64, may_extend: Bool = false) -> Parts {
   require toe_level > 0.0
+
+  // Ground is added to just the surveys that are short, and never without saying so.
+  claim if succeeds {
+    result.is_extended == (may_extend and points[0].elevation > -6.0)
+      and if result.is_extended {
+        result.beach[0].elevation == -20.0 and not (points[0].elevation > toe_level / 2.0)
+      } else {
+        identical(result.beach[0], points[0])
+      }
+  }
 
   // A dune's crest and sand come from these points alone, and none is over 100 m behind the toe.
   claim if succeeds {
@@ -38,7 +54,9 @@ pub fn split_at_toe(points: [Point], toe_level: F64) -> Parts {
     if points[i].distance <= points[i - 1].distance { fail Flaw.out_of_order }
   }
 
-  if points.is_empty() or points[0].elevation >= 0.0 { fail Flaw.starts_on_land }
+  first = points.first() else fail Flaw.starts_on_land
+  is_too_high = if may_extend { first.elevation > toe_level / 2.0 } else { first.elevation >= 0.0 }
+  if is_too_high { fail Flaw.starts_on_land }
   rise = find_dune(points, toe_level) else fail Flaw.no_dune
   toe = start_of(points, toe_level, rise)
 
@@ -52,7 +70,27 @@ pub fn split_at_toe(points: [Point], toe_level: F64) -> Parts {
     dune.push(points[i])
   }
 
-  Parts { beach: points[..rise] + [toe], dune: cut_off(dune, toe.distance + greatest_width) }
+  is_extended = may_extend and first.elevation > deep_enough
+  added: List<Point> = if is_extended { ground_before(first, toe) } else { [] }
+  Parts {
+    beach: added + points[..rise] + [toe],
+    dune: cut_off(dune, toe.distance + greatest_width),
+    is_extended,
+  }
+}
+
+// The ground that's estimated to lie seaward of a survey's first point.
+fn ground_before(first: Point, toe: Point) -> List<Point> {
+  if first.elevation <= 0.0 { return [foot_of_slope(first)] }
+
+  distance = min(sheet.as_written(crossing(first, toe, 0.0).distance), first.distance)
+  shoreline = Point { distance, elevation: 0.0 }
+  [foot_of_slope(shoreline), shoreline]
+}
+
+fn foot_of_slope(top: Point) -> Point {
+  distance = sheet.as_written(top.distance - bed_run * (top.elevation - extended_to))
+  Point { distance, elevation: extended_to }
 }
 
 // The ground up to `end`, which is behind the first point. It may be between two points.
@@ -116,7 +154,7 @@ fn start_of(points: [Point], toe_level: F64, rise: Size) -> Point {
   crossing(points[rise - 1], points[rise], toe_level)
 }
 
-// Where the straight line between two points passes through `level`, which lies between them.
+// Where the straight line through two points of different elevations is at `level`.
 pub fn crossing(a: Point, b: Point, level: F64) -> Point {
   part = (level - a.elevation) / (b.elevation - a.elevation)
   Point { distance: a.distance + part * (b.distance - a.distance), elevation: level }

@@ -111,3 +111,45 @@ test "elevations are interpolated between the points" {
   expect [0.0, 20.0, 80.0, 100.0, 110.0].map(distance => elevation_at(points, distance))
     == [-4.0, -3.0, 0.0, 2.0, 3.0]
 }
+
+const sound_dune = line([(40.0, 3.0), (52.0, 7.0), (80.0, 2.5)])
+
+// The points that are put before a survey whose toe is at 3 m.
+fn added_to(beach: [(F64, F64)]) -> List<(F64, F64)> {
+  parts = split_at_toe(line(beach) + sound_dune, 3.0, may_extend: true)
+  added = parts.beach.filter(point => point.distance < beach[0].0)
+  expect parts.is_extended == (added.size > 0)
+  added.map(point => (point.distance, point.elevation))
+}
+
+expect added_to([(-370.0, -6.0)]).is_empty()
+expect added_to([(-370.0, -5.99)]) == [(-790.3, -20.0)]
+expect added_to([(-30.0, -1.0), (-20.0, -9.0)]) == [(-600.0, -20.0)]
+expect added_to([(0.0, 0.0)]) == [(-600.0, -20.0)]
+expect added_to([(25.0, 1.5)]) == [(-590.0, -20.0), (10.0, 0.0)]
+expect added_to([(25.0, 1.51)]) fails :starts_on_land
+
+// The line comes from the toe, and not from the second point or a ripple.
+expect added_to([(-20.0, 0.5), (-5.0, -0.3)]) == [(-632.0, -20.0), (-32.0, 0.0)]
+expect added_to([(10.0, 1.0), (20.0, 3.1), (30.0, 2.9)]) == [(-605.0, -20.0), (-5.0, 0.0)]
+
+expect split_at_toe([], 3.0, true) fails :starts_on_land
+expect split_at_toe(line([(0.0, 0.5), (9.0, 3.0)]), 3.0, true) fails :no_dune
+expect split_at_toe(line([(0.0, 0.5), (9.0, 2.0), (9.0, 5.0)]), 3.0, true) fails :out_of_order
+
+test "a survey may start at exactly half of its toe's elevation, whatever that is" {
+  for toe in 10..=3000 {
+    points = line([(0.0, F64(5 * toe) / 1000.0), (10.0, meters(toe)), (20.0, 40.0)])
+    expect split_at_toe(points, meters(toe), true).beach[1]
+      == Point { distance: -10.0, elevation: 0.0 }
+  }
+}
+
+test "an extended survey is, to the last bit, the one that has that ground written in" (seed: u32) {
+  var rng = random.new(seed)
+  (start, elevation) = (rng.between(-50_000, 3000), rng.between(-599, -1))
+  short = line([(meters(start), meters(elevation))]) + sound_dune
+  written = line([(meters(start - 30 * (elevation + 2000)), -20.0)]) + short
+  expect split_at_toe(short, 3.0, true) == Parts { ..split_at_toe(written, 3.0), is_extended: true }
+  expect split_at_toe(written, 3.0, true) == split_at_toe(written, 3.0)
+}
