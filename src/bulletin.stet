@@ -1,6 +1,7 @@
 // The bulletin: every stretch, in order of danger.
 import unicode
 import ./coast { Coast }
+import ./estimate { Estimate }
 import ./ranking { Entry, Tally, Verdict }
 import ./run { Run }
 import ./site { Site }
@@ -22,8 +23,9 @@ pub type Finding {
   claim accounts_for_each_storm(@site, @played, @runs)
   claim (@problem is none) == every run in @runs { run.is_complete() }
   claim @tally.counts(@runs, @site.climate.storms.size - @runs.size)
-  claim (@tally.verdict() == :safe)
+  claim @tally.holds()
     == ranking.holds_in_every_storm(@runs, @site.climate.storms.size - @runs.size)
+  claim @tally.estimate.bed == @site.stretch.is_extended
 
 // Whether each storm was played once, or else spares the dune.
 pub spec fn accounts_for_each_storm(site: Site, played: [Size], runs: [Run]) -> Bool {
@@ -44,7 +46,7 @@ pub fn Finding.of(site: Site, storms: [Storm], played: [Size], runs: [Run]) -> F
   claim result.is_of(site.stretch, storms)
 
   Finding {
-    tally: Tally.of(runs, storms.size - runs.size),
+    tally: Tally.of(runs, storms.size - runs.size, Estimate { bed: site.stretch.is_extended }),
     problem: first_problem(storms, played, runs),
     site: proof_only(site),
     played: proof_only(played),
@@ -52,14 +54,16 @@ pub fn Finding.of(site: Site, storms: [Storm], played: [Size], runs: [Run]) -> F
   }
 }
 
-// What "safe" means, whatever the code that made the finding: every hour of the storm has a
-// forecast for the stretch's zone, and either the storm spares the dune, or its run got to the end
-// with the dune standing and the water no higher than its crest in each hour that was marched.
+// What "safe" and "provisional" mean, whatever the code that made the finding: every hour of the
+// storm has a forecast for the stretch's zone, and either the storm spares the dune, or its run got
+// to the end with the dune standing and the water no higher than its crest in each hour that was
+// marched. Nothing was estimated for one that's safe.
 pub proof fn safe_in_each_storm(finding: Finding, stretch: Stretch, storms: [Storm], number: Size) {
-  require finding.is_of(stretch, storms) and finding.tally.verdict() == :safe
+  require finding.is_of(stretch, storms) and finding.tally.holds()
   require number < storms.size
 
   spec storm = storms[number]
+  claim if finding.tally.verdict() == :safe { not stretch.is_extended }
   claim storm.seas(stretch.constants.zone).size() >= storm.end_hour - storm.first_hour
   claim finding.site.is_spared_by(number) or any run in finding.runs {
     run.is_of(stretch, storm)
@@ -89,7 +93,8 @@ spec fn is_right(entry: Entry, coast: Coast, storm_count: Int, findings: [Findin
     })
       or (coast.unusable.any(each => each.name == entry.name and entry.problem == each.reason)
         and entry.tally.verdict() == :unknown
-        and entry.tally.unknown == storm_count))
+        and entry.tally.unknown == storm_count
+        and entry.tally.estimate.is_empty()))
 }
 
 // There's a finding for each of the coast's usable stretches.
@@ -157,7 +162,7 @@ fn first_problem(storms: [Storm], played: [Size], runs: [Run]) -> Text? {
 // Whether every storm was run to its end on every stretch.
 pub fn Bulletin.is_complete(self) -> Bool { @entries.all(entry => entry.problem is none) }
 
-pub fn Bulletin.text(self) -> Text {
+pub fn Bulletin.text(self, may_estimate: Bool) -> Text {
   var rows: List<List<Text>> = [
     [
       "rank", "stretch", "verdict", "overtop", "breach", "unknown", "earliest hour", "clearance",
@@ -175,17 +180,24 @@ pub fn Bulletin.text(self) -> Text {
       "{tally.unknown}",
       tally.earliest.map(hour => "{hour}") else "-",
       tally.clearance_mm.map(mm => meters_rounded_down(mm)) else "-",
-      entry.problem else "",
+      note(entry),
     ])
   }
 
-  totals = Verdict.all.map(verdict => {
+  verdicts = Verdict.all.filter(verdict => may_estimate or verdict != :provisional)
+  totals = verdicts.map(verdict => {
     "{@entries.count(entry => entry.tally.verdict() == verdict)} {verdict.name}"
   })
 
   stretches = @entries.size.with_noun("stretch", "stretches")
   "{stretches} in {@storm_count.with_noun("storm", "storms")}: {totals.join(", ")}\n\n"
     + unicode.format_table(rows, [:right, :left, :left, :right, :right, :right, :right, :right])
+}
+
+fn note(entry: Entry) -> Text {
+  if entry.tally.estimate.is_empty() { return entry.problem else "" }
+  estimated = "estimated: {entry.tally.estimate.words()}"
+  if entry.problem is some(problem) { "{problem}; {estimated}" } else { estimated }
 }
 
 fn meters_rounded_down(mm: Int) -> Text { "{mm / 1000}.{(mm % 1000 / 10).zero_pad(2)} m" }

@@ -84,7 +84,11 @@ pub spec fn Coast.times_listed(self, name: Str) -> Int {
   @stretches.count(each => each.name == name) + @unusable.count(each => each.name == name)
 }
 
-pub fn Coast.new(surveys: Map<Text, Survey>, erosions: Map<Text, Erosion>) -> Coast {
+pub fn Coast.new(
+  surveys: Map<Text, Survey>,
+  erosions: Map<Text, Erosion>,
+  may_extend: Bool = false,
+) -> Coast {
   // Every stretch that either file names is in the result once, and there are no others.
   claim every name: Text {
     result.times_listed(name) == if surveys.has(name) or erosions.has(name) { 1 } else { 0 }
@@ -112,7 +116,7 @@ pub fn Coast.new(surveys: Map<Text, Survey>, erosions: Map<Text, Erosion>) -> Co
     invariant every i in 0..position { coast.positions.get(names[i]) == i }
 
     coast.positions[name] = position
-    stretch = join(name, surveys, erosions) catch unusable {
+    stretch = join(name, surveys, erosions, may_extend) catch unusable {
       coast.unusable.push(unusable)
       continue
     }
@@ -127,7 +131,12 @@ pub fn Coast.position(self, name: Str) -> Size {
   @positions.get(name) else panic("every stretch has a position")
 }
 
-fn join(name: Str, surveys: Map<Text, Survey>, erosions: Map<Text, Erosion>) -> Stretch {
+fn join(
+  name: Str,
+  surveys: Map<Text, Survey>,
+  erosions: Map<Text, Erosion>,
+  may_extend: Bool,
+) -> Stretch {
   claim if succeeds { surveys.get(name) is some(:points(_)) }
   claim if succeeds {
     erosions.get(name) is some(:constants(constants)) and identical(result.constants, constants)
@@ -142,7 +151,7 @@ fn join(name: Str, surveys: Map<Text, Survey>, erosions: Map<Text, Erosion>) -> 
     :spoiled(reason) => fail Unusable { name, reason }
     :points(points) => match erosion {
       :spoiled(reason) => fail Unusable { name, reason }
-      :constants(constants) => Stretch.new(name, points.list(), constants) catch flaw {
+      :constants(constants) => Stretch.new(name, points.list(), constants, may_extend) catch flaw {
         fail Unusable { name, reason: flaw.message }
       }
     }

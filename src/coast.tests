@@ -93,6 +93,14 @@ test "the largest survey that the ranges allow can be used" {
   expect read(profile, "a,{each("0.1", "30")},1,1\n").stretches.size == 1
 }
 
+test "so can the longest that can be extended" {
+  surveys = read_profiles(
+    profiles_header + "a,-1e5,15\na,-99999,{each("-1.9", "-900")}\na,99999,-1.9\na,1e5,150\n"
+  )
+  coast = Coast.new(surveys, read_erosion(erosion_header + "a,30,1,1\n"), may_extend: true)
+  expect coast.stretches.map(stretch => stretch.is_extended) == [true]
+}
+
 expect read(",0,1\n", "") fails sheet.Unreadable { message: "line 2: the stretch has no name" }
 expect read("a,0\n", "") fails sheet.Unreadable { .. }
 

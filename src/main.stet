@@ -1,4 +1,4 @@
-// dunes PROFILES EROSION STORMS [--runs]
+// dunes PROFILES EROSION STORMS [--runs] [--estimate]
 //
 // Only this module prints, and only it and input.stet read files.
 import cli
@@ -22,6 +22,7 @@ data Options {
   erosion: cli.File,   // CSV of stretch, toe_m, coefficient, loss_share, and optionally zone
   storms: cli.File,    // CSV of storm, hour, level_m, height_m, period_s, and optionally zone
   runs: Bool,          // print each run and its sand as CSV, in place of the bulletin
+  estimate: Bool,      // extend short surveys, for a provisional answer
 }
 
 Options is cli.Cli {
@@ -52,6 +53,7 @@ fn run(options: Options) -> u8 {
       input.read(path, coast.profiles_layout, Map<Text, coast.Survey>(), coast.add_profiles)
     }),
     reading(options.erosion, path => coast.read_erosion(io.read_text(path))),
+    may_extend: options.estimate,
   )
   if shore.stretches.is_empty() and shore.unusable.is_empty() {
     fail Stop { exit_code: exit_bad_input, message: "there are no stretches" }
@@ -64,9 +66,9 @@ fn run(options: Options) -> u8 {
   for warning in forecast.warnings { io.print_error("dunes: storms, {warning}") }
 
   is_complete = if options.runs {
-    print_runs(shore, forecast.storms)
+    print_runs(shore, forecast.storms, options.estimate)
   } else {
-    print_bulletin(shore, forecast.storms)
+    print_bulletin(shore, forecast.storms, options.estimate)
   }
 
   if is_complete { 0 } else { exit_incomplete }
@@ -81,9 +83,9 @@ fn print_pieces(write: fn(fn([u8]) fails io.Error) fails io.Error) {
 }
 
 // This and `print_runs` return whether every storm was run to its end on every stretch.
-fn print_bulletin(shore: Coast, storms: [Storm]) -> Bool {
+fn print_bulletin(shore: Coast, storms: [Storm], may_estimate: Bool) -> Bool {
   report = Bulletin.new(shore, storms, inquiry.find_all(shore.stretches, storms))
-  print(report.text())
+  print(report.text(may_estimate))
   report.is_complete()
 }
 
@@ -91,10 +93,10 @@ fn print_bulletin(shore: Coast, storms: [Storm]) -> Bool {
 data Progress { is_complete: Bool = true, unusable_listed: Size = 0 }
 
 // Each batch is printed while the next ones are run, so only a few are in memory.
-fn print_runs(shore: Coast, storms: [Storm]) -> Bool {
+fn print_runs(shore: Coast, storms: [Storm], may_estimate: Bool) -> Bool {
   climates = climate.by_zone(shore.stretches, storms)
-  log = RunLog.new(storms)
-  print(run_log.header)
+  log = RunLog.new(storms, may_estimate)
+  print(log.header())
   done = cores.fold(
     ensemble.batches(shore.stretches, storms.size),
     :in_order,

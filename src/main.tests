@@ -540,3 +540,119 @@ test "any of the files that's finished while it's being read is read again" with
     expect if rewrite is none { result.exit_code == 2 } else { result == expected }
   })
 }
+
+const tall_dune = "40,3 52,7 60,6.8 80,2.5"
+const middling_dune = "40,3 52,6.2 60,6 80,2.5"
+const low_dune = "40,3 44,3.6 64,3.6 68,2.5"
+const tidal_gale = "gale,,0,-1.1,1,8\ngale,,1,0.4,3,10\ngale,,2,1.5,5,12\ngale,,3,1.2,4,11\n"
+
+test "--estimate extends a survey that starts above -6 m, and its dune isn't called safe"
+    with scenarios {
+  surveys = surveyed("Whole", middling_dune)
+    + points_of("At 6", "-370,-6 -200,-4 -60,-1.8 0,0 {tall_dune}")
+    + points_of("Above 6", "-370,-5.99 -200,-4 -60,-1.8 0,0 {tall_dune}")
+    + points_of("Wading", "-30,-1 0,0 {middling_dune}")
+    + points_of("Wading low", "-30,-1 0,0 {low_dune}")
+  toes = toes_at_3_m(["Whole", "At 6", "Above 6", "Wading", "Wading low"])
+
+  with_tool(() => {
+    expect run_coast(surveys, toes, tidal_gale, " --estimate") == CommandResult {
+      exit_code: 0,
+      stdout: """
+        5 stretches in 1 storm: 1 overtopped, 0 unknown, 2 provisional, 2 safe
+
+        rank  stretch     verdict      overtop  breach  unknown  earliest hour  clearance  note
+           1  Wading low  overtopped         1       0        0              2          -  estimated: bed
+           2  Wading      provisional        0       0        0              -     2.23 m  estimated: bed
+           3  Above 6     provisional        0       0        0              -     3.07 m  estimated: bed
+           4  Whole       safe               0       0        0              -     2.31 m
+           5  At 6        safe               0       0        0              -     3.05 m
+
+        """,
+    }
+
+    plain = run_coast(surveys, toes, tidal_gale)
+    expect plain.exit_code == 1
+    expect plain.stdout.lines()[0] == "5 stretches in 1 storm: 0 overtopped, 2 unknown, 3 safe"
+    too_low = "storm gale, hour 0: the water is too low to cover the start of the survey"
+    expect rows_of(plain) == [
+      "1 Wading unknown 0 0 1 - - {too_low}",
+      "2 Wading low unknown 0 0 1 - - {too_low}",
+      "3 Whole safe 0 0 0 - 2.31 m",
+      "4 At 6 safe 0 0 0 - 3.05 m",
+      "5 Above 6 safe 0 0 0 - 3.05 m",
+    ]
+  })
+}
+
+test "--estimate takes a survey from halfway up to the toe, and no other flaw" with scenarios {
+  with_tool(() => {
+    result = run_coast(
+      points_of("Waterline", "0,0 {tall_dune}")
+        + points_of("Half", "25,1.5 {tall_dune}")
+        + points_of("Over half", "25,1.51 {tall_dune}")
+        + points_of("Marked", "10,0.5 40,3 52,99 60,6.8 80,2.5")
+        + points_of("Runnel", "-20,0.5 -5,-0.3 5,0.3 {tall_dune}")
+        + points_of("Flat", "10,0.5 40,2 80,2.5"),
+      toes_at_3_m(["Waterline", "Half", "Over half", "Marked", "Runnel", "Flat"]),
+      tidal_gale,
+      " --estimate",
+    )
+    expect result.exit_code == 1
+    expect result.stdout.lines()[0]
+      == "6 stretches in 1 storm: 0 overtopped, 3 unknown, 3 provisional, 0 safe"
+    expect rows_of(result) == [
+      "1 Over half unknown 0 0 1 - - the survey doesn't start below mean sea level",
+      "2 Marked unknown 0 0 1 - - profiles, line 19: elevation_m is a mark for a missing value",
+      "3 Flat unknown 0 0 1 - - the survey never rises above the dune's toe",
+      "4 Half provisional 0 0 0 - 2.48 m estimated: bed",
+      "5 Waterline provisional 0 0 0 - 3.03 m estimated: bed",
+      "6 Runnel provisional 0 0 0 - 3.04 m estimated: bed",
+    ]
+  })
+}
+
+test "--runs --estimate says which runs had an estimated bed" with scenarios {
+  with_tool(() => {
+    result = run_coast(
+      surveyed("Whole", tall_dune)
+        + points_of("Bluff", "30,2 {tall_dune}")
+        + points_of("Short", "0,0 {tall_dune}"),
+      toes_at_3_m(["Whole", "Bluff", "Short"]),
+      "calm,,0,0,1,8\n",
+      " --runs --estimate",
+    )
+    expect result.exit_code == 1
+    expect result.stdout.lines() == [
+      "stretch,storm,result,overtopped_hour,breached_hour,crest_m,removed_m3,deposited_m3,lost_m3,problem,estimated",
+      "Whole,calm,held,,,7.00,0.000000,0.000000,0.000000,,",
+      "Bluff,calm,unknown,,,,,,,the survey doesn't start below mean sea level,",
+      "Short,calm,provisional,,,7.00,0.000000,0.000000,0.000000,,bed",
+    ]
+  })
+}
+
+// The march fails on the sheerest, as it does when that ground is written in the file.
+test "a beach that's sheer, or a hair above the sea, can be extended" with scenarios {
+  with_tool(() => {
+    overtopped = "overtopped 1 1 0 0 -"
+    (start, row) = each(
+      (
+        "39.99999999999999,1.5",
+        "unknown 0 0 1 - - storm x, hour 0: the wave calculation gave no usable answer;",
+      ),
+      ("39.9999999999,1.5", overtopped),
+      ("0,1e-300", overtopped),
+      ("0,-1e-300", overtopped),
+      ("0,-0", overtopped),
+    )
+
+    result = run_coast(
+      points_of("a", "{start} {low_dune}"),
+      toes_at_3_m(["a"]),
+      "x,,0,5,3,10\n",
+      " --estimate",
+    )
+    expect rows_of(result) == ["1 a {row} estimated: bed"]
+  })
+}

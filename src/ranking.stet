@@ -1,8 +1,9 @@
 // Counts each stretch's storms, and puts the stretches in order of danger.
+import ./estimate { Estimate }
 import ./run { Hour, Run }
 
 // These are in the bulletin's order.
-pub type Verdict = overtopped | unknown | safe
+pub type Verdict = overtopped | unknown | provisional | safe
 
 pub type Tally {
   pub readonly overtopped: Size,
@@ -10,7 +11,8 @@ pub type Tally {
   pub readonly held: Size,
   pub readonly unknown: Size,  // storms whose runs stopped early, with no overtopping until then
   pub readonly earliest: Hour?,
-  pub readonly clearance_mm: Int?,  // the least in any storm, for a stretch that's safe
+  pub readonly clearance_mm: Int?,  // the least in any storm, for a dune that holds in all of them
+  pub readonly estimate: Estimate = Estimate {},
 }
   claim (@earliest is none) == (@overtopped == 0)
   claim if @overtopped == 0 { @breached == 0 }
@@ -46,9 +48,9 @@ pub spec fn Tally.counts(self, runs: [Run], spared: Int) -> Bool {
 
 // Takes one stretch's runs. `spared` counts the other storms, in which its dune is known to hold,
 // and with no less clearance than in those runs.
-pub fn Tally.of(runs: [Run], spared: Size = 0) -> Tally {
-  claim result.counts(runs, spared)
-  claim (result.verdict() == :safe) == holds_in_every_storm(runs, spared)
+pub fn Tally.of(runs: [Run], spared: Size = 0, estimate: Estimate = Estimate {}) -> Tally {
+  claim result.counts(runs, spared) and result.estimate == estimate
+  claim result.holds() == holds_in_every_storm(runs, spared)
 
   overtopped = runs.count(run => run.overtopped_at is not none)
   held = runs.count(run => run.overtopped_at is none and run.is_complete())
@@ -59,6 +61,7 @@ pub fn Tally.of(runs: [Run], spared: Size = 0) -> Tally {
     unknown: runs.count(run => run.overtopped_at is none and not run.is_complete()),
     earliest: runs.filter_map(run => run.overtopped_at).min(),
     clearance_mm: if held == runs.size { least_clearance_mm(runs) } else { none },
+    estimate,
   }
 }
 
@@ -70,6 +73,7 @@ fn least_clearance_mm(runs: [Run]) -> Int? {
 // For a stretch whose data couldn't be used.
 pub fn Tally.not_run(storm_count: Size) -> Tally {
   claim result.verdict() == :unknown and result.unknown == storm_count
+  claim result.estimate.is_empty()
 
   Tally {
     overtopped: 0,
@@ -82,8 +86,15 @@ pub fn Tally.not_run(storm_count: Size) -> Tally {
 }
 
 pub fn Tally.verdict(self) -> Verdict {
-  if @overtopped > 0 { :overtopped } else if @unknown > 0 or @held == 0 { :unknown } else { :safe }
+  claim if result == :safe { not @estimate.bed and not @estimate.forecast }
+  claim if result == :provisional { @estimate.bed or @estimate.forecast }
+
+  if @overtopped > 0 { return :overtopped }
+  if @unknown > 0 or @held == 0 { return :unknown }
+  if @estimate.is_empty() { :safe } else { :provisional }
 }
+
+pub spec fn Tally.holds(self) -> Bool { @verdict() is :provisional | :safe }
 
 // `position` is a stretch's place in the files, and `problem` says why it has no full answer.
 pub data Entry { name: Text, position: Size, tally: Tally, problem: Text? }
@@ -97,16 +108,17 @@ spec fn is_tie(a: Tally, b: Tally) -> Bool {
 }
 
 // The first of these that tells two stretches apart puts `a` above `b`: more storms that overtop
-// it, an earlier hour, more breaches, and less clearance.
+// it, an earlier hour, more breaches, being unknown, being provisional, and less clearance.
 pub spec fn is_in_order(a: Tally, b: Tally) -> Bool {
   if a.overtopped != b.overtopped { return a.overtopped > b.overtopped }
   if a.earliest is some(hour) and b.earliest is some(other) {
     return hour < other or (hour == other and a.breached >= b.breached)
   }
 
-  if a.verdict() != :safe { return true }
+  if not a.holds() { return true }
+  if a.verdict() != b.verdict() { return b.verdict() == :safe }
   if a.clearance_mm is some(mm) and b.clearance_mm is some(other) { return mm <= other }
-  b.verdict() == :safe
+  true
 }
 
 pub spec fn are_ranked(entries: [Entry]) -> Bool {

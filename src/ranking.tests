@@ -26,6 +26,10 @@ fn run_of(fate: Fate) -> Run {
 
 fn tally(fates: [Fate]) -> Tally { Tally.of(fates.map(fate => run_of(fate))) }
 
+fn estimated(fates: [Fate]) -> Tally {
+  Tally.of(fates.map(fate => run_of(fate)), estimate: Estimate { bed: true })
+}
+
 test "each storm is counted once" {
   expect tally([:overtops(9), :holds(1.0), :drowns(4), :fails_to_solve, :has_no_forecast])
     == Tally { overtopped: 2, breached: 1, held: 1, unknown: 2, earliest: 4, clearance_mm: none }
@@ -36,14 +40,19 @@ expect tally([:holds(1.0), :holds(2.5)]).clearance_mm == 3500
 expect tally([:holds(1.0), :fails_to_solve]).verdict() == :unknown
 expect tally([:holds(1.0), :has_no_forecast]).verdict() == :unknown
 expect tally([]).verdict() == :unknown
+expect estimated([:holds(1.0)]).verdict() == :provisional
+expect estimated([:holds(1.0), :has_no_forecast]).verdict() == :unknown
 
-test "the order is by storms, then the earliest hour, then breaches, then clearance" {
+test "the order is by storms, then the earliest hour, then breaches, then verdict, then clearance" {
   in_order = [
     tally([:overtops(30), :overtops(30)]),
     tally([:overtops(0), :holds(0.0)]),
+    estimated([:overtops(3), :holds(0.0)]),
     tally([:drowns(5), :holds(0.0)]),
     tally([:overtops(5), :holds(0.0)]),
     Tally.not_run(2),
+    estimated([:holds(4.0), :holds(0.0)]),
+    estimated([:holds(0.0), :holds(0.0)]),
     tally([:holds(5.0), :holds(0.0)]),
     tally([:holds(1.0), :holds(1.0)]),
   ].map(each => Entry { name: "", position: 0, tally: each, problem: none })

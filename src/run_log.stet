@@ -1,21 +1,34 @@
 // Each storm's run on each stretch, as CSV, with the account of its sand.
 import csv
 import ./coast { Unusable }
+import ./estimate { Estimate }
 import ./run { Hour, Run, are_all_over }
 import ./sand { Sand }
 import ./storm { Storm }
 import ./stretch { Stretch }
 
-pub const header = "stretch,storm,result,overtopped_hour,breached_hour,crest_m,removed_m3,deposited_m3,lost_m3,problem\n"
+const columns = "stretch,storm,result,overtopped_hour,breached_hour,crest_m,removed_m3,deposited_m3,lost_m3,problem"
 
 const usual_row_size = 64
 
-pub type RunLog { storm_cells: List<Text>, pub readonly storms: ProofOnly<List<Storm>> }
+pub type RunLog {
+  storm_cells: List<Text>,
+  may_estimate: Bool,
+  pub readonly storms: ProofOnly<List<Storm>>,
+}
 
-pub fn RunLog.new(storms: [Storm]) -> RunLog {
+pub fn RunLog.new(storms: [Storm], may_estimate: Bool) -> RunLog {
   claim identical(result.storms, storms)
 
-  RunLog { storm_cells: storms.map(storm => cell(storm.name)), storms: proof_only(storms) }
+  RunLog {
+    storm_cells: storms.map(storm => cell(storm.name)),
+    may_estimate,
+    storms: proof_only(storms),
+  }
+}
+
+pub fn RunLog.header(self) -> Text {
+  columns + if @may_estimate { ",estimated\n" } else { "\n" }
 }
 
 // The rows of a few stretches, and whether all their runs got to the end.
@@ -37,9 +50,10 @@ pub fn RunLog.page(self, stretches: [Stretch], runs: [List<Run>]) -> Page {
     dune = stretch.dune
     surveyed_crest = (dune.toe_level + dune.height).to_fixed(2)
     for j, run in runs[i] {
+      estimate = Estimate { bed: stretch.is_extended }
       add_cell(edit rows, name)
       add_cell(edit rows, @storm_cells[j])
-      add_cell(edit rows, result_of(run))
+      add_cell(edit rows, result_of(run, estimate))
       add_hour(edit rows, run.overtopped_at)
       add_hour(edit rows, run.breached_at)
       if run.dune_height == dune.height {
@@ -56,6 +70,11 @@ pub fn RunLog.page(self, stretches: [Stretch], runs: [List<Run>]) -> Page {
         is_complete = false
       }
 
+      if @may_estimate {
+        rows.push(',')
+        rows.extend(estimate.words())
+      }
+
       rows.push('\n')
     }
 
@@ -67,16 +86,22 @@ pub fn RunLog.page(self, stretches: [Stretch], runs: [List<Run>]) -> Page {
 
 pub fn RunLog.unusable_rows(self, unusable: Unusable) -> Text {
   (name, reason) = (cell(unusable.name), cell(unusable.reason))
+  no_estimate = if @may_estimate { "," } else { "" }
   var rows = ""
-  for storm in @storm_cells { rows.add("{name},{storm},unknown,,,,,,,{reason}\n") }
+  for storm in @storm_cells {
+    rows.add("{name},{storm},unknown,,,,,,,{reason}{no_estimate}\n")
+  }
+
   rows
 }
 
-fn result_of(run: Run) -> Str {
+fn result_of(run: Run, estimate: Estimate) -> Str {
+  claim if estimate.bed or estimate.forecast { result != "held" }
+
   if run.overtopped_at is not none {
     "overtopped"
   } else if run.is_complete() {
-    "held"
+    if estimate.is_empty() { "held" } else { "provisional" }
   } else {
     "unknown"
   }

@@ -11,11 +11,32 @@ pub data Constants {
   loss_share: Share,  // of the eroded sand, which currents carry away
 } where 0.0 <= coefficient <= 1.0
 
-pub data Stretch { name: Text, beach: Beach, dune: Dune, constants: Constants }
+pub data Stretch {
+  name: Text,
+  beach: Beach,
+  dune: Dune,
+  constants: Constants,
+  is_extended: Bool,  // whether the outer part of its beach is an estimate
+}
 
-pub fn Stretch.new(name: Str, points: [Point], constants: Constants) -> Stretch {
-  parts = survey.split_at_toe(points, constants.toe_level)
-  Stretch { name, beach: Beach.new(parts.beach), dune: Dune.new(parts.dune), constants }
+pub fn Stretch.new(
+  name: Str,
+  points: [Point],
+  constants: Constants,
+  may_extend: Bool = false,
+) -> Stretch {
+  claim if succeeds {
+    result.is_extended == (may_extend and points[0].elevation > -6.0)
+  }
+
+  parts = survey.split_at_toe(points, constants.toe_level, may_extend)
+  Stretch {
+    name,
+    beach: Beach.new(parts.beach),
+    dune: Dune.new(parts.dune),
+    constants,
+    is_extended: parts.is_extended,
+  }
 }
 
 // The sand that an hour of waves takes from a dune of this height, in cubic meters for each meter
