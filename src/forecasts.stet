@@ -48,7 +48,7 @@ fn Series.extend(edit self, rows: [Row], edit warnings: List<(Int, Text)>) {
   var end = @start + @seas.size()
   for row in rows {
     if @start <= row.hour < end or (@strays.size > 0 and @strays.has(row.hour)) {
-      warnings.push((row.line, sheet.at_line(row.line, "hour {row.hour} is listed again")))
+      warnings.push((row.line, row.listed_again()))
       @strays[row.hour] = none
       continue
     }

@@ -88,15 +88,21 @@ pub inline fn Quantity.check(self, number: F64, line: Int) -> F64 {
   claim succeeds == (@low <= number <= @high and not is_mark)
   claim if succeeds { result == number }
 
-  if not (@low <= number <= @high) { fail @out_of_range(line) }
-  if self == :elevation_m and elevation_marks.has(number.abs()) { fail @marked_missing(line) }
+  if not @accepts(number) { fail @fault(number, line) }
   number
 }
 
-fn Quantity.out_of_range(self, line: Int) -> BadNumber {
-  BadNumber { message: at_line(line, "{@name} isn't a number from {@low} to {@high}") }
+pub inline fn Quantity.accepts(self, number: F64) -> Bool {
+  @low <= number <= @high and not (self == :elevation_m and elevation_marks.has(number.abs()))
 }
 
-fn Quantity.marked_missing(self, line: Int) -> BadNumber {
-  BadNumber { message: at_line(line, "{@name} is a mark for a missing value") }
+// Says why a number isn't accepted.
+pub fn Quantity.fault(self, number: F64, line: Int) -> BadNumber {
+  problem = if @low <= number <= @high {
+    "{@name} is a mark for a missing value"
+  } else {
+    "{@name} isn't a number from {@low} to {@high}"
+  }
+
+  BadNumber { message: at_line(line, problem) }
 }
