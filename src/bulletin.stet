@@ -26,6 +26,8 @@ pub type Finding {
   claim @tally.holds()
     == ranking.holds_in_every_storm(@runs, @site.climate.storms.size - @runs.size)
   claim @tally.estimate.bed == @site.stretch.is_extended
+  claim @tally.estimate.forecast
+    == any storm in @site.climate.storms { storm.filled_zones.has(@site.stretch.constants.zone) }
 
 // Whether each storm was played once, or else spares the dune.
 pub spec fn accounts_for_each_storm(site: Site, played: [Size], runs: [Run]) -> Bool {
@@ -46,7 +48,10 @@ pub fn Finding.of(site: Site, storms: [Storm], played: [Size], runs: [Run]) -> F
   claim result.is_of(site.stretch, storms)
 
   Finding {
-    tally: Tally.of(runs, storms.size - runs.size, Estimate { bed: site.stretch.is_extended }),
+    tally: Tally.of(runs, storms.size - runs.size, Estimate {
+      bed: site.stretch.is_extended,
+      forecast: site.climate.is_filled,
+    }),
     problem: first_problem(storms, played, runs),
     site: proof_only(site),
     played: proof_only(played),
@@ -63,7 +68,10 @@ pub proof fn safe_in_each_storm(finding: Finding, stretch: Stretch, storms: [Sto
   require number < storms.size
 
   spec storm = storms[number]
-  claim if finding.tally.verdict() == :safe { not stretch.is_extended }
+  claim if finding.tally.verdict() == :safe {
+    not stretch.is_extended and not storm.filled_zones.has(stretch.constants.zone)
+  }
+
   claim storm.seas(stretch.constants.zone).size() >= storm.end_hour - storm.first_hour
   claim finding.site.is_spared_by(number) or any run in finding.runs {
     run.is_of(stretch, storm)

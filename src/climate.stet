@@ -51,6 +51,7 @@ pub type Climate {
   pub readonly hours: List<List<Brief>>,    // for each storm
   pub readonly storms_by_peak: List<Size>,  // roughly the worst first
   pub readonly least_peak: F64,             // what the water reaches in some hour, on any beach
+  pub readonly is_filled: Bool,             // whether any storm's forecast has an estimate in it
   pub readonly storms: ProofOnly<List<Storm>>,
 }
   claim @seas.size == @storms.size and @hours.size == @storms.size
@@ -58,6 +59,7 @@ pub type Climate {
     identical(@seas[i], storm.seas(@zone)) and is_brief_of(@hours[i], @seas[i])
   }
   claim every i in 0..@storms.size { @storms_by_peak.has(i) }
+  claim @is_filled == any storm in @storms { storm.filled_zones.has(@zone) }
 
 // Whether there's a brief for each hour that has a forecast, and for no others.
 pub spec fn is_brief_of(hours: [Brief], seas: Seas) -> Bool {
@@ -118,6 +120,7 @@ pub fn Climate.new(storms: [Storm], zone: Str) -> Climate {
     hours,
     storms_by_peak: highest_first(peaks),
     least_peak: peaks.max() else -F64.infinity(),
+    is_filled: storms.any(storm => storm.is_filled(zone)),
     storms: proof_only(storms),
   }
 }

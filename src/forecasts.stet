@@ -1,4 +1,5 @@
 // Reads the set of possible storms, which has a row for each storm, zone and hour, in any order.
+import ./gaps { Sparse }
 import ./rows { Group, Layout, Row }
 import ./run { Hour }
 import ./sheet { Quantity, Unreadable }
@@ -11,19 +12,26 @@ pub const layout = Layout {
   is_hourly: true,
 }
 
-// There's a warning for each row that left a gap in a forecast.
+// The warnings are about the rows that left a gap in a forecast.
 pub data Forecasts { storms: List<Storm>, warnings: List<Text> }
 
 // The file, as far as it's been read. Each warning has its line.
-pub type Drafts { storms: Map<Text, Draft> = Map(), warnings: List<(Int, Text)> = [] }
+pub type Drafts {
+  may_fill: Bool,
+  storms: Map<Text, Draft> = Map(),
+  warnings: List<(Int, Text)> = [],
+}
 
-type Draft { first_hour: Hour, last_hour: Hour, zones: Map<Text, Series> }
+type Draft { first_hour: Hour, last_hour: Hour, zones: Map<Text, ZoneRows> }
+
+// A gap can only be filled, or warned of, once the whole file has been read.
+type ZoneRows = as_given(Series) | to_fill(List<Row>)
 
 // One zone's rows. `seas` has the hours that came in order from `start`, and `strays` has the
 // others. An hour whose row can't be used is a stray with no sea, even if it's in `seas` too.
 type Series { start: Hour, seas: Seas = storm.no_seas, strays: Map<Int, Sea?> = Map() }
 
-pub fn Drafts.new() -> Drafts { Drafts {} }
+pub fn Drafts.new(may_fill: Bool = false) -> Drafts { Drafts { may_fill } }
 
 // Takes the next piece of the file.
 pub fn Drafts.add(edit self, groups: [Group]) {
@@ -38,8 +46,14 @@ pub fn Drafts.add(edit self, groups: [Group]) {
       draft.last_hour = max(draft.last_hour, row.hour)
     }
 
-    edit series = draft.zones.get_or_insert_by(group.zone, () => Series { start })
-    series.extend(group.rows, edit @warnings)
+    edit zone_rows = draft.zones.get_or_insert_by(group.zone, () => {
+      if @may_fill { ZoneRows.to_fill([]) } else { ZoneRows.as_given(Series { start }) }
+    })
+
+    match edit zone_rows {
+      :as_given(series) => series.extend(group.rows, edit @warnings)
+      :to_fill(rows) => rows.extend(group.rows)
+    }
   }
 }
 
@@ -80,17 +94,28 @@ pub fn Drafts.finish(take self) -> Forecasts {
   claim if succeeds { result.storms.size > 0 }
 
   var storms = List<Storm>()
-  for name, edit draft in @storms { storms.push(draft.finish(name)) }
+  for name, edit draft in @storms { storms.push(draft.finish(name, edit @warnings)) }
 
   // With no storms at all, every dune would seem to hold.
   if storms.is_empty() { fail Unreadable { message: "there are no storms" } }
   Forecasts { storms, warnings: @warnings.sorted_by(each => each.0).map(each => each.1) }
 }
 
-fn Draft.finish(edit self, name: Str) -> Storm {
-  var seas_by_zone = Map<Text, Seas>()
-  for zone, edit series in @zones { seas_by_zone[zone] = series.take_unbroken_from(@first_hour) }
-  Storm { name, first_hour: @first_hour, end_hour: @last_hour + 1, seas_by_zone }
+fn Draft.finish(edit self, name: Str, edit warnings: List<(Int, Text)>) -> Storm {
+  var seas_by_zone = Map<Text, Seas>(), filled_zones = Set<Text>()
+  for zone, edit zone_rows in @zones {
+    match edit zone_rows {
+      :as_given(series) => seas_by_zone[zone] = series.take_unbroken_from(@first_hour)
+      :to_fill(rows) => {
+        sparse = Sparse.new(replace(edit rows, []))
+        sparse.warn(edit warnings)
+        seas_by_zone[zone] = sparse.unbroken_from(@first_hour)
+        if sparse.is_filled() { filled_zones.add(zone) }
+      }
+    }
+  }
+
+  Storm { name, first_hour: @first_hour, end_hour: @last_hour + 1, seas_by_zone, filled_zones }
 }
 
 fn Series.take_unbroken_from(edit self, first_hour: Hour) -> Seas {

@@ -1,7 +1,7 @@
 const header = "storm,zone,hour,level_m,height_m,period_s\n"
 
-fn read(text: Str) -> Forecasts {
-  var drafts = Drafts.new()
+fn read(text: Str, may_fill: Bool = false) -> Forecasts {
+  var drafts = Drafts.new(may_fill)
   drafts.add(rows.read_any(layout, text, 1))
   drafts.finish()
 }
@@ -79,4 +79,23 @@ test "rows in any order give the hours that have just one good row" (
 
   forecasts = read(text)
   expect levels(forecasts.storms[0], "true") == expected and forecasts.warnings == warned
+
+  // A zone with nothing to fill has the same seas when gaps may be filled.
+  filled = read(text, may_fill: true).storms[0]
+  if not filled.is_filled("true") { expect levels(filled, "true") == expected }
+}
+
+test "a gap is filled from its own storm and zone alone" {
+  forecasts = read(
+    header + "a,n,0,1,4,10\na,s,1,9,4,10\nb,n,1,9,4,10\na,s,2,,4,10\na,n,2,2,4,10\nb,n,3,,4,\n",
+    true,
+  )
+  [a, b] = forecasts.storms else panic("there are two storms")
+  expect (levels(a, "n"), levels(a, "s").size, levels(b, "n")) == ([1.0, 1.5, 2.0], 0, [9.0])
+  expect a.filled_zones.keys() == ["n"]
+  expect forecasts.warnings == [
+    "line 5: level_m isn't a number from -20 to 20",
+    "line 7: level_m isn't a number from -20 to 20",
+    "line 7: period_s isn't a number from 1 to 30",
+  ]
 }

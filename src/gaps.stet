@@ -3,6 +3,7 @@
 import ./rows { Row }
 import ./run { Hour }
 import ./sheet { Quantity }
+import ./storm { Seas }
 import ./waves { Sea }
 
 // These are in the order of a row's numbers. The tide moves faster than the waves change.
@@ -76,12 +77,20 @@ fn Sparse.number_at(self, field: Field, hour: Hour) -> F64? {
   if @repeated.has(hour) { none } else { @tracks[Int(field)].at(hour) }
 }
 
-pub fn Sparse.sea_at(self, hour: Hour) -> Sea? {
+fn Sparse.sea_at(self, hour: Hour) -> Sea? {
   Sea {
     level: try @number_at(:level, hour),
     height: try @number_at(:height, hour),
     period: try @number_at(:period, hour),
   }
+}
+
+// The seas from an hour on, up to the first that still lacks a number.
+pub fn Sparse.unbroken_from(self, first_hour: Hour) -> Seas {
+  var seas = storm.no_seas
+  seas.reserve(@rows.size)
+  while @sea_at(first_hour + seas.size()) is some(sea) { seas.push(sea) }
+  seas
 }
 
 // Whether any number is filled, even in an hour that no run gets to.

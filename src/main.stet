@@ -22,7 +22,7 @@ data Options {
   erosion: cli.File,   // CSV of stretch, toe_m, coefficient, loss_share, and optionally zone
   storms: cli.File,    // CSV of storm, hour, level_m, height_m, period_s, and optionally zone
   runs: Bool,          // print each run and its sand as CSV, in place of the bulletin
-  estimate: Bool,      // extend short surveys, for a provisional answer
+  estimate: Bool,      // extend short surveys and fill gaps in forecasts, for a provisional answer
 }
 
 Options is cli.Cli {
@@ -60,7 +60,7 @@ fn run(options: Options) -> u8 {
   }
 
   forecast = reading(options.storms, path => {
-    input.read(path, forecasts.layout, Drafts.new(), Drafts.add).finish()
+    input.read(path, forecasts.layout, Drafts.new(may_fill: options.estimate), Drafts.add).finish()
   })
 
   for warning in forecast.warnings { io.print_error("dunes: storms, {warning}") }
@@ -101,7 +101,7 @@ fn print_runs(shore: Coast, storms: [Storm], may_estimate: Bool) -> Bool {
     ensemble.batches(shore.stretches, storms.size),
     :in_order,
     Progress {},
-    batch => log.page(batch, ensemble.run_batch(batch, storms, climates)),
+    batch => log.page(batch, storms, ensemble.run_batch(batch, storms, climates)),
     (edit progress, take page) => print_page(shore, log, page, edit progress),
   )
 

@@ -108,10 +108,10 @@ fn points_of(name: Str, points: Str) -> Text {
   points.words().map(point => "{name},{point}\n").join("")
 }
 
+const whole_bed = "-900,-11 -500,-7.5 -200,-4 -60,-1.8 0,0"
+
 // The rows of a survey that runs over one sea bed to the shoreline at 0 m, and then over `land`.
-fn surveyed(name: Str, land: Str) -> Text {
-  points_of(name, "-900,-11 -500,-7.5 -200,-4 -60,-1.8 0,0 {land}")
-}
+fn surveyed(name: Str, land: Str) -> Text { points_of(name, "{whole_bed} {land}") }
 
 // Takes each file's rows, without its header.
 fn run_coast(
@@ -654,5 +654,151 @@ test "a beach that's sheer, or a hair above the sea, can be extended" with scena
       " --estimate",
     )
     expect rows_of(result) == ["1 a {row} estimated: bed"]
+  })
+}
+
+// Takes each stretch's name, zone and rows of survey.
+fn estimate_in_zones(stretches: [(Str, Str, Text)], storm_rows: Str) -> CommandResult {
+  constants = stretches.map(((name, zone, _)) => "{name},{zone},3,0.0014,0.2\n")
+  surveys = stretches.map(((name, _, points)) => points_of(name, points))
+  write_file("profiles", "stretch,distance_m,elevation_m\n" + surveys.join(""))
+  write_file("erosion", "stretch,zone,toe_m,coefficient,loss_share\n" + constants.join(""))
+  run_storms(storm_rows, " --estimate")
+}
+
+test "a forecast that was filled makes only its own zone's stretches provisional" with scenarios {
+  with_tool(() => {
+    result = estimate_in_zones(
+      [
+        ("North", "n", "{whole_bed} {middling_dune}"),
+        ("South", "s", "{whole_bed} {tall_dune}"),
+        ("South low", "s", "{whole_bed} {low_dune}"),
+        ("South short", "s", "-30,-1 0,0 {middling_dune}"),
+      ],
+      "calm,n,0,0,1,8\ncalm,s,0,0,1,8\n"
+        + "gale,n,0,0,2,9\ngale,n,1,0.6,3,10\ngale,n,2,1.2,4,11\ngale,n,3,1.8,5,12\n"
+        + "gale,s,3,2.4,5,12\ngale,s,0,0.6,2,9\n",
+    )
+    expect (result.exit_code, result.stderr) == (0, "")
+    expect result.stdout.lines()[0]
+      == "4 stretches in 2 storms: 1 overtopped, 0 unknown, 2 provisional, 1 safe"
+    expect rows_of(result) == [
+      "1 South low overtopped 1 0 0 2 - estimated: forecast",
+      "2 South short provisional 0 0 0 - 1.32 m estimated: bed and forecast",
+      "3 South provisional 0 0 0 - 2.19 m estimated: forecast",
+      "4 North safe 0 0 0 - 2.00 m",
+    ]
+  })
+}
+
+test "a note has the problem and then the estimate, and provisional stretches tie in order"
+    with scenarios {
+  with_tool(() => {
+    result = estimate_in_zones(
+      [
+        ("Twin b", "n", "0,0 {tall_dune}"),
+        ("Twin a", "n", "0,0 {tall_dune}"),
+        ("Cut", "s", "{whole_bed} {tall_dune}"),
+        ("Cut low", "s", "0,0 {low_dune}"),
+        ("East", "e", "{whole_bed} {tall_dune}"),
+      ],
+      "gale,n,0,0,1,8\ngale,n,3,1.5,5,12\ngale,n,6,0,1,8\n"
+        + "gale,s,0,0,1,8\ngale,s,2,1.8,5,12\ngale,s,6,0,1,8\n"
+        + "gale,e,0,0,1,8\ngale,e,1,0,1,8\n",
+    )
+    gap = "there's no usable forecast"
+    expect result.exit_code == 1
+    expect rows_of(result) == [
+      "1 Cut low overtopped 1 0 0 2 - storm gale, hour 3: {gap}; estimated: bed and forecast",
+      "2 Cut unknown 0 0 1 - - storm gale, hour 3: {gap}; estimated: forecast",
+      "3 East unknown 0 0 1 - - storm gale, hour 2: {gap}",
+      "4 Twin b provisional 0 0 0 - 3.03 m estimated: bed and forecast",
+      "5 Twin a provisional 0 0 0 - 3.03 m estimated: bed and forecast",
+    ]
+  })
+}
+
+test "levels are filled across 3 hours and waves across 6, and no further" with scenarios {
+  storm_rows = [
+    ("whole", "0,0,1,8 1,0,1,8"),
+    ("level3", "0,0,1,8 3,0,1,8"),
+    ("level4", "0,0,1,8 4,0,1,8"),
+    ("waves6", "0,0,1,8 1,0,, 2,0,, 3,0,, 4,0,, 5,0,, 6,0,1,8"),
+    ("waves7", "0,0,1,8 1,0,, 2,0,, 3,0,, 4,0,, 5,0,, 6,0,, 7,0,1,8"),
+    ("marked", "0,0,1,8 1,-999,1,8 2,0,1,8"),
+    ("first", "0,0,,8 1,0,1,8"),
+    ("last", "0,0,1,8 1,0,1,"),
+    ("twice", "0,0,1,8 2,0,1,8 2,0,1,8 3,0,1,8"),
+  ].map(((name, hours)) => points_of("{name},", hours))
+
+  with_tool(() => {
+    result = run_coast(
+      surveyed("Spit", tall_dune),
+      toes_at_3_m(["Spit"]),
+      storm_rows.join(""),
+      " --runs --estimate",
+    )
+    (whole, gap) = (",,7.00,0.000000,0.000000,0.000000", "there's no usable forecast")
+    expect result.exit_code == 1
+    expect result.stdout.lines()[1..] == [
+      "Spit,whole,held,{whole},,",
+      "Spit,level3,provisional,{whole},,forecast",
+      "Spit,level4,unknown,{whole},hour 1: {gap},forecast",
+      "Spit,waves6,provisional,{whole},,forecast",
+      "Spit,waves7,unknown,{whole},hour 1: {gap},",
+      "Spit,marked,provisional,{whole},,forecast",
+      "Spit,first,unknown,{whole},hour 0: {gap},",
+      "Spit,last,unknown,{whole},hour 1: {gap},",
+      "Spit,twice,unknown,{whole},hour 2: {gap},forecast",
+    ]
+
+    (height, period) =
+      ("height_m isn't a number from 0 to 30", "period_s isn't a number from 1 to 30")
+    warnings = List
+        .filled_by(6, i => 16 + i)
+        .flat_map(line => ["{line}: {height}", "{line}: {period}"])
+      + ["26: {height}", "29: {period}", "32: hour 2 is listed again"]
+    expect result.stderr == warnings.map(each => "dunes: storms, line {each}\n").join("")
+  })
+}
+
+test "a level that was forecast stands among waves that were filled" with scenarios {
+  with_tool(() => {
+    land = "40,3 50,7 60,7 70,3 75,2"
+    result = run_coast(
+      surveyed("Whole", land)
+        + points_of("Bluff", "30,2 {land}")
+        + points_of("Short", "0,0 {land}"),
+      "Whole,3,1,1\nBluff,3,1,1\nShort,3,1,1\n",
+      points_of("calm,", "0,0,1,8 1,0,1,8")
+        + points_of("tide,", "0,0,1,8 1,-0.5,, 2,9,, 3,0,, 4,0,, 5,0,, 6,0,1,8"),
+      " --estimate --runs",
+    )
+    expect (result.exit_code, result.stderr) == (1, "")
+    expect result.stdout.lines()[1..] == [
+      "Whole,calm,held,,,7.00,0.000000,0.000000,0.000000,,",
+      "Whole,tide,overtopped,2,2,3.00,80.000000,0.000000,80.000000,,forecast",
+      "Bluff,calm,unknown,,,,,,,the survey doesn't start below mean sea level,",
+      "Bluff,tide,unknown,,,,,,,the survey doesn't start below mean sea level,",
+      "Short,calm,provisional,,,7.00,0.000000,0.000000,0.000000,,bed",
+      "Short,tide,overtopped,2,2,3.00,80.000000,0.000000,80.000000,,bed and forecast",
+    ]
+  })
+}
+
+// The bulletin leaves out a storm as mild as this one.
+test "a fill in a mild storm makes a stretch provisional, among many worse" with scenarios {
+  var rows = ""
+  for i in 0..200 { rows.add("s{i},,0,1.5,5,12\n") }
+
+  with_tool(() => {
+    result = run_coast(
+      surveyed("a", tall_dune),
+      toes_at_3_m(["a"]),
+      rows + "mild,,0,0,1,8\nmild,,2,0,1,8\n",
+      " --estimate",
+    )
+    expect result.exit_code == 0
+    expect rows_of(result) == ["1 a provisional 0 0 0 - 3.11 m estimated: forecast"]
   })
 }

@@ -35,8 +35,8 @@ pub fn RunLog.header(self) -> Text {
 pub data Page { sections: List<Section>, is_complete: Bool }
 pub data Section { stretch: Text, rows: List<u8> }
 
-pub fn RunLog.page(self, stretches: [Stretch], runs: [List<Run>]) -> Page {
-  proved require are_all_over(runs, stretches, @storms)
+pub fn RunLog.page(self, stretches: [Stretch], storms: [Storm], runs: [List<Run>]) -> Page {
+  proved require identical(storms, @storms) and are_all_over(runs, stretches, storms)
 
   claim result.is_complete == every row in runs {
     every each in row { each.is_complete() }
@@ -50,7 +50,11 @@ pub fn RunLog.page(self, stretches: [Stretch], runs: [List<Run>]) -> Page {
     dune = stretch.dune
     surveyed_crest = (dune.toe_level + dune.height).to_fixed(2)
     for j, run in runs[i] {
-      estimate = Estimate { bed: stretch.is_extended }
+      estimate = Estimate {
+        bed: stretch.is_extended,
+        forecast: storms[j].is_filled(stretch.constants.zone),
+      }
+
       add_cell(edit rows, name)
       add_cell(edit rows, @storm_cells[j])
       add_cell(edit rows, result_of(run, estimate))

@@ -10,6 +10,11 @@ pub data Storm {
 
   // A zone's seas begin at `first_hour`, and stop early where its forecast has a gap.
   seas_by_zone: Map<Text, Seas>,
+  filled_zones: Set<Text> = Set(),  // those with an estimated number, even after such a gap
+}
+
+pub inline fn Storm.is_filled(self, zone: Str) -> Bool {
+  @filled_zones.size > 0 and @filled_zones.has(zone)
 }
 
 pub fn Storm.seas(self, zone: Str) -> read Seas { @seas_by_zone.get(zone) else no_seas }
