@@ -1,5 +1,6 @@
 #!/usr/bin/env python3
 """Runs the built program, $PROGRAM, on a whole coast, and checks the bulletin against its runs.
+It then thins out the files, and checks --estimate against estimates that are written into them.
 
 The arguments, if any, are the numbers of stretches and storms: 800 1000 is the load that
 README.md times. It writes in the working folder.
@@ -8,9 +9,11 @@ import collections
 import csv
 import decimal
 import io
+import itertools
 import math
 import os
 import random
+import re
 import subprocess
 import sys
 import time
@@ -64,11 +67,11 @@ def storm(j):
             yield f"storm{j}", f"z{zone}", hour, f"{level:.2f}", f"{height:.2f}", f"{period:.1f}"
 
 
-def run(*options):
+def run(*options, files=""):
     start = time.monotonic()
-    command = [os.environ["PROGRAM"], "profiles.csv", "erosion.csv", "storms.csv", *options]
+    command = [os.environ["PROGRAM"], f"{files}profiles.csv", "erosion.csv", f"{files}storms.csv", *options]
     result = subprocess.run(command, capture_output=True, text=True, timeout=300)
-    print(f"{STRETCHES} stretches, {STORMS} storms {' '.join(options)}: {time.monotonic() - start:.2f} s")
+    print(f"{STRETCHES} stretches, {STORMS} storms {' '.join([files, *options])}: {time.monotonic() - start:.2f} s")
     assert (result.returncode, result.stderr) == (1, ""), result.stderr
     return result.stdout
 
@@ -101,3 +104,74 @@ for _, name, verdict, overtopped, breached, _, earliest, *_ in listed:
     assert verdict == ("unknown" if has_hole else "overtopped" if hours else "safe"), name
     assert (int(overtopped), earliest) == (len(hours), str(min(hours, default="-"))), name
     assert int(breached) == sum(row["breached_hour"] != "" for row in runs[name]), name
+
+
+def thin_out(name, thin, fill):
+    """Writes a file's rows with some left out, and again with exact estimates in their place."""
+    with open(name) as file:
+        header = file.readline().strip()
+        rows = list(thin(csv.reader(file)))
+    write("thin_" + name, header, rows)
+    write("written_" + name, header, fill(rows))
+
+
+def short_surveys(rows):
+    """Two in three start 40 m or 4 m off the shore."""
+    return (row for row in rows if int(row[1]) >= [-math.inf, -40, -4][int(row[0][1:]) % 3])
+
+
+def extended(rows):
+    for name, points in itertools.groupby(rows, lambda row: row[0]):
+        points = list(points)
+        x, z = map(decimal.Decimal, points[0][1:])
+        assert z <= 0, name
+        if z > -6:
+            yield name, x - 30 * (z + 20), -20
+        yield from points
+
+
+def sparse_forecasts(rows):
+    """Zone 0 is left whole. The others have levels every 3 hours, and waves every 6."""
+    for name, zone, hour, level, *waves in rows:
+        if zone == "z0" or int(hour) % 6 == 0 or int(hour) == HOURS - 1:
+            yield name, zone, hour, level, *waves
+        elif int(hour) % 3 == 0:
+            yield name, zone, hour, level, "", ""
+
+
+def filled(rows):
+    for series, hours in itertools.groupby(rows, lambda row: row[:2]):
+        hours, columns = list(hours), []
+        for column in (3, 4, 5):
+            known = [(int(row[2]), decimal.Decimal(row[column])) for row in hours if row[column]]
+            columns.append([float(a + (b - a) * (hour - start) / (end - start))
+                            for (start, a), (end, b) in zip(known, known[1:])
+                            for hour in range(start, end)] + [known[-1][1]])
+        yield from ((*series, hour, *numbers) for hour, numbers in enumerate(zip(*columns)))
+
+
+def estimated(name):
+    i = int(name[1:])
+    kinds = ["bed"] * (i % 3 > 0) + ["forecast"] * (i * ZONES // STRETCHES > 0)
+    return "" if i % 100 == 99 else " and ".join(kinds)
+
+
+thin_out("profiles.csv", short_surveys, extended)
+thin_out("storms.csv", sparse_forecasts, filled)
+
+# A hole's note has its line, which is another in each file.
+found, written = (re.sub(r"line \d+", "line", text).splitlines()[1:] for text in (
+    run("--runs", "--estimate", files="thin_"), run("--runs", files="written_")))
+assert len(found) == len(written)
+for row, plain in zip(found, written):
+    words = estimated(row.split(",")[0])
+    assert row == f"{plain.replace(',held,', ',provisional,') if words else plain},{words}", row
+
+found, written = (
+    {row[1]: row[2:] for row in map(str.split, re.sub(r"line \d+", "line", text).splitlines()[3:])}
+    for text in (run("--estimate", files="thin_"), run(files="written_")))
+assert {row[0] for row in found.values()} == {"overtopped", "unknown", "provisional", "safe"}
+for name, (verdict, *rest) in written.items():
+    if words := estimated(name):
+        verdict, rest = verdict.replace("safe", "provisional"), rest + f"estimated: {words}".split()
+    assert found[name] == [verdict, *rest], name
