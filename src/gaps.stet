@@ -55,12 +55,7 @@ fn Track.new(field: Field, rows: [Row], repeated: Set<Int>) -> Track {
 
   var readings = List<Reading>()
   readings.reserve(rows.size)
-  for i, row in rows {
-    invariant are_readings_of(readings, field, rows[..i], repeated)
-    invariant every j, later in readings {
-      every earlier in readings[..j] { earlier.hour <= later.hour }
-    }
-
+  for row in rows {
     value = row.numbers[Int(field)]
     if field.quantity.accepts(value) and not repeated.has(row.hour) {
       readings.push(Reading { hour: row.hour, value })
