@@ -1,4 +1,3 @@
-import arrays
 import random
 
 const blank = F64.nan()
@@ -79,8 +78,11 @@ test "any rows, in any order, are filled and warned of as by hand" (seed: u32) {
   var rng = random.new(seed)
   bad_share = [0.0, 0.1, 0.5][rng.below(3)]
   rows = List.filled_by(rng.between(1, 14), _ => {
-    numbers =
-      arrays.map([0; 3], _ => if rng.chance(bad_share) { -999.0 } else { 1.0 + 19.0 * rng.float() })
+    var numbers = [0.0; 3]
+    for edit number in numbers {
+      number = if rng.chance(bad_share) { -999.0 } else { 1.0 + 19.0 * rng.float() }
+    }
+
     (Hour(rng.below(20)), numbers)
   })
 
