@@ -1,7 +1,10 @@
 # Notes
 
 ## Open questions
-None.
+- With `--zone`, should a storm, or its first or last hours, count when only other zones have rows for
+  it? The ticket says that those rows are ignored. But a zone whose forecast is cut short, or lacks a
+  whole storm, would then be listed as safe, against rule 1, while the whole coast's bulletin calls it
+  unknown. So those rows still say which storms there are and how long each lasts, and nothing else.
 
 ## Rules that must always hold
 1. A stretch with missing data or a failed calculation is never listed as safe.
@@ -9,7 +12,8 @@ None.
    the first at which any storm overtops it.
 3. A breached dune stays breached for the rest of its run.
 4. Sand that leaves a dune is deposited or recorded as lost, within tolerance.
-5. Every stretch is in the bulletin once, and never below one that fewer storms overtop.
+5. Every stretch is in the bulletin once, and never below one that fewer storms overtop. With `--zone`,
+   that's each of the zone's stretches, and none that belongs only to other zones.
 6. A stretch's result doesn't depend on which other stretches or storms are run with it.
 7. A ripple under 0.5 m high is never taken for the dune when a real one begins within 50 m of the
    first rise.
@@ -26,6 +30,9 @@ None.
 15. An estimate gives the counts, hours, clearance and sand that the same numbers would give in the
     files. It never replaces a usable number.
 16. A stretch that needs no estimate has the same results with `--estimate` as without.
+17. A bad level, height or period in another zone's forecast never changes the output, warnings or exit
+    code of `--zone`.
+18. A stretch has the same results and note with `--zone` as without.
 
 ## Other rules
 - A dune is breached when it has lost over half of its height above its toe, or when the mean water
@@ -41,9 +48,10 @@ None.
   constants, or if its survey is out of order, starts on land or never rises above the toe. With
   `--estimate`, only a start above half of the toe's elevation counts as on land.
 - An extended survey may reach past the range of distances that a file can have.
-- A storm lasts from the first to the last hour that any of its rows names. A run stops at the first
-  hour that's missing, repeated or bad for its zone, unless `--estimate` filled it, or whose water
-  doesn't cover the survey's start. An extended survey starts at -20 m.
+- A storm lasts from the first to the last hour that any of its rows names, in any zone, even with
+  `--zone`. A run stops at the first hour that's missing, repeated or bad for its zone, unless
+  `--estimate` filled it, or whose water doesn't cover the survey's start. An extended survey starts at
+  -20 m.
 - A row's usable numbers count for `--estimate` even if its others are bad. A gap may be filled across
   a repeated hour. A number that's filled after the hour where a run stops still makes it estimated.
 - Without `--estimate`, a row is warned of for its first bad number. With it, there's a warning for each
@@ -55,6 +63,10 @@ None.
   with an even bed and a foreshore that slopes by 0.03 to 0.15.
 - Overtopping that was found before a run stopped still counts, and the stretch gets a note.
 - Zones match by exact name. A stretch with no zone gets only the rows with no zone.
+- Spaces around a zone are dropped in the files, but not in the NAME of `--zone`.
+- `--zone` lists a stretch if any of its erosion rows names the zone, or if it has no such rows at all.
+  One whose rows all have a blank zone is in no zone's bulletin.
+- A NAME that's empty or in no erosion row is refused before the storms file is read.
 - Broken CSV, a missing column, a row with no name or no valid hour, no storms or no stretches give
   no bulletin at all.
 - A file that's rewritten while it's read is read again. If that keeps happening, there's no bulletin.
