@@ -8,7 +8,25 @@ import ./survey { Point }
 
 // What a file says of one stretch. One bad row spoils all of it.
 pub type Survey = points(Points) | spoiled(Text)
-pub type Erosion = constants(Constants) | spoiled(Text)
+pub type Erosion = constants(Constants) | spoiled(reason: Text, zones: Set<Text>)
+
+// Whether any of the stretch's rows names the zone.
+pub fn Erosion.is_in(self, zone: Str) -> Bool {
+  match self {
+    :constants(constants) => constants.zone == zone
+    :spoiled(_, zones) => zones.has(zone)
+  }
+}
+
+fn Erosion.list_again(edit self, zone: Str, reason: Str) {
+  var zones = match edit self {
+    :constants(constants) => Set.of([constants.zone])
+    :spoiled(_, earlier) => replace(edit earlier, Set())
+  }
+
+  zones.add(zone)
+  self = :spoiled(reason, zones)
+}
 
 pub type Points { distances: Column = :long([]), elevations: Column = column.empty }
 
@@ -56,14 +74,15 @@ pub fn read_erosion(text: Str) -> Map<Text, Erosion> {
   var rows = Sheet.new(text, ["stretch", "toe_m", "coefficient", "loss_share"])
   var erosions = Map<Text, Erosion>()
   while rows.next() {
-    name = rows.name("stretch")
-    erosion = if erosions.has(name) {
-      Erosion.spoiled("erosion, {rows.describe("the stretch is listed again")}")
-    } else {
-      Erosion.constants(read_constants(rows)) catch bad { :spoiled("erosion, {bad.message}") }
+    (name, zone) = (rows.name("stretch"), rows.cell("zone"))
+    if edit erosions.get(name) is some(earlier) {
+      earlier.list_again(zone, "erosion, {rows.describe("the stretch is listed again")}")
+      continue
     }
 
-    erosions[name] = erosion
+    erosions[name] = Erosion.constants(read_constants(rows)) catch bad {
+      :spoiled("erosion, {bad.message}", Set.of([zone]))
+    }
   }
 
   erosions
@@ -150,7 +169,7 @@ fn join(
   match found {
     :spoiled(reason) => fail Unusable { name, reason }
     :points(points) => match erosion {
-      :spoiled(reason) => fail Unusable { name, reason }
+      :spoiled(reason, _) => fail Unusable { name, reason }
       :constants(constants) => Stretch.new(name, points.list(), constants, may_extend) catch flaw {
         fail Unusable { name, reason: flaw.message }
       }

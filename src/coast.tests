@@ -88,6 +88,20 @@ test reason {
   good_profile, "a,5,0,0\n"                 => "the survey never rises above the dune's toe"
 }
 
+test "a stretch is in each zone that its rows name, even if it can't be used" {
+  (erosion_rows, zones) = each(
+    ("a,n,3,0,0", "n"),
+    ("a, s ,3,x,0", "s"),
+    ("a,,3,0,0\nb,n,3,0,0", ""),
+    ("a,n,3,0,0\na,s,3,0,0", "n s"),
+    ("a,n,3,x,0\nb,s,3,0,0\na,w,3,0,0\na,N,3,0,0", "n w N"),
+  )
+
+  erosion = read_erosion("stretch,zone,toe_m,coefficient,loss_share\n{erosion_rows}").get("a")
+    else panic("it's listed")
+  expect ["n", "s", "w", "N"].filter(zone => erosion.is_in(zone)).join(" ") == zones
+}
+
 test "the largest survey that the ranges allow can be used" {
   profile = each("a,-1e5,-900\na,-99999,150\na,1e5,150\n", "a,-1e5,-2\na,99999,-2\na,1e5,150\n")
   expect read(profile, "a,{each("0.1", "30")},1,1\n").stretches.size == 1
