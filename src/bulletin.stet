@@ -170,7 +170,7 @@ fn first_problem(storms: [Storm], played: [Size], runs: [Run]) -> Text? {
 // Whether every storm was run to its end on every stretch.
 pub fn Bulletin.is_complete(self) -> Bool { @entries.all(entry => entry.problem is none) }
 
-pub fn Bulletin.text(self, may_estimate: Bool) -> Text {
+pub fn Bulletin.text(self, may_estimate: Bool, only_zone: Str?) -> Text {
   var rows: List<List<Text>> = [
     [
       "rank", "stretch", "verdict", "overtop", "breach", "unknown", "earliest hour", "clearance",
@@ -198,7 +198,8 @@ pub fn Bulletin.text(self, may_estimate: Bool) -> Text {
   })
 
   stretches = @entries.size.with_noun("stretch", "stretches")
-  "{stretches} in {@storm_count.with_noun("storm", "storms")}: {totals.join(", ")}\n\n"
+  of_zone = only_zone.map(zone => " of zone {zone}") else ""
+  "{stretches}{of_zone} in {@storm_count.with_noun("storm", "storms")}: {totals.join(", ")}\n\n"
     + unicode.format_table(rows, [:right, :left, :left, :right, :right, :right, :right, :right])
 }
 

@@ -11,7 +11,7 @@ pub type Survey = points(Points) | spoiled(Text)
 pub type Erosion = constants(Constants) | spoiled(reason: Text, zones: Set<Text>)
 
 // Whether any of the stretch's rows names the zone.
-pub fn Erosion.is_in(self, zone: Str) -> Bool {
+fn Erosion.is_in(self, zone: Str) -> Bool {
   match self {
     :constants(constants) => constants.zone == zone
     :spoiled(_, zones) => zones.has(zone)
@@ -51,7 +51,7 @@ pub data Unusable { name: Text, reason: Text }
 pub data Coast {
   stretches: List<Stretch>,
   unusable: List<Unusable>,
-  positions: Map<Text, Size>,  // of both kinds, in the order that the files first name them
+  positions: Map<Text, Size>,  // in any zone, in the order that the files first name them
 }
 
 pub const profiles_layout = Layout {
@@ -103,14 +103,43 @@ pub spec fn Coast.times_listed(self, name: Str) -> Int {
   @stretches.count(each => each.name == name) + @unusable.count(each => each.name == name)
 }
 
+// A blank cell names no zone.
+pub fn has_zone(erosions: Map<Text, Erosion>, zone: Str) -> Bool {
+  not zone.is_empty() and erosions.any((_, erosion) => erosion.is_in(zone))
+}
+
+// A stretch that the erosion file doesn't name could be in any zone.
+fn is_elsewhere(name: Str, erosions: Map<Text, Erosion>, only_zone: Str?) -> Bool {
+  only_zone is some(zone) and erosions.get(name) is some(erosion) and not erosion.is_in(zone)
+}
+
 pub fn Coast.new(
   surveys: Map<Text, Survey>,
   erosions: Map<Text, Erosion>,
   may_extend: Bool = false,
+  only_zone: Str? = none,
 ) -> Coast {
   // Every stretch that either file names is in the result once, and there are no others.
-  claim every name: Text {
-    result.times_listed(name) == if surveys.has(name) or erosions.has(name) { 1 } else { 0 }
+  claim if only_zone is none {
+    every name: Text {
+      result.times_listed(name) == if surveys.has(name) or erosions.has(name) { 1 } else { 0 }
+    }
+  }
+
+  // A zone has its own stretches once, and the surveyed ones that could be anywhere.
+  claim if only_zone is some(zone) {
+    every name: Text {
+      result.times_listed(name) == match erosions.get(name) {
+        some(:constants(constants)) => if constants.zone == zone { 1 } else { 0 }
+        some(:spoiled(_, zones)) => if zones.has(zone) { 1 } else { 0 }
+        none => if surveys.has(name) { 1 } else { 0 }
+      }
+    }
+  }
+
+  // So none is run that needs another zone's forecast.
+  claim if only_zone is some(zone) {
+    every stretch in result.stretches { stretch.constants.zone == zone }
   }
 
   // One that's run has its own constants, and a survey with no bad row.
@@ -129,12 +158,18 @@ pub fn Coast.new(
   names = surveys.keys() + erosions.keys().filter(name => not surveys.has(name))
   for position, name in names {
     invariant every other: Text {
-      coast.times_listed(other) == names[..position].count_of(other)
+      coast.times_listed(other)
+        == if is_elsewhere(other, erosions, only_zone) {
+          0
+        } else {
+          names[..position].count_of(other)
+        }
     }
 
     invariant every i in 0..position { coast.positions.get(names[i]) == i }
 
     coast.positions[name] = position
+    if is_elsewhere(name, erosions, only_zone) { continue }
     stretch = join(name, surveys, erosions, may_extend) catch unusable {
       coast.unusable.push(unusable)
       continue

@@ -1,4 +1,4 @@
-// dunes PROFILES EROSION STORMS [--runs] [--estimate]
+// dunes PROFILES EROSION STORMS [--runs] [--estimate] [--zone NAME]
 //
 // Only this module prints, and only it and input.stet read files.
 import cli
@@ -23,10 +23,11 @@ data Options {
   storms: cli.File,    // CSV of storm, hour, level_m, height_m, period_s, and optionally zone
   runs: Bool,          // print each run and its sand as CSV, in place of the bulletin
   estimate: Bool,      // extend short surveys and fill gaps in forecasts, for a provisional answer
+  zone: Text?,         // list only this zone's stretches
 }
 
 Options is cli.Cli {
-  profiles as "PROFILES", erosion as "EROSION", storms as "STORMS"
+  profiles as "PROFILES", erosion as "EROSION", storms as "STORMS", zone as "--zone NAME"
 }
 
 const exit_incomplete: u8 = 1
@@ -47,14 +48,21 @@ fn reading<T: Owned>(file: cli.File, read: fn(Path) -> T fails Unreadable | io.E
   }
 }
 
+fn read_coast(options: Options) -> Coast {
+  surveys = reading(options.profiles, path => {
+    input.read(path, coast.profiles_layout, Map<Text, coast.Survey>(), coast.add_profiles)
+  })
+
+  erosions = reading(options.erosion, path => coast.read_erosion(io.read_text(path)))
+  if options.zone is some(zone) and not coast.has_zone(erosions, zone) {
+    fail Stop { exit_code: exit_bad_input, message: "there are no stretches in zone \"{zone}\"" }
+  }
+
+  Coast.new(surveys, erosions, may_extend: options.estimate, only_zone: options.zone)
+}
+
 fn run(options: Options) -> u8 {
-  shore = Coast.new(
-    reading(options.profiles, path => {
-      input.read(path, coast.profiles_layout, Map<Text, coast.Survey>(), coast.add_profiles)
-    }),
-    reading(options.erosion, path => coast.read_erosion(io.read_text(path))),
-    may_extend: options.estimate,
-  )
+  shore = read_coast(options)
   if shore.stretches.is_empty() and shore.unusable.is_empty() {
     fail Stop { exit_code: exit_bad_input, message: "there are no stretches" }
   }
@@ -68,7 +76,7 @@ fn run(options: Options) -> u8 {
   is_complete = if options.runs {
     print_runs(shore, forecast.storms, options.estimate)
   } else {
-    print_bulletin(shore, forecast.storms, options.estimate)
+    print_bulletin(shore, forecast.storms, options.estimate, options.zone)
   }
 
   if is_complete { 0 } else { exit_incomplete }
@@ -83,9 +91,9 @@ fn print_pieces(write: fn(fn([u8]) fails io.Error) fails io.Error) {
 }
 
 // This and `print_runs` return whether every storm was run to its end on every stretch.
-fn print_bulletin(shore: Coast, storms: [Storm], may_estimate: Bool) -> Bool {
+fn print_bulletin(shore: Coast, storms: [Storm], may_estimate: Bool, only_zone: Str?) -> Bool {
   report = Bulletin.new(shore, storms, inquiry.find_all(shore.stretches, storms))
-  print(report.text(may_estimate))
+  print(report.text(may_estimate, only_zone))
   report.is_complete()
 }
 

@@ -802,3 +802,142 @@ test "a fill in a mild storm makes a stretch provisional, among many worse" with
     expect rows_of(result) == ["1 a provisional 0 0 0 - 3.11 m estimated: forecast"]
   })
 }
+
+fn dune_of(name: Str, crest: Str, back: Str) -> Text {
+  surveyed(name, "40,3 52,{crest} 60,{back} 80,2.5")
+}
+
+// Takes each file's rows, without its header. The erosion file has a zone after each name.
+fn run_zones(profile_rows: Str, erosion_rows: Str, storm_rows: Str, options: Str) -> CommandResult {
+  write_file("profiles", "stretch,distance_m,elevation_m\n" + profile_rows)
+  write_file("erosion", "stretch,zone,toe_m,coefficient,loss_share\n" + erosion_rows)
+  run_storms(storm_rows, options)
+}
+
+fn in_both_zones(storm: Str, hours: Str) -> Text {
+  points_of("{storm},north", hours) + points_of("{storm},south", hours)
+}
+
+const calm_hours = "0,0,1,8 1,0.3,1.2,8 2,0.1,1,8"
+
+const calm_and_gale =
+  in_both_zones("calm", calm_hours) + in_both_zones("gale", "0,0.5,2,9 1,2.4,5,12 2,1,3,10")
+
+fn run_two_districts(storm_rows: Str, options: Str) -> CommandResult {
+  run_zones(
+    dune_of("Spit", "8", "7.8")
+      + dune_of("South Bar", "3.7", "3.5")
+      + dune_of("Low Gap", "3.8", "3.6")
+      + dune_of("Marram", "7", "6.8")
+      + dune_of("Pier", "9", "8.8"),
+    toes_at_3_m(["Spit,north", "South Bar,south", "Low Gap,north", "Marram,north", "Pier,south"]),
+    storm_rows,
+    options,
+  )
+}
+
+test "--zone ranks and counts only its own stretches" with scenarios {
+  with_tool(() => {
+    expect run_two_districts(calm_and_gale, " --zone north") == CommandResult {
+      exit_code: 0,
+      stdout: """
+        3 stretches of zone north in 2 storms: 1 overtopped, 0 unknown, 2 safe
+
+        rank  stretch  verdict     overtop  breach  unknown  earliest hour  clearance  note
+           1  Low Gap  overtopped        1       0        0              1          -
+           2  Marram   safe              0       0        0              -     2.19 m
+           3  Spit     safe              0       0        0              -     3.19 m
+
+        """,
+    }
+  })
+}
+
+const flawed_surveys = dune_of("Pier", "9", "")
+  + dune_of("Spit", "8", "7.8")
+  + dune_of("Stray", "7", "6.8")
+  + dune_of("Twice", "7", "6.8")
+  + dune_of("Typo", "7", "6.8")
+  + dune_of("Hole", "7", "")
+
+const flawed_constants = toes_at_3_m(["Pier,south", "Spit,north", "Twice,north", "Twice,south"])
+  + "Typo,north,3,x,0.2\n"
+  + toes_at_3_m(["Hole,north", "Unsurveyed,north", "Far,south"])
+
+test "--zone lists its stretches that can't be used, and those that could be anywhere"
+    with scenarios {
+  with_tool(() => {
+    result = run_zones(flawed_surveys, flawed_constants, calm_and_gale, " --zone north")
+    expect (result.exit_code, result.stderr) == (1, "")
+    expect result.stdout.lines()[0]
+      == "6 stretches of zone north in 2 storms: 0 overtopped, 5 unknown, 1 safe"
+    expect rows_of(result) == [
+      "1 Stray unknown 0 0 2 - - it has no erosion constants",
+      "2 Twice unknown 0 0 2 - - erosion, line 5: the stretch is listed again",
+      "3 Typo unknown 0 0 2 - - erosion, line 6: coefficient isn't a number from 0 to 1",
+      "4 Hole unknown 0 0 2 - - profiles, line 54: elevation_m isn't a number from -900 to 150",
+      "5 Unsurveyed unknown 0 0 2 - - it has no surveyed profile",
+      "6 Spit safe 0 0 0 - 3.19 m",
+    ]
+  })
+}
+
+test "--zone --runs lists the zone's stretches in the files' order" with scenarios {
+  with_tool(() => {
+    result = run_zones(
+      flawed_surveys + dune_of("Cove", "6", "5.8"),
+      flawed_constants + "Cove,south,3,0,0.2\n",
+      in_both_zones("calm", calm_hours)
+        + points_of("flood,north", calm_hours)
+        + points_of("flood,south", "0,0,1,8 1,12,1,8 2,0,1,8"),
+      " --zone south --runs",
+    )
+    hole = `"profiles, line 9: elevation_m isn't a number from -900 to 150"`
+    twice = `"erosion, line 5: the stretch is listed again"`
+    expect (result.exit_code, result.stderr) == (1, "")
+    expect result.stdout.lines()[1..] == [
+      "Pier,calm,unknown,,,,,,,{hole}",
+      "Pier,flood,unknown,,,,,,,{hole}",
+      "Stray,calm,unknown,,,,,,,it has no erosion constants",
+      "Stray,flood,unknown,,,,,,,it has no erosion constants",
+      "Twice,calm,unknown,,,,,,,{twice}",
+      "Twice,flood,unknown,,,,,,,{twice}",
+      "Cove,calm,held,,,6.00,0.000000,0.000000,0.000000,",
+      "Cove,flood,overtopped,1,1,6.00,0.000000,0.000000,0.000000,",
+      "Far,calm,unknown,,,,,,,it has no surveyed profile",
+      "Far,flood,unknown,,,,,,,it has no surveyed profile",
+    ]
+  })
+}
+
+test "--zone --estimate counts the zone's provisional stretches" with scenarios {
+  with_tool(() => {
+    result = run_zones(
+      dune_of("Spit", "8", "7.8")
+        + points_of("Wade", "-60,-1.8 0,0 40,3 52,8 60,7.8 80,2.5")
+        + dune_of("Pier", "9", "8.8"),
+      toes_at_3_m(["Spit,north", "Wade,north", "Pier,south"]),
+      points_of("calm,north", calm_hours) + points_of("calm,south", "0,0,1,8 2,0,1,8"),
+      " --zone north --estimate",
+    )
+    expect (result.exit_code, result.stderr) == (0, "")
+    expect result.stdout.lines()[0]
+      == "2 stretches of zone north in 1 storm: 0 overtopped, 0 unknown, 1 provisional, 1 safe"
+    expect rows_of(result)
+      == ["1 Wade provisional 0 0 0 - 6.88 m estimated: bed", "2 Spit safe 0 0 0 - 6.89 m"]
+  })
+}
+
+// The erosion file has a blank zone, the storms have zone south, and Stray could be anywhere.
+test "a zone that's empty, or in no row of the erosion file, gives no bulletin" with scenarios {
+  (zone, options) = (each("North", "nort", "south", ""), each("", " --runs"))
+  with_tool(() => {
+    surveys = ["Spit", "Nowhere", "Stray"].map(name => dune_of(name, "8", "7.8")).join("")
+    constants = toes_at_3_m(["Spit,north", "Nowhere,"])
+    expect run_zones(surveys, constants, calm_and_gale, " --zone={zone}{options}")
+      == CommandResult {
+        exit_code: 2,
+        stderr: "dunes: there are no stretches in zone \"{zone}\"\n",
+      }
+  })
+}
