@@ -18,6 +18,7 @@ pub data Forecasts { storms: List<Storm>, warnings: List<Text> }
 // The file, as far as it's been read. Each warning has its line.
 pub type Drafts {
   may_fill: Bool,
+  only_zone: Text?,
   storms: Map<Text, Draft> = Map(),
   warnings: List<(Int, Text)> = [],
 }
@@ -31,7 +32,9 @@ type ZoneRows = as_given(Series) | to_fill(List<Row>)
 // others. An hour whose row can't be used is a stray with no sea, even if it's in `seas` too.
 type Series { start: Hour, seas: Seas = storm.no_seas, strays: Map<Int, Sea?> = Map() }
 
-pub fn Drafts.new(may_fill: Bool = false) -> Drafts { Drafts { may_fill } }
+pub fn Drafts.new(may_fill: Bool = false, only_zone: Str? = none) -> Drafts {
+  Drafts { may_fill, only_zone }
+}
 
 // Takes the next piece of the file.
 pub fn Drafts.add(edit self, groups: [Group]) {
@@ -45,6 +48,10 @@ pub fn Drafts.add(edit self, groups: [Group]) {
       draft.first_hour = min(draft.first_hour, row.hour)
       draft.last_hour = max(draft.last_hour, row.hour)
     }
+
+    // Another zone's rows still show that there's a storm, and how long it lasts. Without them, a
+    // forecast that's cut short or left out would pass for a whole one.
+    if @only_zone is some(zone) and group.zone != zone { continue }
 
     edit zone_rows = draft.zones.get_or_insert_by(group.zone, () => {
       if @may_fill { ZoneRows.to_fill([]) } else { ZoneRows.as_given(Series { start }) }

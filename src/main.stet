@@ -23,7 +23,7 @@ data Options {
   storms: cli.File,    // CSV of storm, hour, level_m, height_m, period_s, and optionally zone
   runs: Bool,          // print each run and its sand as CSV, in place of the bulletin
   estimate: Bool,      // extend short surveys and fill gaps in forecasts, for a provisional answer
-  zone: Text?,         // list only this zone's stretches
+  zone: Text?,         // list only this zone's stretches, and warn only of its forecast
 }
 
 Options is cli.Cli {
@@ -68,7 +68,8 @@ fn run(options: Options) -> u8 {
   }
 
   forecast = reading(options.storms, path => {
-    input.read(path, forecasts.layout, Drafts.new(may_fill: options.estimate), Drafts.add).finish()
+    empty = Drafts.new(may_fill: options.estimate, only_zone: options.zone)
+    input.read(path, forecasts.layout, empty, Drafts.add).finish()
   })
 
   for warning in forecast.warnings { io.print_error("dunes: storms, {warning}") }

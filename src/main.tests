@@ -941,3 +941,77 @@ test "a zone that's empty, or in no row of the erosion file, gives no bulletin" 
       }
   })
 }
+
+test "flaws in other zones' data give no warning, and leave the exit code at 0" with scenarios {
+  with_tool(() => {
+    result = run_zones(
+      dune_of("Spit", "8", "7.8")
+        + dune_of("South Bar", "3.7", "")
+        + dune_of("Pier", "9", "8.8")
+        + dune_of("Nowhere", "6", "5.8"),
+      toes_at_3_m(["Spit,north", "South Bar,south"])
+        + "Pier,south,3,x,0.2\nNowhere,,3,0.0014,0.2\n",
+      points_of("calm,south", "0,0,1,8 1,-999,1,8 2,0,1,8 1,0,1,8")
+        + "calm,,1,x,1,8\n"
+        + points_of("calm,north", calm_hours),
+      " --zone north",
+    )
+    expect (result.exit_code, result.stderr) == (0, "")
+    expect result.stdout.lines()[0]
+      == "1 stretch of zone north in 1 storm: 0 overtopped, 0 unknown, 1 safe"
+    expect rows_of(result) == ["1 Spit safe 0 0 0 - 6.89 m"]
+  })
+}
+
+test "a flaw in the zone's own forecast is warned of" with scenarios {
+  with_tool(() => {
+    storm_rows = calm_and_gale.replace("calm,south,1,0.3,1.2,8", "calm,south,1,0,,8")
+    result = run_two_districts(storm_rows, " --zone south")
+    gap = "storm calm, hour 1: there's no usable forecast"
+    expect result.exit_code == 1
+    expect result.stderr == "dunes: storms, line 6: height_m isn't a number from 0 to 30\n"
+    expect result.stdout.lines()[0]
+      == "2 stretches of zone south in 2 storms: 1 overtopped, 1 unknown, 0 safe"
+    expect rows_of(result)
+      == ["1 South Bar overtopped 1 0 1 1 - {gap}", "2 Pier unknown 0 0 1 - - {gap}"]
+  })
+}
+
+test "a zone that lacks a storm, or its first or last hour, isn't safe in its own bulletin"
+    with scenarios {
+  (rows, gap) = each(
+    ("x,n,1,0,1,8\nx,s,1,0,1,8\nx,s,2,0,1,8\n", "storm x, hour 2"),
+    ("x,n,1,0,1,8\nx,s,0,0,1,8\nx,s,1,0,1,8\n", "storm x, hour 0"),
+    ("x,n,1,0,1,8\nx,,2,,,\n", "storm x, hour 2"),
+    ("x,n,1,0,1,8\ny,s,4,0,1,8\n", "storm y, hour 4"),
+    ("x,s,0,0,1,8\n", "storm x, hour 0"),
+  )
+
+  (options, estimated) = each(("", ""), (" --estimate", "; estimated: bed"))
+  with_tool(() => {
+    result = run_storms(rows, " --zone n{options}")
+    expect (result.exit_code, result.stderr) == (1, "")
+    expect rows_of(result) == ["1 a unknown 0 0 1 - - {gap}: there's no usable forecast{estimated}"]
+  })
+}
+
+test "a fault in another zone's rows that gives no bulletin still gives none" with scenarios {
+  short_row = "a row has a different number of cells than the header"
+  (profile_row, erosion_row, storm_row, problem) = each(
+    ("", "", "gale,south,soon,1,3,10\n", "storms: line 14: hour isn't a whole number"),
+    ("", "", ",south,0,1,3,10\n", "storms: line 14: the storm has no name"),
+    ("", "", "gale,south,3,\"1,3,10\n", "storms: a quote isn't closed, on line 14"),
+    ("", "Pier,south,3\n", "", "erosion: {short_row}, on line 4"),
+    ("", ",south,3,0,0\n", "", "erosion: line 4: the stretch has no name"),
+    ("Pier,90\n", "", "", "profiles: {short_row}, on line 20"),
+  )
+
+  surveys = dune_of("Spit", "8", "7.8") + dune_of("Pier", "9", "8.8") + profile_row
+  constants = toes_at_3_m(["Spit,north", "Pier,south"]) + erosion_row
+  with_tool(() => {
+    result = run_zones(surveys, constants, calm_and_gale + storm_row, " --zone north")
+    expect (result.exit_code, result.stdout) == (2, "")
+    expect result.stderr.starts_with("dunes: {problem}")
+    expect result == run_command("profiles erosion storms")
+  })
+}
