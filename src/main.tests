@@ -1015,3 +1015,102 @@ test "a fault in another zone's rows that gives no bulletin still gives none" wi
     expect result == run_command("profiles erosion storms")
   })
 }
+
+const drawn_zones = ["n", "s", ""]
+
+// `zones` has the zone of each of the stretch's rows in the erosion file.
+type DrawnStretch { name: Text, survey: Text, zones: List<Text>, constants: Text }
+
+fn any_drawn_stretch(edit rng: random.Rng, name: Str) -> DrawnStretch {
+  surveys = [
+    surveyed(name, tall_dune),
+    surveyed(name, low_dune),
+    points_of(name, "0,0 {tall_dune}"),
+    dune_of(name, "7", ""),
+    "",
+  ]
+
+  DrawnStretch {
+    name,
+    survey: surveys[rng.below(surveys.size)],
+    zones: List.filled_by([0, 1, 1, 1, 1, 2, 3][rng.below(7)], _ => drawn_zones[rng.below(3)]),
+    constants: if rng.chance(0.1) { "3,x,0.2" } else { "3,0.0014,0.2" },
+  }
+}
+
+type StormRow { storm: Int, zone: Text, hour: Int, numbers: Text }
+
+fn StormRow.text(self) -> Text { "s{@storm},{@zone},{@hour},{@numbers}\n" }
+
+fn any_numbers(edit rng: random.Rng, flaw_chance: F64) -> Text {
+  if rng.chance(flaw_chance) { return ["-999,1,8", "0,,8", "0,1,x", ",,"][rng.below(4)] }
+  ["0,1,8", "0.5,2,9", "2.4,5,12"][rng.below(3)]
+}
+
+// In any order, and with some hours left out, repeated or bad.
+fn any_storm_rows(edit rng: random.Rng) -> List<StormRow> {
+  flaw_chance = [0.0, 0.05, 0.3][rng.below(3)]
+  var rows: List<StormRow> = [StormRow { storm: 0, zone: "w", hour: 1, numbers: "0,1,8" }]
+  for storm in 0..rng.between(1, 3) {
+    for zone in drawn_zones {
+      for hour in 0..3 {
+        for _ in 0..if rng.chance(flaw_chance) { [0, 0, 2][rng.below(3)] } else { 1 } {
+          rows.push(StormRow { storm, zone, hour, numbers: any_numbers(edit rng, flaw_chance) })
+        }
+      }
+    }
+  }
+
+  rng.shuffle(edit rows)
+  rows
+}
+
+// A bulletin's rows without their ranks, or those of `--runs`. Each begins with its stretch.
+fn unranked(result: CommandResult, is_runs: Bool) -> List<Text> {
+  if is_runs {
+    return result.stdout.lines()[1..].map(row => row.replace(",", " "))
+  }
+
+  rows_of(result).map(row => row.cut(' ').1 else "")
+}
+
+fn line_of(warning: Str) -> Int {
+  warning.trim_prefix("dunes: storms, line ").cut(':').0.to_int() else panic("a warning has a line")
+}
+
+test "a zone gets its part of the whole coast's answer, whatever numbers the others have" (
+  seed: u32,
+  is_runs: Bool,
+  may_estimate: Bool,
+) with scenarios {
+  var rng = random.new(seed)
+  var drawn = List.filled_by(rng.below(8), i => any_drawn_stretch(edit rng, "d{i}"))
+  drawn.push(DrawnStretch { ..any_drawn_stretch(edit rng, "own"), zones: ["n"] })
+  surveys = drawn.map(each => each.survey).join("")
+  var constants = drawn.flat_map(each => {
+    each.zones.map(zone => "{each.name},{zone},{each.constants}\n")
+  })
+
+  rng.shuffle(edit constants)
+  listed = drawn.filter(each => each.zones.is_empty() or each.zones.has("n"))
+  rows = any_storm_rows(edit rng)
+  spoiled = rows.map(row => {
+    if row.zone == "n" { row } else { StormRow { ..row, numbers: any_numbers(edit rng, 0.7) } }
+  })
+
+  options = (if is_runs { " --runs" } else { "" }) + if may_estimate { " --estimate" } else { "" }
+  with_tool(() => {
+    whole = run_zones(surveys, constants.join(""), rows.map(row => row.text()).join(""), options)
+    own = run_command("profiles erosion storms --zone n{options}")
+    expected =
+      unranked(whole, is_runs).filter(row => listed.any(each => row.cut(' ').0 == each.name))
+    expect unranked(own, is_runs) == expected
+
+    is_unfinished = expected.any(row => row.contains(" unknown ") or row.contains("no usable"))
+    expect own.exit_code == if is_unfinished { 1 } else { 0 }
+    expect own.stderr.lines()
+      == whole.stderr.lines().filter(warning => rows[line_of(warning) - 2].zone == "n")
+
+    expect run_storms(spoiled.map(row => row.text()).join(""), " --zone n{options}") == own
+  })
+}

@@ -1,6 +1,7 @@
 #!/usr/bin/env python3
 """Runs the built program, $PROGRAM, on a whole coast, and checks the bulletin against its runs.
 It then thins out the files, and checks --estimate against estimates that are written into them.
+Last, it checks one zone's own answer against the whole coast's.
 
 The arguments, if any, are the numbers of stretches and storms: 800 1000 is the load that
 README.md times. It writes in the working folder.
@@ -175,3 +176,16 @@ for name, (verdict, *rest) in written.items():
     if words := estimated(name):
         verdict, rest = verdict.replace("safe", "provisional"), rest + f"estimated: {words}".split()
     assert found[name] == [verdict, *rest], name
+
+# The last zone's own answer is its part of the whole coast's.
+zone = f"z{ZONES - 1}"
+own = {f"s{i}" for i in range(STRETCHES) if i * ZONES // STRETCHES == ZONES - 1}
+for files, options in (("", []), ("thin_", ["--estimate"])):
+    header, *rows = run("--runs", *options, files=files).splitlines()
+    expected = [header] + [row for row in rows if row.split(",")[0] in own]
+    assert run("--runs", "--zone", zone, *options, files=files).splitlines() == expected
+
+    rows = [row[1:] for row in map(str.split, run(*options, files=files).splitlines()[3:]) if row[1] in own]
+    first, _, _, *found = run("--zone", zone, *options, files=files).splitlines()
+    assert first.startswith(f"{len(own):,} stretches of zone {zone} in {STORMS:,} storms: "), first
+    assert list(map(str.split, found)) == [[str(rank), *row] for rank, row in enumerate(rows, 1)]
