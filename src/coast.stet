@@ -156,6 +156,10 @@ pub fn Coast.new(
 
   var coast = Coast { stretches: [], unusable: [], positions: Map() }
   names = surveys.keys() + erosions.keys().filter(name => not surveys.has(name))
+  prove every name: Text {
+    names.count_of(name) == if surveys.has(name) or erosions.has(name) { 1 } else { 0 }
+  }
+
   for position, name in names {
     invariant every other: Text {
       coast.times_listed(other)

@@ -38,29 +38,46 @@ pub fn Drafts.new(may_fill: Bool = false, only_zone: Str? = none) -> Drafts {
 
 // Takes the next piece of the file.
 pub fn Drafts.add(edit self, groups: [Group]) {
-  for group in groups {
-    start = group.rows[0].hour
-    edit draft = @storms.get_or_insert_by(group.name, () => {
-      Draft { first_hour: start, last_hour: start, zones: Map() }
-    })
+  for group in groups { @add_group(group) }
+}
 
-    for row in group.rows {
-      draft.first_hour = min(draft.first_hour, row.hour)
-      draft.last_hour = max(draft.last_hour, row.hour)
-    }
+fn Drafts.add_group(edit self, group: Group) {
+  // Whatever its zone, a row's storm is counted, and lasts through its hour.
+  claim @storms.get(group.name) is some(draft)
+    and every row in group.rows { draft.first_hour <= row.hour <= draft.last_hour }
 
-    // Another zone's rows still show that there's a storm, and how long it lasts. Without them, a
-    // forecast that's cut short or left out would pass for a whole one.
-    if @only_zone is some(zone) and group.zone != zone { continue }
+  // Another zone's rows add no warning and no forecast.
+  claim if @only_zone is some(zone) and group.zone != zone {
+    identical(@warnings, old @warnings)
+      and @storms.get(group.name) is some(draft)
+      and if (old @storms).get(group.name) is some(before) {
+        identical(draft.zones, before.zones)
+      } else {
+        draft.zones.is_empty()
+      }
+  }
 
-    edit zone_rows = draft.zones.get_or_insert_by(group.zone, () => {
-      if @may_fill { ZoneRows.to_fill([]) } else { ZoneRows.as_given(Series { start }) }
-    })
+  start = group.rows[0].hour
+  edit draft = @storms.get_or_insert_by(group.name, () => {
+    Draft { first_hour: start, last_hour: start, zones: Map() }
+  })
 
-    match edit zone_rows {
-      :as_given(series) => series.extend(group.rows, edit @warnings)
-      :to_fill(rows) => rows.extend(group.rows)
-    }
+  for row in group.rows {
+    draft.first_hour = min(draft.first_hour, row.hour)
+    draft.last_hour = max(draft.last_hour, row.hour)
+  }
+
+  // Another zone's rows still show that there's a storm, and how long it lasts. Without them, a
+  // forecast that's cut short or left out would pass for a whole one.
+  if @only_zone is some(zone) and group.zone != zone { return }
+
+  edit zone_rows = draft.zones.get_or_insert_by(group.zone, () => {
+    if @may_fill { ZoneRows.to_fill([]) } else { ZoneRows.as_given(Series { start }) }
+  })
+
+  match edit zone_rows {
+    :as_given(series) => series.extend(group.rows, edit @warnings)
+    :to_fill(rows) => rows.extend(group.rows)
   }
 }
 
