@@ -81,3 +81,88 @@ sample's Town Beach, and gave no warning and exit code 0.
 Three slips, made together in a copy, passed `stet prove`: losing all eroded sand whatever the loss share,
 comparing a file only with how it looked after it was read, and letting a later group of rows shorten its
 storm. The tests caught each of them, and README.md now says that these are only tested.
+
+## 2027-01-09, second review, of 7b91f54
+The code is as it was for the review above, so its two bugs are still open.
+
+### Bugs, worst first
+
+**1. A flooded stretch whose dune is no higher than `toe_m` is safe by 33.48 m, from a hill 2 km inland.**
+
+    stretch,distance_m,elevation_m
+    A,-900,-11
+    A,-500,-7.5
+    A,-200,-4
+    A,-60,-1.8
+    A,0,0
+    A,40,2.5
+    A,48,3
+    A,66,2
+    A,2000,2
+    A,2080,40
+
+    stretch,toe_m,coefficient,loss_share
+    A,3,0.0014,0.2
+
+    storm,hour,level_m,height_m,period_s
+    s,0,5,5,12
+
+- **Right answer:** overtopped or unknown, and never safe. Still water stands 2 m over the dune, and 3 m
+  over the 2 km of land behind it. With a dune 1 cm higher, `48,3.01`, the program says overtopped and
+  breached. Without the hill, a crest below the toe is unknown. A user would get this by surveying a dune
+  that the last storm flattened, and keeping the erosion file.
+- **What it did:** `safe`, clearance 33.48 m, no note and exit code 0. It's the same with `48,2.9`.
+- A road 5 m high and 250 m behind that 2.9 m dune also makes it safe, by 0.84 m, in a sea of `2.5,5,12`.
+- This follows the letter of "Which rise is the dune", since the hill is the first rise, so the owner
+  should see the cure. It's listed as a bug because the owner has twice ruled that a far hill gives no
+  protection (the tickets in 896453c and 62d086f), and README.md's limits of the rule don't mention it.
+
+**2. In a single hour, a dune is safe though steps of 25 cm put the water 0.23 m over it.**
+
+Give stretch A these points, the constants `3.75,0.0014,0.2`, and one hour with a sea of `1.56,6.49,30`:
+
+    -833,-11.42  -246,-7.81  -16.7,0.03  41.7,0.01  59.7,1.71  60.5,2.5  107.2,3.75
+    115,6.18  150,6.18  160,3
+
+- **Right answer:** overtopped, by rule 11 in NOTES.md. The hour is within README.md's limits: the survey
+  starts in 12.98 m of water, the flat is 1.5 m under the level, and the bed is nowhere as steep as 1 in 1.
+  Steps of 25 cm reach 6.41 m, both in a build that takes them and in a separate model in doubles.
+- **What it did:** `safe`, clearance 0.01 m, exit code 0. Its water is 0.25 m too low.
+- Unlike the first review's bug 1, this needs no erosion, and breaks README.md's promise for one hour.
+- It's a narrow miss in a rare sea, and took a guided search. The worst found was 0.28 m, and 0.22 m
+  with periods of up to 20 s. All were on surveys that start 10 to 12 m deep within 1 km of the toe.
+
+### For the owner to decide
+These follow the written rules, but could hurt a user. Unless it says otherwise, each is the sample's Town
+Beach in 12 hours of a sea of `2,5,12`, which breach it. None gave a warning.
+
+1. **An elevation of 0 that stands for "not measured" counts as ground.** With `-60,0` for `-60,-1.8`, the
+   stretch is safe with 1.89 m. A survey that records the water's surface as 0 would do the same.
+2. **A mark that has been through single precision isn't one.** A crest of 99.90000153, which is how 99.9
+   can come out of such a file, is safe with 95.50 m.
+3. **A hill within 100 m hides the loss of the dune,** as README.md warns. With the ground
+   `40,3 48,4 60,3.1 120,3.1 140,12 200,12`, an hour of `5,5,12` puts still water 1 m over the dune, and it's
+   safe with 4.55 m. With `60,3` it's breached. Should the bulletin show how far back its crest is?
+4. **`--estimate` can take away an overtopping that the files alone give.** With the surveys of
+   `test/full_size.py 800 1000` cut at x = -100, 42 of the 624 overtopped stretches become provisional.
+   They then rank with those that never overtopped, and have the same note.
+5. **`--zone z0 --zone z1` lists only z1,** on that same coast. With `--runs`, nothing shows that z0 was
+   dropped. Should a second `--zone` be refused?
+
+### What was tried, and held
+- About 2 million single hours, in a search that climbs toward the largest shortfall against steps of
+  25 cm. Most were on surveys like bug 2's. In the 180,000 that could be of any kind, the worst was 0.09 m.
+- 250,000 degenerate surveys, with points a last bit apart or exactly at each limit, in extreme seas,
+  with and without `--estimate`. None panicked or hung, and the bulletin's counts were those of `--runs`.
+- 3,000 barred beaches, changing one thing at a time. Shifting the distances, or adding points on the same
+  lines, changed no clearance. A slightly worse sea never raised one by over 0.14 m. After up to 48 hours of
+  deposits, the clearance was within 0.07 m of what steps of 25 cm give.
+- The load of 800 stretches in 1,000 storms, with its rows interleaved, reversed, doubled or quoted, long
+  decimals, tides of 4 m, scattered periods, wading surveys, or one core. Also a zone for each stretch, in
+  50 storms. None took over 3 s.
+- A full or closed output (exit code 3), a full or closed error stream, files swapped, empty or fed from
+  `--runs`, and a spreadsheet's spare columns (ignored) and rows (refused).
+
+The first review's bug 1 also shows in the project's own load. In the first 100 storms of
+`test/full_size.py 800 1000`, s337 is safe with 1.16 m, and steps of 25 cm breach it in hour 56 of storm90.
+Whether each of those hours is within README.md's limits wasn't checked.
