@@ -1114,3 +1114,56 @@ test "a zone gets its part of the whole coast's answer, whatever numbers the oth
     expect run_storms(spoiled.map(row => row.text()).join(""), " --zone n{options}") == own
   })
 }
+
+const far_dune = "there's no dune within 150 m of the beach"
+
+test "a dune that's no higher than its toe isn't made safe by a hill 2 km inland" with scenarios {
+  with_tool(() => {
+    result = run_coast(
+      surveyed("Flattened", "40,2.5 48,3 66,2 2000,2 2080,40")
+        + surveyed("Just over", "40,2.5 48,3.01 66,2 2000,2 2080,40")
+        + surveyed("No hill", "40,2.5 48,2.9 66,2"),
+      toes_at_3_m(["Flattened", "Just over", "No hill"]),
+      "surge,,0,5,5,12\n",
+      each("", " --estimate"),
+    )
+    expect result.exit_code == 1
+    expect rows_of(result) == [
+      "1 Just over overtopped 1 1 0 0 -",
+      "2 Flattened unknown 0 0 1 - - {far_dune}",
+      "3 No hill unknown 0 0 1 - - the survey never rises above the dune's toe",
+    ]
+  })
+}
+
+test "a toe may be 150 m behind where the ground first gets half as high, and no further"
+    with scenarios {
+  with_tool(() => {
+    result = run_coast(
+      surveyed("At 150", "10,1 30,2 170,3 182,7 210,2.5")
+        + surveyed("Past 150", "10,1 30,2 170.01,3 182.01,7 210.01,2.5")
+        + surveyed("Road", "40,2.5 48,2.9 66,2 290,2 298,5 308,5 316,2")
+        + surveyed("Lagoon", "40,2.9 70,-1 400,-1 450,3 462,7 490,2.5")
+        + surveyed("Low flat", "20,1.49 400,1.49 430,3 442,7 470,2.5")
+        + surveyed("Ripple", "20,1.5 150,3.1 152,2.9 175,3 187,7 215,2.5")
+        + points_of("Dry at 150", "0,1.5 150,3 162,7 190,2.5")
+        + points_of("Dry past 150", "0,1.5 151,3 163,7 191,2.5"),
+      toes_at_3_m(["At 150", "Past 150", "Road", "Lagoon", "Low flat", "Ripple"])
+        + toes_at_3_m(["Dry at 150", "Dry past 150"]),
+      "calm,,0,0,0.5,6\n",
+      " --runs --estimate",
+    )
+    (whole, refused) = (",,7.00,0.000000,0.000000,0.000000,", "unknown,,,,,,,{far_dune},")
+    expect result.exit_code == 1
+    expect result.stdout.lines()[1..] == [
+      "At 150,calm,held,{whole},",
+      "Past 150,calm,{refused}",
+      "Road,calm,{refused}",
+      "Lagoon,calm,{refused}",
+      "Low flat,calm,held,{whole},",
+      "Ripple,calm,{refused}",
+      "Dry at 150,calm,provisional,{whole},bed",
+      "Dry past 150,calm,{refused}",
+    ]
+  })
+}
