@@ -50,6 +50,18 @@ pub fn split_at_toe(points: [Point], toe_level: F64, may_extend: Bool = false) -
     }
   }
 
+  // A hill inland never stands in for a dune that's gone: the toe is within 150 m of where the
+  // ground first gets half as high, at the survey's start or between two points.
+  claim if succeeds {
+    every i in 0..points.size {
+      if points[i].elevation >= toe_level / 2.0
+          and every earlier in 0..i { not (points[earlier].elevation >= toe_level / 2.0) } {
+        halfway = if i == 0 { points[0] } else { start_of(points, toe_level / 2.0, i) }
+        not (result.dune[0].distance > halfway.distance + 150.0 + rounding)
+      }
+    }
+  }
+
   for i in 1..points.size {
     if points[i].distance <= points[i - 1].distance { fail Flaw.out_of_order }
   }

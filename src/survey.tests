@@ -101,6 +101,35 @@ test "of any land, the dune is all that's within 100 m of the toe, until the gro
   expect dune.height.is_near(crest, 1e-6) and sand.cubic_meters(dune.volume).is_near(volume, 1e-5)
 }
 
+// The ground gets to half of the toe's elevation at a point, or between two. Bars, flats and
+// lagoons lie on either side of there.
+test "of any low ground, a survey is usable just when its toe is within 150 m of halfway up" (
+  seed: u32,
+  may_extend: Bool,
+) {
+  var rng = random.new(seed)
+  (halfway, half) = (rng.between(-9_000_000, 8_000_000), rng.between(5, 1500))
+  width = [rng.between(14_999, 15_001), rng.between(1000, 30_000), 200_000][rng.below(3)]
+  (run, rise) = (rng.between(1, 100), rng.between(1, half))
+  var pairs: List<(Int, Int)> = match rng.below(if may_extend { 3 } else { 2 }) {
+    0 => [(-90_000, -700), (-rng.between(1, 80_000), half - 1), (0, half)]
+    1 => [(-90_000, -700), (-40_000, half - 1), (-3 * run, half - 3 * rise), (run, half + rise)]
+    else => [(0, half)]
+  }
+
+  for part in 1..=rng.below(4) { pairs.push((part * width / 4, rng.between(-300, 2 * half))) }
+  pairs.extend([(width - 30, 2 * half - 3), (width + 10, 2 * half + 1), (width + 900, 4000)])
+  points =
+    line(pairs.map(((distance, elevation)) => { (meters(halfway + distance), meters(elevation)) }))
+
+  toe = split_at_toe(points, meters(2 * half), may_extend).dune[0] catch flaw {
+    expect width > 15_000 and flaw.message == "there's no dune within 150 m of the beach"
+    return
+  }
+
+  expect width <= 15_000 and toe.distance.is_near(meters(halfway + width), 1e-6)
+}
+
 expect split_at_toe([], 3.0) fails :starts_on_land
 expect split_at_toe(line([(0.0, 0.0), (9.0, 5.0)]), 3.0) fails :starts_on_land
 expect split_at_toe(line([(0.0, -1.0), (9.0, 3.0)]), 3.0) fails :no_dune
