@@ -33,12 +33,14 @@
 17. A bad level, height or period in another zone's forecast never changes the output, warnings or exit
     code of `--zone`.
 18. A stretch has the same results and note with `--zone` as without.
+19. A stretch whose toe is over 150 m landward of where its ground first reaches half of the toe's
+    elevation is never listed as safe or provisional.
 
 ## Other rules
 - A dune is breached when it has lost over half of its height above its toe, or when the mean water
   level stands above its crest. A breach counts as overtopping.
 - A rise that misses the 0.5 m or the 50 m by a nanometer or less meets it, to allow for rounding.
-  So does a survey point that's within a nanometer of the 100 m.
+  So does a survey point that's within a nanometer of the 100 m, and a toe within one of the 150 m.
 - A rise's whole height decides whether it's the dune, even if it only reaches 0.5 m beyond the 100 m.
 - The ground between survey points is a straight line, however far apart they are. So a blank cell
   counts as missing data, but a survey row that was left out can't be noticed.

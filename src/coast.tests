@@ -109,7 +109,7 @@ test "the largest survey that the ranges allow can be used" {
 
 test "so can the longest that can be extended" {
   surveys = read_profiles(
-    profiles_header + "a,-1e5,15\na,-99999,{each("-1.9", "-900")}\na,99999,-1.9\na,1e5,150\n"
+    profiles_header + "a,-1e5,14.99\na,-99999,{each("-1.9", "-900")}\na,99999,-1.9\na,1e5,150\n"
   )
   coast = Coast.new(surveys, read_erosion(erosion_header + "a,30,1,1\n"), may_extend: true)
   expect coast.stretches.map(stretch => stretch.is_extended) == [true]

@@ -140,9 +140,9 @@ test "a march that would fail is found, even once the dune is gone" {
 
 test "at the ends of every input's range, a drowned dune is overtopped and the march is solved" {
   shapes = [
-    [(-1e5, -900.0), (99_000.0, 0.0), (99_500.0, 19.0), (1e5, 0.0)],
+    [(-1e5, -900.0), (99_000.0, 0.0), (99_400.0, 0.04), (99_500.0, 19.0), (1e5, 0.0)],
     [(0.0, -900.0), (0.001, 19.0), (0.002, 0.0)],
-    [(-1e5, -0.001), (0.0, -0.001), (1e5, 19.0)],
+    [(-1e5, -0.001), (0.0, -0.001), (99_900.0, 0.04), (1e5, 19.0)],
     [(-1e5, -1.0), (-5e4, -900.0), (-49_999.0, 0.0), (0.0, -900.0), (1.0, 19.0)],
   ]
   constants = Constants { toe_level: each(0.1, 18.9), coefficient: each(0.0, 1.0), loss_share: 0 }

@@ -266,11 +266,15 @@ test "behind any of three reefs, a crest 25 cm under the water is overtopped, an
 }
 
 test "a reef that's sheer, awash or dry still gives an answer" with scenarios {
-  (face, top) = (each("-1015", "-985.001"), each("-0.5", "0.4", "1.5"))
+  (face, top) = (each("-1015", "-985.001"), each("-0.5", "0.4", "0.99", "1.5"))
   with_tool(() => {
     reef = points_of("Reef", "-1900,-40 {face},-30 -985,{top} -984,-3 0,0 150,2 160,9 240,1")
     result = run_coast(reef, "Reef,2,0.001,0.2\n", swell)
-    expect result.exit_code == 0 and rows_of(result)[0].starts_with("1 Reef safe ")
+    if top == "1.5" {  // That's over half as high as the toe, so the beach begins there.
+      expect result.exit_code == 1 and rows_of(result) == ["1 Reef unknown 0 0 1 - - {far_dune}"]
+    } else {
+      expect result.exit_code == 0 and rows_of(result)[0].starts_with("1 Reef safe ")
+    }
   })
 }
 

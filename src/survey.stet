@@ -10,11 +10,13 @@ pub table Flaw   | message: Str {
   out_of_order   | "the survey's distances don't increase toward land"
   starts_on_land | "the survey doesn't start below mean sea level"
   no_dune        | "the survey never rises above the dune's toe"
+  dune_too_far   | "there's no dune within 150 m of the beach"
 }
 
 const least_dune_height = 0.5  // above the toe. A lower rise is a ripple.
 const furthest_setback = 50.0  // from where the first rise begins to where the dune does
 const greatest_width = 100.0   // from the toe to the back of the dune
+const widest_beach = 150.0     // from halfway up the beach to the toe
 
 // A survey that starts above `deep_enough` can be extended, at 1 in `bed_run`, to `extended_to`.
 const deep_enough = -6.0
@@ -71,6 +73,9 @@ pub fn split_at_toe(points: [Point], toe_level: F64, may_extend: Bool = false) -
   if is_too_high { fail Flaw.starts_on_land }
   rise = find_dune(points, toe_level) else fail Flaw.no_dune
   toe = start_of(points, toe_level, rise)
+  if toe.distance > first_at(points, toe_level / 2.0).distance + widest_beach + rounding {
+    fail Flaw.dune_too_far
+  }
 
   var dune: List<Point> = [toe]
   for i in rise..points.size {
@@ -89,6 +94,12 @@ pub fn split_at_toe(points: [Point], toe_level: F64, may_extend: Bool = false) -
     dune: cut_off(dune, toe.distance + greatest_width),
     is_extended,
   }
+}
+
+// Where the ground first reaches a level that it doesn't start above.
+fn first_at(points: [Point], level: F64) -> Point {
+  i = points.find_where(point => point.elevation >= level) else panic("the dune is higher")
+  if i == 0 { points[0] } else { start_of(points, level, i) }
 }
 
 // The ground that's estimated to lie seaward of a survey's first point.

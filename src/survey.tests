@@ -177,7 +177,7 @@ test "a survey may start at exactly half of its toe's elevation, whatever that i
 test "an extended survey is, to the last bit, the one that has that ground written in" (seed: u32) {
   var rng = random.new(seed)
   (start, elevation) = (rng.between(-50_000, 3000), rng.between(-599, -1))
-  short = line([(meters(start), meters(elevation))]) + sound_dune
+  short = line([(meters(start), meters(elevation)), (35.0, 1.4)]) + sound_dune
   written = line([(meters(start - 30 * (elevation + 2000)), -20.0)]) + short
   expect split_at_toe(short, 3.0, true) == Parts { ..split_at_toe(written, 3.0), is_extended: true }
   expect split_at_toe(written, 3.0, true) == split_at_toe(written, 3.0)
