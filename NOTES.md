@@ -1,10 +1,7 @@
 # Notes
 
 ## Open questions
-- With `--zone`, should a storm, or its first or last hours, count when only other zones have rows for
-  it? The ticket says that those rows are ignored. But a zone whose forecast is cut short, or lacks a
-  whole storm, would then be listed as safe, against rule 1, while the whole coast's bulletin calls it
-  unknown. So those rows still say which storms there are and how long each lasts, and nothing else.
+None.
 
 ## Rules that must always hold
 1. A stretch with missing data or a failed calculation is never listed as safe.
