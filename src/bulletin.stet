@@ -62,7 +62,7 @@ pub fn Finding.of(site: Site, storms: [Storm], played: [Size], runs: [Run]) -> F
 // What "safe" and "provisional" mean, whatever the code that made the finding: every hour of the
 // storm has a forecast for the stretch's zone, and either the storm spares the dune, or its run got
 // to the end with the dune standing and the water no higher than its crest in each hour that was
-// marched. Nothing was estimated for one that's safe.
+// marched. Nothing was estimated for one that's safe, and none of those hours was close.
 pub proof fn safe_in_each_storm(finding: Finding, stretch: Stretch, storms: [Storm], number: Size) {
   require finding.is_of(stretch, storms) and finding.tally.holds()
   require number < storms.size
@@ -70,6 +70,12 @@ pub proof fn safe_in_each_storm(finding: Finding, stretch: Stretch, storms: [Sto
   spec storm = storms[number]
   claim if finding.tally.verdict() == :safe {
     not stretch.is_extended and not storm.filled_zones.has(stretch.constants.zone)
+  }
+
+  claim if finding.tally.verdict() == :safe {
+    every run in finding.runs {
+      every march in run.marches { not march.is_close(stretch.dune) }
+    }
   }
 
   claim storm.seas(stretch.constants.zone).size() >= storm.end_hour - storm.first_hour

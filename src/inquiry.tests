@@ -1,6 +1,10 @@
 import random
 import ./plain
+import ./plain_march
+import ./runup
+import ./sand
 import ./samples { any_stretch, between, line, plane_stretch, storm_of, surge }
+import ./stretch { Constants }
 import ./waves { Sea }
 
 fn expect_plain_findings(stretches: [Stretch], storms: [Storm]) {
@@ -76,4 +80,53 @@ test "each finding is its own stretch's, across zones and batches" {
   var rng = random.new(2)
   stretches = List.filled_by(3 * most_sites_in_batch, _ => any_stretch(edit rng))
   expect_plain_findings(stretches, [surge(edit rng, "one", 0.5)])
+}
+
+// Whether a dune outlasts a storm, if in each hour it has lost `times` the sand that it really has.
+fn holds_with(times: F64, stretch: Stretch, storm: Storm) -> Bool {
+  var run = Run.new(stretch, storm)
+  for sea in storm.seas("").list() {
+    :surf(surf) = plain_march.march(stretch.beach, sea, run.budget.beach_fill())
+      else panic("the march should work")
+    plain.advance(edit run, stretch, sea, :surf(surf))
+    gone = sand.from_cubic_meters(times * sand.cubic_meters(run.budget.removed))
+      else panic("it's in range")
+    height = stretch.dune.height_after(gone)
+    reach = runup.water_at_shore(sea, surf, stretch.beach.slope).reach
+    if height < stretch.dune.height / 2.0 or reach > 3.0 + height { return false }
+  }
+
+  true
+}
+
+// The dunes differ only in width, so some fail, some barely hold and some hold well. A brief storm
+// has the highest water, so the one that wears them down may be left out.
+test "a dune is safe just when it would hold with a quarter more sand gone in any hour" (
+  seed: u32,
+) {
+  var rng = random.new(seed)
+  (crest, back) = (between(edit rng, 4.5, 9.0), between(edit rng, 0.3, 1.0))
+  constants = Constants { toe_level: 3.0, coefficient: 0.001, loss_share: rng.below(10_001) }
+  stretches = List.filled_by(20, i => {
+    top = 61.0 + 0.3 * 1.25.powi(i)
+    dune = [(61.0, crest), (top, 3.0 + back * (crest - 3.0)), (top + 1.0, 3.0)]
+    Stretch.new("{i}", line([(-200.0, -10.0), (60.0, 3.0)]) + line(dune), constants)
+  })
+
+  height = [0.0, 2.0][rng.below(2)]
+  storms = [
+    storm_of([Sea { ..calm, level: 4.2, height: 0.0 }]),
+    storm_of(List.filled_by(rng.between(5, 40), _ => {
+      Sea { ..calm, level: between(edit rng, 3.0, 4.0) - 0.3 * height, height }
+    })),
+  ]
+
+  for i, found in find_all(stretches, storms) {
+    (holds, holds_well) = (
+      storms.all(storm => holds_with(1.0, stretches[i], storm)),
+      storms.all(storm => holds_with(1.25, stretches[i], storm)),
+    )
+    expect found.tally.verdict()
+      == if not holds { :overtopped } else if holds_well { :safe } else { :provisional }
+  }
 }

@@ -2,7 +2,7 @@
 import ./dune { Dune }
 import ./plain_march
 import ./runup { Water }
-import ./sand { Budget }
+import ./sand { Budget, Sand }
 import ./site { Site }
 import ./storm { Seas, Storm }
 import ./stretch { Stretch }
@@ -38,8 +38,9 @@ pub type Run {
   claim is_first(@overtopped_at, @marches, march => march.overtops(@stretch.dune))
   claim is_first(@breached_at, @marches, march => march.breaches(@stretch.dune))
 
-// The water in an hour that was marched, and the height that it left the dune with.
-pub spec data March { hour: Int, water: Water, dune_height: F64 }
+// The water in an hour that was marched, the height that it left the dune with, and all the sand
+// that had been removed by then.
+pub spec data March { hour: Int, water: Water, dune_height: F64, removed: Sand }
 
 // A dune stands while it has half of its height, and the mean water level isn't above it.
 pub spec fn March.breaches(self, dune: Dune) -> Bool {
@@ -48,6 +49,12 @@ pub spec fn March.breaches(self, dune: Dune) -> Bool {
 
 pub spec fn March.overtops(self, dune: Dune) -> Bool {
   @breaches(dune) or not (@water.reach <= dune.toe_level + @dune_height)
+}
+
+// Whether the same water would have overtopped or breached the dune with a quarter more sand gone.
+pub spec fn March.is_close(self, dune: Dune) -> Bool {
+  more = min((5 * @removed).ceil_div(4), dune.volume)
+  (March { ..self, dune_height: dune.height_after(more) }).overtops(dune)
 }
 
 // Whether `hour` is the first in which something happened, or none if it never did.
@@ -156,7 +163,9 @@ pub inline fn Run.advance(
   claim if @failure is none {
     identical(
       @marches,
-      old @marches + [March { hour: old @next_hour, water, dune_height: @dune_height }],
+      old @marches + [
+        March { hour: old @next_hour, water, dune_height: @dune_height, removed: @budget.removed },
+      ],
     )
   }
 
@@ -195,6 +204,9 @@ inline fn Run.meet(edit self, stretch: Stretch, water: Water, period: F64) {
   if not stands and @breached_at is none { @breached_at = @next_hour }
   if not keeps_water_out and @overtopped_at is none { @overtopped_at = @next_hour }
   @clearance = min(@clearance, crest - water.reach)
-  @marches = proof_only(@marches + [March { hour: @next_hour, water, dune_height: @dune_height }])
+  @marches = proof_only(
+    @marches
+      + [March { hour: @next_hour, water, dune_height: @dune_height, removed: @budget.removed }]
+  )
   @next_hour += 1
 }

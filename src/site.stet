@@ -38,12 +38,13 @@ pub spec fn Site.most_wear(self, hour: Brief) -> Int {
 }
 
 // Whether all of these hours have a ceiling, and a dune that's not yet breached would keep over
-// half of its height and stay above them all, even with the most wear that they could bring.
+// half of its height and stay above them all, even with the most wear that they could bring, and a
+// quarter more than all that would then be gone.
 pub spec fn Site.outlasts(self, before: Int, is_breached: Bool, hours: [Brief]) -> Bool {
   opaque
   (every hour in hours { @ceiling.over(hour) < F32.infinity() })
     and (is_breached or any removed: Sand {
-      removed >= before + hours.sum(hour => @most_wear(hour))
+      4 * removed >= 5 * (before + hours.sum(hour => @most_wear(hour)))
         and @stands_above(@stretch.dune.height_after(removed) - 1e-5, hours)
     })
 }
