@@ -19,8 +19,8 @@ None.
 10. Leaving out a march never changes what's printed. So the water never passes its ceiling, and an
     hour whose march could fail has none. A change to the physics has to be made in src/ceiling.stet,
     src/outlook.stet, src/site.stet and src/plain_march.stet too.
-11. Within the limits in README.md, a dune is never listed as safe when steps of 25 cm put the water
-    over 0.2 m above its crest.
+11. Within the limits in README.md, each hour's water is within 0.2 m of what steps of 25 cm give on that
+    hour's bed and dune.
 12. Ground more than 100 m behind the toe never counts as the dune's crest or sand.
 13. A stretch with a mark for an elevation is never listed as safe.
 14. A stretch with an estimated run is never listed as safe, and its note says what was estimated.
@@ -32,6 +32,7 @@ None.
 18. A stretch has the same results and note with `--zone` as without.
 19. A stretch whose toe is over 150 m landward of where its ground first reaches half of the toe's
     elevation is never listed as safe or provisional.
+20. A stretch with a close run is never listed as safe.
 
 ## Other rules
 - A dune is breached when it has lost over half of its height above its toe, or when the mean water
@@ -82,4 +83,6 @@ None.
   there's a bar or a ripple further out.
 - Eroded sand settles between the toe and 2 m below mean sea level, up to the toe's elevation. What
   doesn't fit is recorded as lost.
-- Sand is counted in cubic centimeters for each meter of shore, and every dune has at least one.
+- Sand is counted in cubic centimeters for each meter of shore, and every dune has at least one. The
+  quarter more that makes a run close is rounded up to one.
+- A run that stops early isn't close, whatever it had lost by then.

@@ -25,6 +25,7 @@ pub type Finding {
   claim @tally.counts(@runs, @site.climate.storms.size - @runs.size)
   claim @tally.holds()
     == ranking.holds_in_every_storm(@runs, @site.climate.storms.size - @runs.size)
+  claim @tally.has_close_run == any run in @runs { run.is_close() }
   claim @tally.estimate.bed == @site.stretch.is_extended
   claim @tally.estimate.forecast
     == any storm in @site.climate.storms { storm.filled_zones.has(@site.stretch.constants.zone) }
@@ -72,9 +73,10 @@ pub proof fn safe_in_each_storm(finding: Finding, stretch: Stretch, storms: [Sto
     not stretch.is_extended and not storm.filled_zones.has(stretch.constants.zone)
   }
 
-  claim if finding.tally.verdict() == :safe {
-    every run in finding.runs {
-      every march in run.marches { not march.is_close(stretch.dune) }
+  claim every run in finding.runs {
+    if finding.tally.verdict() == :safe {
+      run.is_of(stretch, run.storm)
+        and every march in run.marches { not march.is_close(run.stretch.dune) }
     }
   }
 
@@ -198,7 +200,8 @@ pub fn Bulletin.text(self, may_estimate: Bool, only_zone: Str?) -> Text {
     ])
   }
 
-  verdicts = Verdict.all.filter(verdict => may_estimate or verdict != :provisional)
+  has_provisional = may_estimate or @entries.any(entry => entry.tally.verdict() == :provisional)
+  verdicts = Verdict.all.filter(verdict => has_provisional or verdict != :provisional)
   totals = verdicts.map(verdict => {
     "{@entries.count(entry => entry.tally.verdict() == verdict)} {verdict.name}"
   })
@@ -210,9 +213,12 @@ pub fn Bulletin.text(self, may_estimate: Bool, only_zone: Str?) -> Text {
 }
 
 fn note(entry: Entry) -> Text {
-  if entry.tally.estimate.is_empty() { return entry.problem else "" }
-  estimated = "estimated: {entry.tally.estimate.words()}"
-  if entry.problem is some(problem) { "{problem}; {estimated}" } else { estimated }
+  tally = entry.tally
+  var parts = List<Text>()
+  if entry.problem is some(problem) { parts.push(problem) }
+  if tally.verdict() == :provisional and tally.has_close_run { parts.push(run.close_note) }
+  if not tally.estimate.is_empty() { parts.push("estimated: {tally.estimate.words()}") }
+  parts.join("; ")
 }
 
 fn meters_rounded_down(mm: Int) -> Text { "{mm / 1000}.{(mm % 1000 / 10).zero_pad(2)} m" }

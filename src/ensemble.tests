@@ -31,6 +31,7 @@ fn is_same(stretch: Stretch, a: Run, b: Run) -> Bool {
   (a.next_hour, a.end_hour, a.budget, a.dune_height)
       == (b.next_hour, b.end_hour, b.budget, b.dune_height)
     and (a.overtopped_at, a.breached_at, a.failure) == (b.overtopped_at, b.breached_at, b.failure)
+    and a.is_close() == b.is_close()
     and (a.has_no_dune_left()
       or min(a.clearance, stretch.dune.height) == min(b.clearance, stretch.dune.height))
 }

@@ -39,7 +39,7 @@ inline fn Outlook.with_hour(self, hour: Brief, reach: F32, toe: F32, height: F32
 }
 
 // Whether it's sure that these hours would fail no march, and bring no first overtopping or breach,
-// nor a clearance of `clearance` or less. A breached dune has nothing more to lose.
+// no close call, nor a clearance of `clearance` or less. A breached dune has nothing more to lose.
 pub inline fn Outlook.spares(self, site: Site, run: Run, hours: [Brief], clearance: F64) -> Bool {
   require clearance >= 0.0
 
@@ -59,7 +59,7 @@ pub inline fn Outlook.spares(self, site: Site, run: Run, hours: [Brief], clearan
   // Each hour's sand may be rounded up by a unit.
   stretch = site.stretch
   worn = sand.from_cubic_meters(4.0 * stretch.constants.coefficient * @strikes) else return false
-  removed = sand.Sand.of(run.budget.removed + worn + hours.size) else return false
+  removed = sand.Sand.of(sand.with_margin(run.budget.removed + worn + hours.size)) else return false
   proof wear_is_counted(
     @strikes,
     stretch.constants.coefficient,

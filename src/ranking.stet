@@ -12,6 +12,7 @@ pub type Tally {
   pub readonly unknown: Size,  // storms whose runs stopped early, with no overtopping until then
   pub readonly earliest: Hour?,
   pub readonly clearance_mm: Int?,  // the least in any storm, for a dune that holds in all of them
+  pub readonly has_close_run: Bool = false,
   pub readonly estimate: Estimate = Estimate {},
 }
   claim (@earliest is none) == (@overtopped == 0)
@@ -46,11 +47,12 @@ pub spec fn Tally.counts(self, runs: [Run], spared: Int) -> Bool {
     }
 }
 
-// Takes one stretch's runs. `spared` counts the other storms, in which its dune is known to hold,
-// and with no less clearance than in those runs.
+// Takes one stretch's runs. `spared` counts the other storms, in which its dune is known to hold
+// with no close call, and with no less clearance than in those runs.
 pub fn Tally.of(runs: [Run], spared: Size = 0, estimate: Estimate = Estimate {}) -> Tally {
   claim result.counts(runs, spared) and result.estimate == estimate
   claim result.holds() == holds_in_every_storm(runs, spared)
+  claim result.has_close_run == any run in runs { run.is_close() }
 
   overtopped = runs.count(run => run.overtopped_at is not none)
   held = runs.count(run => run.overtopped_at is none and run.is_complete())
@@ -61,6 +63,7 @@ pub fn Tally.of(runs: [Run], spared: Size = 0, estimate: Estimate = Estimate {})
     unknown: runs.count(run => run.overtopped_at is none and not run.is_complete()),
     earliest: runs.filter_map(run => run.overtopped_at).min(),
     clearance_mm: if held == runs.size { least_clearance_mm(runs) } else { none },
+    has_close_run: runs.any(run => run.is_close()),
     estimate,
   }
 }
@@ -86,12 +89,15 @@ pub fn Tally.not_run(storm_count: Size) -> Tally {
 }
 
 pub fn Tally.verdict(self) -> Verdict {
-  claim if result == :safe { not @estimate.bed and not @estimate.forecast }
-  claim if result == :provisional { @estimate.bed or @estimate.forecast }
+  claim if result == :safe {
+    not @estimate.bed and not @estimate.forecast and not @has_close_run
+  }
+
+  claim if result == :provisional { @estimate.bed or @estimate.forecast or @has_close_run }
 
   if @overtopped > 0 { return :overtopped }
   if @unknown > 0 or @held == 0 { return :unknown }
-  if @estimate.is_empty() { :safe } else { :provisional }
+  if @estimate.is_empty() and not @has_close_run { :safe } else { :provisional }
 }
 
 pub spec fn Tally.holds(self) -> Bool { @verdict() is :provisional | :safe }

@@ -11,6 +11,8 @@ import ./waves { Arrival, Failure }
 // Hours are counted from the forecast's own zero.
 pub type Hour = Int where 0 <= it <= 1_000_000_000
 
+pub const close_note = "close to failing"
+
 pub type Run {
   pub readonly next_hour: Hour,
   pub readonly end_hour: Hour,  // the first hour after the storm
@@ -21,6 +23,7 @@ pub type Run {
   pub readonly overtopped_at: Hour? = none,
   pub readonly breached_at: Hour? = none,
   pub readonly failure: Failure? = none,
+  pub readonly had_close_hour: Bool = false,
 
   // For proofs only: whose run this is, and what it has met.
   pub readonly stretch: ProofOnly<Stretch>,
@@ -37,6 +40,7 @@ pub type Run {
   claim if @breached_at is some(breached) { breached < @next_hour }
   claim is_first(@overtopped_at, @marches, march => march.overtops(@stretch.dune))
   claim is_first(@breached_at, @marches, march => march.breaches(@stretch.dune))
+  claim @had_close_hour == any march in @marches { march.is_close(@stretch.dune) }
 
 // The water in an hour that was marched, the height that it left the dune with, and all the sand
 // that had been removed by then.
@@ -103,6 +107,11 @@ pub fn Run.wants_an_hour(self) -> Bool { @failure is none and @next_hour < @end_
 
 // A run that failed, or that wasn't given every hour of its storm, never gets to its end.
 pub fn Run.is_complete(self) -> Bool { @failure is none and @next_hour == @end_hour }
+
+// Whether the run held to its end, but in some hour wouldn't have with a quarter more sand gone.
+pub fn Run.is_close(self) -> Bool {
+  @had_close_hour and @overtopped_at is none and @is_complete()
+}
 
 pub fn Run.has_no_dune_left(self) -> Bool { @breached_at is not none and @dune_height == 0.0 }
 
@@ -198,15 +207,29 @@ inline fn Run.meet(edit self, stretch: Stretch, water: Water, period: F64) {
     @dune_height = stretch.dune.height_after(@budget.removed)
   }
 
-  crest = stretch.dune.toe_level + @dune_height
-  stands = water.mean <= crest and @dune_height >= stretch.dune.height / 2.0
-  keeps_water_out = stands and water.reach <= crest
-  if not stands and @breached_at is none { @breached_at = @next_hour }
-  if not keeps_water_out and @overtopped_at is none { @overtopped_at = @next_hour }
-  @clearance = min(@clearance, crest - water.reach)
+  dune = stretch.dune
+  if @breached_at is none and not stands(dune, @dune_height, water) { @breached_at = @next_hour }
+  if @overtopped_at is none and not keeps_out(dune, @dune_height, water) {
+    @overtopped_at = @next_hour
+  }
+
+  if not @had_close_hour {
+    worn_height = dune.height_after(min(sand.with_margin(@budget.removed), dune.volume))
+    @had_close_hour = not keeps_out(dune, worn_height, water)
+  }
+
+  @clearance = min(@clearance, dune.toe_level + @dune_height - water.reach)
   @marches = proof_only(
     @marches
       + [March { hour: @next_hour, water, dune_height: @dune_height, removed: @budget.removed }]
   )
   @next_hour += 1
+}
+
+inline fn stands(dune: Dune, height: F64, water: Water) -> Bool {
+  water.mean <= dune.toe_level + height and height >= dune.height / 2.0
+}
+
+inline fn keeps_out(dune: Dune, height: F64, water: Water) -> Bool {
+  stands(dune, height, water) and water.reach <= dune.toe_level + height
 }

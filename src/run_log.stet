@@ -2,7 +2,7 @@
 import csv
 import ./coast { Unusable }
 import ./estimate { Estimate }
-import ./run { Hour, Run, are_all_over }
+import ./run { Hour, Run, are_all_over, close_note }
 import ./sand { Sand }
 import ./storm { Storm }
 import ./stretch { Stretch }
@@ -72,6 +72,8 @@ pub fn RunLog.page(self, stretches: [Stretch], storms: [Storm], runs: [List<Run>
       if not run.is_complete() {
         rows.extend(cell("hour {run.next_hour}: {run.why_incomplete()}"))
         is_complete = false
+      } else if run.is_close() {
+        rows.extend(close_note)
       }
 
       if @may_estimate {
@@ -100,12 +102,12 @@ pub fn RunLog.unusable_rows(self, unusable: Unusable) -> Text {
 }
 
 fn result_of(run: Run, estimate: Estimate) -> Str {
-  claim if estimate.bed or estimate.forecast { result != "held" }
+  claim if estimate.bed or estimate.forecast or run.is_close() { result != "held" }
 
   if run.overtopped_at is not none {
     "overtopped"
   } else if run.is_complete() {
-    if estimate.is_empty() { "held" } else { "provisional" }
+    if estimate.is_empty() and not run.is_close() { "held" } else { "provisional" }
   } else {
     "unknown"
   }

@@ -18,6 +18,9 @@ pub fn from_cubic_meters(volume: F64) -> Sand? {
 
 pub fn cubic_meters(amount: Sand) -> F64 { F64(amount) / units_in_cubic_meter }
 
+// A dune is close to failing if it wouldn't hold with this much gone, which is a quarter more.
+pub fn with_margin(removed: Int) -> Int { removed + removed.ceil_div(4) }
+
 pub type Budget {
   pub readonly surveyed: Sand,    // what the dune held before the storm
   pub readonly beach_room: Sand,  // the most that the beach can take

@@ -22,6 +22,7 @@ import time
 STRETCHES, STORMS = map(int, sys.argv[1:] or (500, 100))
 HOURS = 72
 ZONES = 4
+CLOSE = "close to failing"
 rng = random.Random(1)
 TOES = [round(rng.uniform(2.2, 3.6), 2) for _ in range(STRETCHES)]
 
@@ -95,14 +96,17 @@ for number, row in enumerate(csv.DictReader(io.StringIO(run("--runs")))):
 
 listed = [line.split() for line in run().splitlines()[3:]]
 assert sorted(row[1] for row in listed) == sorted(f"s{i}" for i in range(STRETCHES))
-assert {row[2] for row in listed} == {"overtopped", "unknown", "safe"}
+assert {row[2] for row in listed} == {"overtopped", "unknown", "provisional", "safe"}
 counts = [int(row[3]) for row in listed]
 assert counts == sorted(counts, reverse=True)
-for _, name, verdict, overtopped, breached, _, earliest, *_ in listed:
+for _, name, verdict, overtopped, breached, _, earliest, *rest in listed:
     hours = [int(row["overtopped_hour"]) for row in runs[name] if row["overtopped_hour"]]
     has_hole = int(name[1:]) % 100 == 99
     assert len(runs[name]) == STORMS, name
-    assert verdict == ("unknown" if has_hole else "overtopped" if hours else "safe"), name
+    is_close = any(row["problem"] == CLOSE for row in runs[name])
+    held = "provisional" if is_close else "safe"
+    assert verdict == ("unknown" if has_hole else "overtopped" if hours else held), name
+    assert " ".join(rest).endswith(CLOSE) == (verdict == "provisional"), name
     assert (int(overtopped), earliest) == (len(hours), str(min(hours, default="-"))), name
     assert int(breached) == sum(row["breached_hour"] != "" for row in runs[name]), name
 
@@ -174,7 +178,8 @@ found, written = (
 assert {row[0] for row in found.values()} == {"overtopped", "unknown", "provisional", "safe"}
 for name, (verdict, *rest) in written.items():
     if words := estimated(name):
-        verdict, rest = verdict.replace("safe", "provisional"), rest + f"estimated: {words}".split()
+        rest = (" ".join(rest).replace(CLOSE, CLOSE + ";") + f" estimated: {words}").split()
+        verdict = verdict.replace("safe", "provisional")
     assert found[name] == [verdict, *rest], name
 
 # The last zone's own answer is its part of the whole coast's.

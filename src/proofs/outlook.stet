@@ -168,7 +168,7 @@ proof fn margin_is_enough(
 
   spec height = site.stretch.dune.height_after(removed) - 1e-5
   claim if outlook.covers(site, hours)
-      and removed >= run.budget.removed + hours.sum(hour => site.most_wear(hour))
+      and 4 * removed >= 5 * (run.budget.removed + hours.sum(hour => site.most_wear(hour)))
       and height > site.stretch.dune.height / 2.0
       and site.stretch.dune.toe_level + height - outlook.reach > clearance {
     site.outlasts(run.budget.removed, run.breached_at is not none, hours)
