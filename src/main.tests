@@ -1271,3 +1271,33 @@ test "--runs calls a run close only if it held to the end" with scenarios {
     ]
   })
 }
+
+const north_and_south =
+  surveyed("North", "40,3 48,5.6 66,2.5") + surveyed("South", "40,3 48,5.6 66,2.5")
+
+test "a column headed Zone keeps a stretch from being safe on another zone's forecast"
+    with scenarios {
+  with_tool(() => {
+    write_file("profiles", "stretch,distance_m,elevation_m\n" + north_and_south)
+    constants = toes_at_3_m(["North,{each("n", "S")}", "South,s"])
+    write_file("erosion", "stretch,Zone,toe_m,coefficient,loss_share\n" + constants)
+    write_file("storms", "storm,Zone,hour,level_m,height_m,period_s\ngale,s,0,0,1,8\n")
+    result = run_command("profiles erosion storms")
+    expect result.exit_code == 1
+    expect rows_of(result) == [
+      "1 North unknown 0 0 1 - - storm gale, hour 0: there's no usable forecast",
+      "2 South safe 0 0 0 - 4.86 m",
+    ]
+  })
+}
+
+test "two columns that differ only in capitals give no bulletin" with scenarios {
+  with_tool(() => {
+    write_file("profiles", "STRETCH,Distance_m,Elevation_M\n" + north_and_south)
+    constants = toes_at_3_m(["North,n,s", "South,s,s"])
+    write_file("erosion", "stretch,Zone,zone,toe_m,coefficient,loss_share\n" + constants)
+    result = run_storms("gale,s,0,0,1,8\n")
+    expect (result.exit_code, result.stdout) == (2, "")
+    expect result.stderr.starts_with("dunes: erosion: two columns have the same name")
+  })
+}
