@@ -1301,3 +1301,28 @@ test "two columns that differ only in capitals give no bulletin" with scenarios 
     expect result.stderr.starts_with("dunes: erosion: two columns have the same name")
   })
 }
+
+// The blank lines put each file's rows in a later piece than its header, which has another reader.
+test "capitals in any column's name, in any of the files, change nothing" (seed: u32)
+    with scenarios {
+  var rng = random.new(seed)
+  gap = "\n".repeat([0, 40_000][rng.below(2)])
+  files = [
+    ("profiles", twin_profiles + "\n"),
+    ("erosion", twin_erosion + "\n"),
+    ("storms", storms_header + "x,n,0,1,0,9\nx,s,0,7,0,9\n"),
+  ]
+
+  with_tool(() => {
+    for (name, text) in files {
+      (header, rows) = text.cut('\n')
+      chance = [0.0, 0.1, 1.0][rng.below(3)]
+      letters = header.chars.map(c => if rng.chance(chance) { "{c}".upper_ascii() } else { "{c}" })
+      write_file(name, "{letters.join("")}\n{gap}{rows else ""}")
+    }
+
+    result = run_command("profiles erosion storms")
+    expect (result.exit_code, result.stderr) == (0, "")
+    expect rows_of(result) == ["1 b overtopped 1 1 0 0 -", "2 a safe 0 0 0 - 5.00 m"]
+  })
+}
