@@ -67,8 +67,8 @@ None.
 - `--zone` lists a stretch if any of its erosion rows names the zone, or if it has no such rows at all.
   One whose rows all have a blank zone is in no zone's bulletin.
 - A NAME that's empty or in no erosion row is refused before the storms file is read.
-- Broken CSV, a missing column, a row with no name or no valid hour, no storms or no stretches give
-  no bulletin at all.
+- Broken CSV, a missing or repeated column, a row with no name or no valid hour, no storms or no
+  stretches give no bulletin at all. That goes for a repeated column that isn't used, too.
 - A file that's rewritten while it's read is read again. If that keeps happening, there's no bulletin.
   An erosion file that's longer afterward is taken to have been added to, and isn't read again.
 - Stretches that as many storms overtop are ranked by earliest hour and then by breaches. Unknown

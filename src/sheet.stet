@@ -1,5 +1,6 @@
 // Reads the rows of an input file, which is CSV with a header, and checks each number's range.
 import csv
+import unicode
 
 // The ranges take in any real coast or storm, and leave out the usual marks for a missing value,
 // such as -999 and 9999, or a buoy's 99. An elevation has marks within its range too. A distance
@@ -25,10 +26,14 @@ pub data BadNumber { message: Text }
 
 pub type Sheet { reader: csv.Reader, lines_before: Int }
 
-// `first_line` is the line of the file that the text starts on.
+// A column's name matches whatever its capitals. `first_line` is the line of the file that the text
+// starts on.
 pub fn Sheet.new(text: Str, columns: [Str], first_line: Int = 1) -> Sheet {
   var reader = csv.named_reader(text, ',') catch e { fail Unreadable { message: "{e}" } }
-  reader.rename_columns(name => name.trim()) catch e { fail Unreadable { message: "{e}" } }
+  reader.rename_columns(name => unicode.fold_simple(name.trim())) catch e {
+    fail Unreadable { message: "{e}" }
+  }
+
   for column in columns {
     if not reader.names.any(name => name == column) {
       fail Unreadable { message: "there's no column named {column}" }
