@@ -1,4 +1,8 @@
-import ./samples { line }
+import random
+import ./ceiling { Ceiling }
+import ./climate { Climate }
+import ./samples { between, by_ratio, line, scattered, storm_of }
+import ./waves { Sea }
 
 fn distances_of(beach: Beach) -> List<F64> {
   var distances = List<F64>(), distance = 0.0
@@ -30,4 +34,19 @@ test "a bar that dries takes no deposits and doesn't set the slope" {
   for i, distance in distances_of(beach) {
     if distance > 80.0 { expect beach.nodes[i].room == 0.0 }
   }
+}
+
+// A bulletin's time goes by the nodes in a march, and by the hours that the ceiling can't rule out.
+test "scatter in a dense survey adds few nodes, and hardly raises the ceiling" (seed: u32) {
+  var rng = random.new(seed)
+  (length, depth) = (between(edit rng, 600.0, 1500.0), between(edit rng, 8.0, 15.0))
+  even =
+    line([(-length, -depth), (-200.0, -4.0), (0.0, 0.0), (between(edit rng, 20.0, 100.0), 3.0)])
+  rough = scattered(edit rng, even, by_ratio(edit rng, 0.1, 2.0), between(edit rng, 0.02, 0.15))
+  (plain, beach) = (Beach.new(even), Beach.new(rough))
+  expect beach.nodes.size < 4 * plain.nodes.size
+
+  climate = Climate.new([storm_of([Sea { level: 1.0, height: 3.0, period: 11.0 }])], "")
+  hour = climate.hours[0][0]
+  expect Ceiling.new(beach, climate).reach(hour) < Ceiling.new(plain, climate).reach(hour) + 1.0
 }

@@ -28,6 +28,21 @@ pub fn any_beach(edit rng: Rng, toe_level: F64) -> List<Point> {
   points + line([(0.0, 0.0), (between(edit rng, 15.0, 90.0), toe_level)])
 }
 
+// The same ground as lidar sees it, with a point every `spacing` and nearly normal scatter of this
+// standard deviation. The two ends stay as they are, and nothing gets as high as the last.
+pub fn scattered(edit rng: Rng, points: [Point], spacing: F64, scatter: F64) -> List<Point> {
+  toe = points[points.size - 1]
+  var seen: List<Point> = [points[0]], distance = points[0].distance + spacing
+  while distance < toe.distance - spacing / 2.0 {
+    error = scatter * (List.filled_by(12, _ => rng.float()).sum() - 6.0)
+    elevation = min(survey.elevation_at(points, distance) + error, toe.elevation - 0.01)
+    seen.push(Point { distance, elevation })
+    distance += spacing
+  }
+
+  seen + [toe]
+}
+
 // A beach of 1 in 20, with its toe at 3 m, and a triangular dune that's 40 m wide.
 pub fn plane_stretch(crest: F64, coefficient: F64 = 0.001) -> Stretch {
   points = line([(-200.0, -10.0), (60.0, 3.0), (70.0, crest), (100.0, 3.0)])

@@ -1,7 +1,7 @@
 import random
 import ./runup
 import ./survey
-import ./samples { any_beach, between, by_ratio, line }
+import ./samples { any_beach, between, by_ratio, line, scattered }
 
 // The plain version: one beach, in double precision, with the textbook's formulas.
 
@@ -205,6 +205,40 @@ test "so they do on an ordinary beach, in any sea" (seed: u32) {
   pairs = [(-length, -depth), (-200.0, -4.0), (0.0, 0.0), (between(edit rng, 35.0, 100.0), 3.0)]
   level = between(edit rng, -9.0, 20.0)
   sea = Sea { level, height: (level + depth) / 2.0, period: by_ratio(edit rng, 1.0, 30.0) }
+  expect shortfall(pairs, sea).abs() < 0.2
+}
+
+// Bumps at the waterline are outside the limits, but any lidar survey has them.
+test "so they do on a dense survey with scatter, all the way up to the toe" (seed: u32) {
+  var rng = random.new(seed)
+  (length, depth) = (between(edit rng, 400.0, 1200.0), between(edit rng, 8.0, 15.0))
+  even =
+    line([(-length, -depth), (-200.0, -4.0), (0.0, 0.0), (by_ratio(edit rng, 10.0, 150.0), 3.0)])
+  rough = scattered(edit rng, even, by_ratio(edit rng, 0.2, 2.0), between(edit rng, 0.02, 0.15))
+  level = between(edit rng, -3.0, 5.0)
+  height = (level + depth) / 2.0 * between(edit rng, 0.3, 1.0)
+  sea = Sea { level, height, period: between(edit rng, 3.0, 30.0) }
+  expect shortfall(rough.map(point => (point.distance, point.elevation)), sea).abs() < 0.2
+}
+
+// Some of these ridges could pass for scatter, but the waves break on their tops.
+test "so they do over a long reef with ridges of any height and spacing" (seed: u32) {
+  var rng = random.new(seed)
+  (top, relief) = (between(edit rng, -4.0, 0.0), by_ratio(edit rng, 0.2, 2.0))
+  (spacing, period) = (max(by_ratio(edit rng, 0.5, 3.0), relief), rng.between(2, 16))
+  (high, count) = (rng.between(1, period - 1), rng.between(40, 700))
+  pairs = [(-100.0, top - 20.0)]
+    + List.filled_by(
+      count,
+      i => (spacing * F64(i), if i % period < high { top } else { top - relief }),
+    )
+    + [(spacing * F64(count) + by_ratio(edit rng, 10.0, 300.0), 3.0)]
+  sea = Sea {
+    level: top + 1.0,
+    height: between(edit rng, 2.0, 10.5),
+    period: between(edit rng, 5.0, 30.0),
+  }
+
   expect shortfall(pairs, sea).abs() < 0.2
 }
 
