@@ -58,6 +58,8 @@ None.
   one that stays missing. A row that repeats an hour is only warned of as that.
 - That start is the grid's last node, which is within 25 cm of the first point. It needs 0.1 m of
   water, above any sand that has settled there.
+- Scatter is only averaged out of the bed that waves cross. The toe, the dune, the shoreline and the
+  slope come from the points as they were surveyed.
 - An ordinary sandy beach keeps a coarser grid, so that the examples' answers stand, and its last
   node may be up to 31 m short. That's a survey that starts 10 to 12 m deep within 1 km of the toe,
   with an even bed and a foreshore that slopes by 0.03 to 0.15.

@@ -1,6 +1,7 @@
 // The ground in front of a dune, on the grid that waves are marched over.
 import ./grid
 import ./sand { Sand }
+import ./scatter
 import ./survey { Point }
 
 // Sand from the dune settles between the toe and this elevation.
@@ -23,11 +24,12 @@ pub fn Beach.new(points: [Point]) -> Beach {
   slope = toe.elevation / (toe.distance - shoreline)
   deposit_edge = toe.distance - (last_rise_through(points, lowest_deposit) else -F64.infinity())
 
-  distances = grid.lay_out(points, slope, deposit_edge)
+  ground = scatter.smooth(points, grid.scale_for(slope))
+  distances = grid.lay_out(ground, slope, deposit_edge, is_smoothed: ground != points)
   var nodes = List<Node>(), room = 0.0
   nodes.reserve_exact(distances.size - 1)
   for i in 0..distances.size - 1 {
-    bed = survey.elevation_at(points, toe.distance - distances[i])
+    bed = survey.elevation_at(ground, toe.distance - distances[i])
     node_room = if distances[i] <= deposit_edge { max(toe.elevation - bed, 0.0) } else { 0.0 }
     gap = distances[i + 1] - distances[i]
     nodes.push(Node { bed: F32(bed), room: F32(node_room), gap: F32(gap) })

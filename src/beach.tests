@@ -37,7 +37,7 @@ test "a bar that dries takes no deposits and doesn't set the slope" {
 }
 
 // A bulletin's time goes by the nodes in a march, and by the hours that the ceiling can't rule out.
-test "scatter in a dense survey adds few nodes, and hardly raises the ceiling" (seed: u32) {
+fn expect_cheap_scatter(seed: u32) {
   var rng = random.new(seed)
   (length, depth) = (between(edit rng, 600.0, 1500.0), between(edit rng, 8.0, 15.0))
   even =
@@ -50,3 +50,9 @@ test "scatter in a dense survey adds few nodes, and hardly raises the ceiling" (
   hour = climate.hours[0][0]
   expect Ceiling.new(beach, climate).reach(hour) < Ceiling.new(plain, climate).reach(hour) + 1.0
 }
+
+test "scatter in a dense survey adds few nodes, and hardly raises the ceiling" (seed: u32) {
+  expect_cheap_scatter(seed)
+}
+
+test "so it does with 15 cm of it and one very rough patch" { expect_cheap_scatter(3_926_066_491) }

@@ -23,13 +23,23 @@ const usual_tolerance = 0.0018
 // A steeper foreshore turns a small error in the waves' energy into a large one in their runup.
 const gentle_slope = 0.15
 
-// Returns the nodes from the toe outward, and then where the outermost one's gap ends. `points` end
-// at the toe. Deposits reach `deposit_edge` from it, and leave a step in the bed there.
-pub fn lay_out(points: [Point], slope: F64, deposit_edge: F64) -> List<F64> {
-  start = (length(points) / shortest_step).floor() * shortest_step
-  var nodes = usual_nodes(points, slope) else [start + shortest_step, start]
+// What steps and tolerances shrink with, from 1 on a gentle foreshore.
+pub fn scale_for(slope: F64) -> F64 { gentle_slope / slope.clamp(gentle_slope, 1.0) }
 
-  scale = gentle_slope / slope.clamp(gentle_slope, 1.0)
+// Returns the nodes from the toe outward, and then where the outermost one's gap ends. `points` end
+// at the toe. Deposits reach `deposit_edge` from it, and leave a step in the bed there. The usual
+// nodes leave no room for another error, so ground that's been smoothed never gets them.
+pub fn lay_out(
+  points: [Point],
+  slope: F64,
+  deposit_edge: F64,
+  is_smoothed: Bool = false,
+) -> List<F64> {
+  start = (length(points) / shortest_step).floor() * shortest_step
+  usual = if is_smoothed { none } else { usual_nodes(points, slope) }
+  var nodes: List<F64> = usual else [start + shortest_step, start]
+
+  scale = scale_for(slope)
   tolerance = fitted_tolerance * scale * scale * scale
   var far = nodes[nodes.size - 1], step = first_step * scale
 
