@@ -1326,3 +1326,17 @@ test "capitals in any column's name, in any of the files, change nothing" (seed:
     expect rows_of(result) == ["1 b overtopped 1 1 0 0 -", "2 a safe 0 0 0 - 5.00 m"]
   })
 }
+
+// In steps of 25 cm, the water is 0.23 m over the crest.
+test "a long swell overtops a dune behind a flat and a steep face" with scenarios {
+  with_tool(() => {
+    beach = "-833,-11.42 -246,-7.81 -16.7,0.03 41.7,0.01 59.7,1.71 60.5,2.5 107.2,3.75"
+    result = run_coast(
+      points_of("Flats", "{beach} 115,6.18 150,6.18 160,3"),
+      "Flats,3.75,0.0014,0.2\n",
+      "swell,,0,1.56,6.49,30\n",
+    )
+    expect result.exit_code == 0
+    expect rows_of(result) == ["1 Flats overtopped 1 0 0 0 -"]
+  })
+}
