@@ -208,6 +208,91 @@ test "so they do on an ordinary beach, in any sea" (seed: u32) {
   expect shortfall(pairs, sea).abs() < 0.2
 }
 
+// A survey up to its toe, and an hour with the highest waves that its depth allows.
+data Trial { pairs: List<(F64, F64)>, level: F64, period: F64 }
+
+fn Trial.sea(self) -> Sea {
+  Sea { level: @level, height: (@level - @pairs[0].1) / 2.0, period: @period }
+}
+
+// README.md's limits. Ground that rises by less than 1 in 100 is a shelf.
+fn Trial.is_within_limits(self) -> Bool {
+  (start, toe) = (@pairs[0].1, @pairs[@pairs.size - 1].1)
+  if not (start < min(@level - 1.0, 0.0) and toe >= 0.1) { return false }
+  for i in 1..@pairs.size {
+    ((from, low), (to, high)) = (@pairs[i - 1], @pairs[i])
+    is_reef = high - low < 0.01 * (to - from)
+    if (high - low).abs() > to - from or low >= toe or (is_reef and max(low, high) > @level - 1.0) {
+      return false
+    }
+  }
+
+  -20.0 <= @level <= 20.0 and 1.0 <= @period <= 30.0
+}
+
+// Like the size of `shortfall`, but quick enough to steer by.
+fn Trial.error(self) -> F64 {
+  (points, sea) = (line(@pairs), @sea())
+  (ground, given) = (Beach.new(points), Given.new(sea, 0.0))
+  toe = points[points.size - 1].distance
+  count = ((toe - points[0].distance) / 0.25).floor().to_int() else panic("it's a length")
+  var wave = Wave.new(given)
+  for i in reverse 0..=count {
+    bed = survey.elevation_at(points, toe - 0.25 * F64(i))
+    wave = wave.cross(given, Node { bed: F32(bed), room: 0.0, gap: 0.25 })
+  }
+
+  (:surf(fine), :surf(surf)) =
+    (wave.arrival(given), plain_march.march(ground, sea, 0.0)) else panic("the marches should work")
+  (
+    runup.water_at_shore(sea, fine, ground.slope).reach
+      - runup.water_at_shore(sea, surf, ground.slope).reach
+  ).abs()
+}
+
+fn Trial.nudge(edit self, edit rng: random.Rng) {
+  (change, i) =
+    (by_ratio(edit rng, 0.01, 2.0) * between(edit rng, -1.0, 1.0), rng.below(@pairs.size))
+  match rng.below(5) {
+    0 => @level += change
+    1 => @period *= (0.2 * change).exp()
+    2 => @pairs[i].1 += change
+    3 => @pairs[i].0 += 10.0 * change
+    else => for edit pair in @pairs[i..] { pair.0 += 10.0 * change }
+  }
+}
+
+// The largest errors need several extremes at once, which drawn cases all but never have. So this
+// starts from an ordinary beach, and keeps each small change to it or its sea that adds to the
+// error.
+test "so they do where a search for the largest error ends" {
+  set_time_limit(120s)
+  var rng = random.new(each(0..4))
+  (level, period, width, toe) = each(
+    (2.0, 25.0, 90.0, 3.0),
+    (1.0, 12.0, 60.0, 3.0),
+    (20.0, 1.1, 50.0, 3.0),
+    (20.0, 1.1, 140.0, 20.0),
+  )
+  foreshore = List.filled_by(6, i => (width * F64(i) / 5.0, toe * F64(i) / 5.0))
+  var worst = Trial {
+    pairs: [(-850.0, -11.0), (-500.0, -7.5), (-200.0, -4.0)] + foreshore,
+    level,
+    period,
+  }
+
+  var most = worst.error()
+  for _ in 0..2000 {
+    var trial = worst
+    for _ in 0..rng.between(1, 3) { trial.nudge(edit rng) }
+    if not trial.is_within_limits() { continue }
+    error = trial.error()
+    if error >= most { (worst, most) = (trial, error) }
+  }
+
+  expect shortfall(worst.pairs, worst.sea()).abs() < 0.2
+}
+
 // Bumps at the waterline are outside the limits, but any lidar survey has them.
 test "so they do on a dense survey with scatter, all the way up to the toe" (seed: u32) {
   var rng = random.new(seed)
