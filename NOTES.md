@@ -61,8 +61,9 @@ None.
 - Scatter is only averaged out of the bed that waves cross. The toe, the dune, the shoreline and the
   slope come from the points as they were surveyed.
 - An ordinary sandy beach keeps a coarser grid, so that the examples' answers stand, and its last
-  node may be up to 31 m short. That's a survey that starts 10 to 12 m deep within 1 km of the toe,
-  with an even bed and a foreshore that slopes by 0.03 to 0.15.
+  node may be up to 31 m short. That's a survey that starts 10 to 11 m deep within 1 km of a toe
+  that's at most 4 m high, with an even bed and a foreshore that slopes by 0.033 to 0.15. Under 0.05, its
+  ground also has to rise gently all the way to the toe's elevation.
 - Overtopping that was found before a run stopped still counts, and the stretch gets a note.
 - Zones match by exact name. A stretch with no zone gets only the rows with no zone.
 - Spaces around a zone are dropped in the files, but not in the NAME of `--zone`.

@@ -69,12 +69,15 @@ pub fn lay_out(
 // the last. These are returned from the sea inward, as far as the ground is even enough for them.
 //
 // The march then begins up to a gap inside the survey, and what the waves lose in their first gap
-// raises no water. That's too large an error for a survey that's longer, deeper or shallower than
-// these, or whose foreshore is so flat that the march's setup outweighs Stockdon's.
+// raises no water. That's too large an error for a survey that's longer, deeper, shallower or
+// higher than these. On a flat foreshore, where the march's setup outweighs Stockdon's, it leaves
+// no room for the error of a march that ends a step early on steep ground.
 fn usual_nodes(points: [Point], slope: F64) -> List<F64>? {
   is_ordinary = length(points) <= 1000.0
-    and -12.0 <= points[0].elevation <= -10.0
-    and 0.03 <= slope <= gentle_slope
+    and -11.0 <= points[0].elevation <= -10.0
+    and points[points.size - 1].elevation <= 4.0
+    and 0.033 <= slope <= gentle_slope
+    and (slope >= 0.05 or rises_gently(points))
   if not is_ordinary { return none }
 
   count = usual_distances.partition_point(distance => distance <= length(points))
@@ -90,6 +93,20 @@ fn usual_nodes(points: [Point], slope: F64) -> List<F64>? {
   }
 
   nodes
+}
+
+// Whether the ground never falls or gets steep, until it's first as high as the toe.
+fn rises_gently(points: [Point]) -> Bool {
+  for i in 1..points.size {
+    (a, b) = (points[i - 1], points[i])
+    if a.elevation >= points[points.size - 1].elevation { break }
+    steepest = if a.elevation < 0.0 { 0.031 } else { 0.08 }
+    if not (0.0 <= b.elevation - a.elevation <= steepest * (b.distance - a.distance)) {
+      return false
+    }
+  }
+
+  true
 }
 
 const usual_distances: List<F64> =

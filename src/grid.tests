@@ -24,6 +24,21 @@ test "a scarp on its dry beach gets short steps, and leaves the nodes under wate
   expect scarped.filter(node => node > 12.0) == plain.filter(node => node > 12.0)
 }
 
+test "only a flat foreshore has to rise gently to keep those nodes" {
+  cases: List<(List<(F64, F64)>, F64, Bool)> = [
+    ([(90.0, 3.0)], 0.034, true),
+    ([(40.0, 3.0), (41.0, 3.4), (42.0, 2.8), (90.0, 3.0)], 0.034, true),
+    ([(30.0, 1.0), (31.0, 2.0), (50.0, 3.0)], 0.06, true),
+    ([(30.0, 1.0), (31.0, 2.0), (90.0, 3.0)], 0.034, false),
+    ([(30.0, 1.0), (50.0, 0.5), (90.0, 3.0)], 0.034, false),
+    ([(95.0, 3.0)], 0.032, false),
+  ]
+
+  for (land, slope, is_usual) in cases {
+    expect (usual_nodes(line(sandy_bed + land), slope) is not none) == is_usual
+  }
+}
+
 test "on any ground, the nodes run in order from the toe to the survey's start" (seed: u32) {
   var rng = random.new(seed), distance = between(edit rng, -1e5, 0.0)
   var points = line([(distance, -by_ratio(edit rng, 0.001, 900.0))])

@@ -215,13 +215,13 @@ fn Trial.sea(self) -> Sea {
   Sea { level: @level, height: (@level - @pairs[0].1) / 2.0, period: @period }
 }
 
-// README.md's limits. Ground that rises by less than 1 in 100 is a shelf.
+// README.md's limits. Ground that rises by less than 1 in 500 is a shelf.
 fn Trial.is_within_limits(self) -> Bool {
   (start, toe) = (@pairs[0].1, @pairs[@pairs.size - 1].1)
   if not (start < min(@level - 1.0, 0.0) and toe >= 0.1) { return false }
   for i in 1..@pairs.size {
     ((from, low), (to, high)) = (@pairs[i - 1], @pairs[i])
-    is_reef = high - low < 0.01 * (to - from)
+    is_reef = high - low < 0.002 * (to - from)
     if (high - low).abs() > to - from or low >= toe or (is_reef and max(low, high) > @level - 1.0) {
       return false
     }
