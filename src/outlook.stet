@@ -38,8 +38,8 @@ inline fn Outlook.with_hour(self, hour: Brief, reach: F32, toe: F32, height: F32
   Outlook { reach: greater(reach, @reach), strikes: @strikes * round_up + strikes }
 }
 
-// Whether it's sure that these hours would fail no march, and bring no first overtopping or breach,
-// no close call, nor a clearance of `clearance` or less. A breached dune has nothing more to lose.
+// Whether it's sure that these hours would fail no march, and bring no first overtopping, breach or
+// close call, nor a clearance of `clearance` or less. A breached dune has nothing more to lose.
 pub inline fn Outlook.spares(self, site: Site, run: Run, hours: [Brief], clearance: F64) -> Bool {
   require clearance >= 0.0
 
