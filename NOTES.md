@@ -1,14 +1,5 @@
 # Notes
 
-## Open questions
-- Do README.md's limits on the 0.2 m mean what they now say? Two were vague, and a search passed 0.2 m on
-  the widest reading of each, so they now have numbers.
-  - A step of deposits that's 25 cm high, on ground that's already nearly 1 in 1, gave 0.23 m. Steps of
-    25 cm themselves jump by 0.18 m there for a millimeter of level, so no coarser grid can be sure to
-    follow them. The step and the ground under it now count together toward the 1 in 1.
-  - A shelf at the waterline that rises by 1 in 2,000, in front of a 1 in 1 foreshore, gave 0.40 m too
-    much. A shelf now counts as flat under 1 in 500, where the search found at most 0.14 m.
-
 ## Rules that must always hold
 1. A stretch with missing data or a failed calculation is never listed as safe.
 2. Storm counts are exact: each storm is counted once for each stretch, and the earliest hour is
