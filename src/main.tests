@@ -2,50 +2,16 @@
 import random
 import sim
 import server/scenarios { CommandResult, run_command, write_file }
+import ./end_to_end/harness {
+  dune_up_to, dune_with_a_blank, forecast, gale, low_dune, profile, profiles_header, rows_of,
+  run_coast, run_storms, steady, storms_header, surveyed, tall_dune, toes_at_3_m, too_far_note,
+  twin_erosion, twin_profiles, with_tool,
+}
 
 const profiles: [u8] = embed "../sample/profiles.csv"
 const erosion: [u8] = embed "../sample/erosion.csv"
 const storms: [u8] = embed "../sample/storms.csv"
 const sample_bulletin: [u8] = embed "../sample/bulletin.txt"
-
-const storms_header = "storm,zone,hour,level_m,height_m,period_s\n"
-
-// Two like dunes in different zones, whose crests are at 6 m.
-const twin_profiles = """
-  stretch,distance_m,elevation_m
-  a,0,-5
-  a,160,3
-  a,170,6
-  a,200,3
-  b,0,-5
-  b,160,3
-  b,170,6
-  b,200,3
-  """
-const twin_erosion = """
-  stretch,zone,toe_m,coefficient,loss_share
-  a,n,3,0.001,0.2
-  b,s,3,0.001,0.2
-  """
-
-fn with_tool(scene: fn()) {
-  scenarios.run(
-    main,
-    autostart: false,
-    files: [("profiles", twin_profiles), ("erosion", twin_erosion)],
-    scene,
-  )
-}
-
-fn run_storms(rows: Str, options: Str = "") -> CommandResult {
-  write_file("storms", storms_header + rows)
-  run_command("profiles erosion storms{options}")
-}
-
-// The bulletin's rows, with single spaces.
-fn rows_of(result: CommandResult) -> List<Text> {
-  result.stdout.lines()[3..].map(line => line.words().list().join(" "))
-}
 
 test "the sample's bulletin" with scenarios {
   with_tool(() => {
@@ -65,6 +31,16 @@ test "each stretch gets its own zone's forecast" with scenarios {
   })
 }
 
+test "with no zone column in the erosion file, a stretch gets the rows with no zone"
+    with scenarios {
+  with_tool(() => {
+    write_file("erosion", "stretch,toe_m,coefficient,loss_share\na,3,0.001,0.2\nb,3,0.001,0.2\n")
+    result = run_storms("x,,0,1,0,9\nx,s,0,7,0,9\n")
+    expect (result.exit_code, result.stderr) == (0, "")
+    expect rows_of(result) == ["1 a safe 0 0 0 - 5.00 m", "2 b safe 0 0 0 - 5.00 m"]
+  })
+}
+
 test "a gap in a forecast is reported, and leaves its stretch unknown" with scenarios {
   with_tool(() => {
     result = run_storms("x,n,0,1,0,9\nx,s,0,,0,9\n")
@@ -80,7 +56,7 @@ test "--runs lists every stretch and storm, with its sand" with scenarios {
 
     // Still water 1 m above the toe takes 4 * 0.001 * 1 * 1 * 400 cubic meters, by Larson's
     // formula.
-    result = run_storms("x,n,0,4,0,9\nx,s,0,7,0,9\ny,n,0,1,0,9\n", " --runs")
+    result = run_storms("x,n,0,4,0,9\nx,s,0,7,0,9\ny,n,0,1,0,9\n", "--runs")
     expect result.exit_code == 1
     expect result.stdout.lines()[1..] == [
       "a,x,held,,,6.00,1.600000,1.280000,0.320000,",
@@ -100,38 +76,13 @@ test "--runs exits with 1 if a run in any batch wasn't finished" with scenarios 
   (last_rows, exit_code) = each(("", 0), ("x,n,0,1,0,9\n", 1), ("x,s,0,1,0,9\n", 1))
 
   with_tool(() => {
-    expect run_storms(rows + last_rows, " --runs").exit_code == exit_code
+    expect run_storms(rows + last_rows, "--runs").exit_code == exit_code
   })
 }
 
-fn points_of(name: Str, points: Str) -> Text {
-  points.words().map(point => "{name},{point}\n").join("")
-}
-
-const whole_bed = "-900,-11 -500,-7.5 -200,-4 -60,-1.8 0,0"
-
-// The rows of a survey that runs over one sea bed to the shoreline at 0 m, and then over `land`.
-fn surveyed(name: Str, land: Str) -> Text { points_of(name, "{whole_bed} {land}") }
-
-// Takes each file's rows, without its header.
-fn run_coast(
-  profile_rows: Str,
-  erosion_rows: Str,
-  storm_rows: Str,
-  options: Str = "",
-) -> CommandResult {
-  write_file("profiles", "stretch,distance_m,elevation_m\n" + profile_rows)
-  write_file("erosion", "stretch,toe_m,coefficient,loss_share\n" + erosion_rows)
-  run_storms(storm_rows, options)
-}
-
-fn toes_at_3_m(names: [Str]) -> Text { names.map(name => "{name},3,0.0014,0.2\n").join("") }
-
-const gale = "gale,,0,1.5,5,12\ngale,,1,1.5,5,12\ngale,,2,1.5,5,12\n"
-
 test "a ripple in front of a sound dune leaves it safe" with scenarios {
   with_tool(() => {
-    rippled = surveyed("Rippled", "{each("36,3.05 38,2.95", "")} 40,3 52,7 60,6.8 80,2.5")
+    rippled = surveyed("Rippled", "{each("36,3.05 38,2.95", "")} {tall_dune}")
     low = surveyed("Low", "40,3 44,3.8 52,2.5")
     result = run_coast(rippled + low, toes_at_3_m(["Rippled", "Low"]), gale)
     expect result.exit_code == 0
@@ -146,9 +97,9 @@ test "none of the ripples' sand is the dune's" with scenarios {
         "Rippled",
         "30,2.9 31,3.1 32,2.92 33,3.04 34,3 35,3.3 37,2.8 40,3 50,7 60,7 70,3 75,2",
       ),
-      "Rippled,3,1,1\n",
+      toes_at_3_m(["Rippled"], coefficient: "1", loss_share: "1"),
       "calm,,0,0,1,8\nsurge,,0,0,1,8\nsurge,,1,3,6,13\n",
-      " --runs",
+      "--runs",
     )
     expect result.exit_code == 0
     expect result.stdout.lines()[1..] == [
@@ -160,8 +111,8 @@ test "none of the ripples' sand is the dune's" with scenarios {
 
 test "a rise of half a meter is the dune, and a lower one isn't" with scenarios {
   with_tool(() => {
-    under = surveyed("Under", "34,3 36,3.49 38,2.9 40,3 52,7 60,6.8 80,2.5")
-    half = surveyed("Half", "34,3 36,3.5 38,2.9 40,3 52,7 60,6.8 80,2.5")
+    under = surveyed("Under", "34,3 36,3.49 38,2.9 {tall_dune}")
+    half = surveyed("Half", "34,3 36,3.5 38,2.9 {tall_dune}")
     result = run_coast(under + half, toes_at_3_m(["Under", "Half"]), gale)
     expect result.exit_code == 0
     expect rows_of(result) == ["1 Half overtopped 1 1 0 0 -", "2 Under safe 0 0 0 - 3.11 m"]
@@ -211,7 +162,12 @@ test "a dune's crest and sand reach 100 m behind its toe, and no further" with s
 
   with_tool(() => {
     storm_rows = "calm,,0,0,1,8\nsurge,,0,3,6,13\n"
-    result = run_coast(surveyed("a", "40,3 {land}"), "a,3,1,1\n", storm_rows, " --runs")
+    result = run_coast(
+      surveyed("a", "40,3 {land}"),
+      toes_at_3_m(["a"], coefficient: "1", loss_share: "1"),
+      storm_rows,
+      "--runs",
+    )
     expect result.exit_code == 0
     expect result.stdout.lines()[1..] == [
       "a,calm,held,,,{crest},0.000000,0.000000,0.000000,",
@@ -235,8 +191,8 @@ const steep_reef = "-1900,-40 -1015,-30 -985,-1 -20,-1 0,0 150,2"
 // In steps of 25 cm, the water is 0.31 m over the crest.
 test "a dune behind a steep reef is overtopped" with scenarios {
   with_tool(() => {
-    reef = points_of("Reef", "{steep_reef} 160,2.8 230,2.8 240,1")
-    result = run_coast(reef, "Reef,2,0.001,0.2\n", swell)
+    reef = profile("Reef", "{steep_reef} 160,2.8 230,2.8 240,1")
+    result = run_coast(reef, "Reef,,2,0.001,0.2\n", swell)
     expect result.exit_code == 0
     expect rows_of(result) == ["1 Reef overtopped 1 0 0 1 -"]
   })
@@ -252,11 +208,11 @@ test "behind any of three reefs, a crest 25 cm under the water is overtopped, an
 
   with_tool(() => {
     surveys = [("Low", low), ("High", high)].map(((name, crest)) => {
-      points_of(name, "{beach} {toe + 10},{crest} {toe + 40},{crest} {toe + 50},1")
+      profile(name, "{beach} {toe + 10},{crest} {toe + 40},{crest} {toe + 50},1")
     })
 
     result =
-      run_coast(surveys.join(""), "Low,2,0,0\nHigh,2,0,0\n", "swell,,0,0.5,6,14\n", " --runs")
+      run_coast(surveys.join(""), "Low,,2,0,0\nHigh,,2,0,0\n", "swell,,0,0.5,6,14\n", "--runs")
     expect result.exit_code == 0
     expect result.stdout.lines()[1..] == [
       "Low,swell,overtopped,0,,{low},0.000000,0.000000,0.000000,",
@@ -268,10 +224,11 @@ test "behind any of three reefs, a crest 25 cm under the water is overtopped, an
 test "a reef that's sheer, awash or dry still gives an answer" with scenarios {
   (face, top) = (each("-1015", "-985.001"), each("-0.5", "0.4", "0.99", "1.5"))
   with_tool(() => {
-    reef = points_of("Reef", "-1900,-40 {face},-30 -985,{top} -984,-3 0,0 150,2 160,9 240,1")
-    result = run_coast(reef, "Reef,2,0.001,0.2\n", swell)
+    reef = profile("Reef", "-1900,-40 {face},-30 -985,{top} -984,-3 0,0 150,2 160,9 240,1")
+    result = run_coast(reef, "Reef,,2,0.001,0.2\n", swell)
     if top == "1.5" {  // That's over half as high as the toe, so the beach begins there.
-      expect result.exit_code == 1 and rows_of(result) == ["1 Reef unknown 0 0 1 - - {far_dune}"]
+      expect result.exit_code == 1
+        and rows_of(result) == ["1 Reef unknown 0 0 1 - - {too_far_note}"]
     } else {
       expect result.exit_code == 0 and rows_of(result)[0].starts_with("1 Reef safe ")
     }
@@ -280,12 +237,11 @@ test "a reef that's sheer, awash or dry still gives an answer" with scenarios {
 
 test "a mark for a missing elevation leaves its stretch unknown" with scenarios {
   with_tool(() => {
-    sound = "40,3 52,7 60,6.8 80,2.5"
     result = run_coast(
       surveyed("Crest", "40,3 52,99 60,6.8 80,2.5")
         + surveyed("Written", "40,3 52,99.90 60,6.8 80,2.5")
-        + surveyed("Hole", sound).replace("-7.5", "-99.99")
-        + surveyed("Real", sound).replace("-900,-11", "-999,-12"),
+        + surveyed("Hole", tall_dune).replace("-7.5", "-99.99")
+        + surveyed("Real", tall_dune).replace("-900,-11", "-999,-12"),
       toes_at_3_m(["Crest", "Written", "Hole", "Real"]),
       gale,
     )
@@ -301,12 +257,11 @@ test "a mark for a missing elevation leaves its stretch unknown" with scenarios 
 
 test "unknown stretches are in the files' order, whatever made them unknown" with scenarios {
   with_tool(() => {
-    sound = "40,3 52,7 60,6.8 80,2.5"
     result = run_coast(
-      "North,-60,-1.8\nNorth,0,\nNorth,52,7\n"
-        + surveyed("Middle", sound)
-        + "South,5,0.4\nSouth,40,3\nSouth,52,7\nSouth,60,6.8\nSouth,80,2.5\n"
-        + surveyed("Spit", sound),
+      profile("North", "-60,-1.8 0, 52,7")
+        + surveyed("Middle", tall_dune)
+        + profile("South", "5,0.4 {tall_dune}")
+        + surveyed("Spit", tall_dune),
       toes_at_3_m(["Inlet", "Spit", "South", "Middle", "North"]),
       "gale,,0,0,1,8\ngale,,2,0,1,8\n",
     )
@@ -323,15 +278,14 @@ test "unknown stretches are in the files' order, whatever made them unknown" wit
 
 test "--runs lists the stretches that couldn't be used in their places" with scenarios {
   with_tool(() => {
-    sound = "40,3 52,7 60,6.8 80,2.5"
     result = run_coast(
-      points_of("North", "5,0.4 {sound}")
-        + surveyed("Middle", sound)
-        + surveyed("Bluff", sound)
-        + surveyed("South", "40,3 52,6.9 60,6.8 80,2.5"),
+      profile("North", "5,0.4 {tall_dune}")
+        + surveyed("Middle", tall_dune)
+        + surveyed("Bluff", tall_dune)
+        + surveyed("South", dune_up_to(6.9)),
       toes_at_3_m(["Inlet", "South", "Middle", "North"]),
       "calm,,0,0,1,8\nbreeze,,0,0.2,1.5,8\n",
-      " --runs",
+      "--runs",
     )
     expect result.exit_code == 1
     expect result.stdout.lines()[1..] == [
@@ -394,13 +348,11 @@ test "--runs, and stretches that tie, are in the order that the files first name
   })
 
   with_tool(() => {
-    write_file("profiles", "stretch,distance_m,elevation_m\n" + profile_rows)
-    write_file("erosion", "stretch,zone,toe_m,coefficient,loss_share\n" + erosion_rows.join("\n"))
     storm_rows = "x,n,0,0,1,8\nx,s,0,8,1,8\n"
-    listed = rows_of(run_storms(storm_rows))
+    listed = rows_of(run_coast(profile_rows, erosion_rows.join("\n"), storm_rows))
     expect listed.map(row => row.words().list()[1..3].join(" ")) == expected
 
-    runs = run_storms(storm_rows, " --runs").stdout
+    runs = run_storms(storm_rows, "--runs").stdout
     expect runs.lines()[1..].map(row => row.cut(',').0.to_int() else -1) == named
   })
 }
@@ -454,9 +406,7 @@ test "input that can't be used at all gives no bulletin" with scenarios {
       stderr: "dunes: erosion: there's no column named distance_m\n",
     }
 
-    write_file("profiles", "stretch,distance_m,elevation_m\n")
-    write_file("erosion", "stretch,toe_m,coefficient,loss_share\n")
-    expect run_storms("x,n,0,1,0,9\n")
+    expect run_coast("", "", "x,n,0,1,0,9\n")
       == CommandResult { exit_code: 2, stderr: "dunes: there are no stretches\n" }
   })
 }
@@ -492,7 +442,7 @@ test "a gap in a mild storm's forecast leaves a stretch unknown, among many wors
   with_tool(() => {
     result = run_coast(
       "a,-800,-10\na,0,0\na,50,3\na,70,8\na,100,2\n",
-      "a,3,0.001,0.2\n",
+      toes_at_3_m(["a"], coefficient: "0.001"),
       rows + "mild,,0,0,1,8\n{hour_one}mild,,2,0,1,8\n",
     )
     expect result.exit_code == 1
@@ -545,22 +495,20 @@ test "any of the files that's finished while it's being read is read again" with
   })
 }
 
-const tall_dune = "40,3 52,7 60,6.8 80,2.5"
-const middling_dune = "40,3 52,6.2 60,6 80,2.5"
-const low_dune = "40,3 44,3.6 64,3.6 68,2.5"
+const middling_dune = dune_up_to(6.2)
 const tidal_gale = "gale,,0,-1.1,1,8\ngale,,1,0.4,3,10\ngale,,2,1.5,5,12\ngale,,3,1.2,4,11\n"
 
 test "--estimate extends a survey that starts above -6 m, and its dune isn't called safe"
     with scenarios {
   surveys = surveyed("Whole", middling_dune)
-    + points_of("At 6", "-370,-6 -200,-4 -60,-1.8 0,0 {tall_dune}")
-    + points_of("Above 6", "-370,-5.99 -200,-4 -60,-1.8 0,0 {tall_dune}")
-    + points_of("Wading", "-30,-1 0,0 {middling_dune}")
-    + points_of("Wading low", "-30,-1 0,0 {low_dune}")
+    + profile("At 6", "-370,-6 -200,-4 -60,-1.8 0,0 {tall_dune}")
+    + profile("Above 6", "-370,-5.99 -200,-4 -60,-1.8 0,0 {tall_dune}")
+    + profile("Wading", "-30,-1 0,0 {middling_dune}")
+    + profile("Wading low", "-30,-1 0,0 {low_dune}")
   toes = toes_at_3_m(["Whole", "At 6", "Above 6", "Wading", "Wading low"])
 
   with_tool(() => {
-    expect run_coast(surveys, toes, tidal_gale, " --estimate") == CommandResult {
+    expect run_coast(surveys, toes, tidal_gale, "--estimate") == CommandResult {
       exit_code: 0,
       stdout: """
         5 stretches in 1 storm: 1 overtopped, 0 unknown, 2 provisional, 2 safe
@@ -592,15 +540,15 @@ test "--estimate extends a survey that starts above -6 m, and its dune isn't cal
 test "--estimate takes a survey from halfway up to the toe, and no other flaw" with scenarios {
   with_tool(() => {
     result = run_coast(
-      points_of("Waterline", "0,0 {tall_dune}")
-        + points_of("Half", "25,1.5 {tall_dune}")
-        + points_of("Over half", "25,1.51 {tall_dune}")
-        + points_of("Marked", "10,0.5 40,3 52,99 60,6.8 80,2.5")
-        + points_of("Runnel", "-20,0.5 -5,-0.3 5,0.3 {tall_dune}")
-        + points_of("Flat", "10,0.5 40,2 80,2.5"),
+      profile("Waterline", "0,0 {tall_dune}")
+        + profile("Half", "25,1.5 {tall_dune}")
+        + profile("Over half", "25,1.51 {tall_dune}")
+        + profile("Marked", "10,0.5 40,3 52,99 60,6.8 80,2.5")
+        + profile("Runnel", "-20,0.5 -5,-0.3 5,0.3 {tall_dune}")
+        + profile("Flat", "10,0.5 40,2 80,2.5"),
       toes_at_3_m(["Waterline", "Half", "Over half", "Marked", "Runnel", "Flat"]),
       tidal_gale,
-      " --estimate",
+      "--estimate",
     )
     expect result.exit_code == 1
     expect result.stdout.lines()[0]
@@ -620,11 +568,11 @@ test "--runs --estimate says which runs had an estimated bed" with scenarios {
   with_tool(() => {
     result = run_coast(
       surveyed("Whole", tall_dune)
-        + points_of("Bluff", "30,2 {tall_dune}")
-        + points_of("Short", "0,0 {tall_dune}"),
+        + profile("Bluff", "30,2 {tall_dune}")
+        + profile("Short", "0,0 {tall_dune}"),
       toes_at_3_m(["Whole", "Bluff", "Short"]),
       "calm,,0,0,1,8\n",
-      " --runs --estimate",
+      "--runs --estimate",
     )
     expect result.exit_code == 1
     expect result.stdout.lines() == [
@@ -652,36 +600,28 @@ test "a beach that's sheer, or a hair above the sea, can be extended" with scena
     )
 
     result = run_coast(
-      points_of("a", "{start} {low_dune}"),
+      profile("a", "{start} {low_dune}"),
       toes_at_3_m(["a"]),
       "x,,0,5,3,10\n",
-      " --estimate",
+      "--estimate",
     )
     expect rows_of(result) == ["1 a {row} estimated: bed"]
   })
 }
 
-// Takes each stretch's name, zone and rows of survey.
-fn estimate_in_zones(stretches: [(Str, Str, Text)], storm_rows: Str) -> CommandResult {
-  constants = stretches.map(((name, zone, _)) => "{name},{zone},3,0.0014,0.2\n")
-  surveys = stretches.map(((name, _, points)) => points_of(name, points))
-  write_file("profiles", "stretch,distance_m,elevation_m\n" + surveys.join(""))
-  write_file("erosion", "stretch,zone,toe_m,coefficient,loss_share\n" + constants.join(""))
-  run_storms(storm_rows, " --estimate")
-}
-
 test "a forecast that was filled makes only its own zone's stretches provisional" with scenarios {
   with_tool(() => {
-    result = estimate_in_zones(
-      [
-        ("North", "n", "{whole_bed} {middling_dune}"),
-        ("South", "s", "{whole_bed} {tall_dune}"),
-        ("South low", "s", "{whole_bed} {low_dune}"),
-        ("South short", "s", "-30,-1 0,0 {middling_dune}"),
-      ],
+    result = run_coast(
+      surveyed("North", middling_dune)
+        + surveyed("South", tall_dune)
+        + surveyed("South low", low_dune)
+        + profile("South short", "-30,-1 0,0 {middling_dune}"),
+      toes_at_3_m(["North"], zone: "n")
+        + toes_at_3_m(["South", "South low", "South short"], zone: "s"),
       "calm,n,0,0,1,8\ncalm,s,0,0,1,8\n"
         + "gale,n,0,0,2,9\ngale,n,1,0.6,3,10\ngale,n,2,1.2,4,11\ngale,n,3,1.8,5,12\n"
         + "gale,s,3,2.4,5,12\ngale,s,0,0.6,2,9\n",
+      "--estimate",
     )
     expect (result.exit_code, result.stderr) == (0, "")
     expect result.stdout.lines()[0]
@@ -698,17 +638,19 @@ test "a forecast that was filled makes only its own zone's stretches provisional
 test "a note has the problem and then the estimate, and provisional stretches tie in order"
     with scenarios {
   with_tool(() => {
-    result = estimate_in_zones(
-      [
-        ("Twin b", "n", "0,0 {tall_dune}"),
-        ("Twin a", "n", "0,0 {tall_dune}"),
-        ("Cut", "s", "{whole_bed} {tall_dune}"),
-        ("Cut low", "s", "0,0 {low_dune}"),
-        ("East", "e", "{whole_bed} {tall_dune}"),
-      ],
+    result = run_coast(
+      profile("Twin b", "0,0 {tall_dune}")
+        + profile("Twin a", "0,0 {tall_dune}")
+        + surveyed("Cut", tall_dune)
+        + profile("Cut low", "0,0 {low_dune}")
+        + surveyed("East", tall_dune),
+      toes_at_3_m(["Twin b", "Twin a"], zone: "n")
+        + toes_at_3_m(["Cut", "Cut low"], zone: "s")
+        + toes_at_3_m(["East"], zone: "e"),
       "gale,n,0,0,1,8\ngale,n,3,1.5,5,12\ngale,n,6,0,1,8\n"
         + "gale,s,0,0,1,8\ngale,s,2,1.8,5,12\ngale,s,6,0,1,8\n"
         + "gale,e,0,0,1,8\ngale,e,1,0,1,8\n",
+      "--estimate",
     )
     gap = "there's no usable forecast"
     expect result.exit_code == 1
@@ -733,14 +675,14 @@ test "levels are filled across 3 hours and waves across 6, and no further" with 
     ("first", "0,0,,8 1,0,1,8"),
     ("last", "0,0,1,8 1,0,1,"),
     ("twice", "0,0,1,8 2,0,1,8 2,0,1,8 3,0,1,8"),
-  ].map(((name, hours)) => points_of("{name},", hours))
+  ].map(((name, hours)) => forecast(name, hours))
 
   with_tool(() => {
     result = run_coast(
       surveyed("Spit", tall_dune),
       toes_at_3_m(["Spit"]),
       storm_rows.join(""),
-      " --runs --estimate",
+      "--runs --estimate",
     )
     (whole, gap) = (",,7.00,0.000000,0.000000,0.000000", "there's no usable forecast")
     expect result.exit_code == 1
@@ -770,13 +712,11 @@ test "a level that was forecast stands among waves that were filled" with scenar
   with_tool(() => {
     land = "40,3 50,7 60,7 70,3 75,2"
     result = run_coast(
-      surveyed("Whole", land)
-        + points_of("Bluff", "30,2 {land}")
-        + points_of("Short", "0,0 {land}"),
-      "Whole,3,1,1\nBluff,3,1,1\nShort,3,1,1\n",
-      points_of("calm,", "0,0,1,8 1,0,1,8")
-        + points_of("tide,", "0,0,1,8 1,-0.5,, 2,9,, 3,0,, 4,0,, 5,0,, 6,0,1,8"),
-      " --estimate --runs",
+      surveyed("Whole", land) + profile("Bluff", "30,2 {land}") + profile("Short", "0,0 {land}"),
+      toes_at_3_m(["Whole", "Bluff", "Short"], coefficient: "1", loss_share: "1"),
+      forecast("calm", "0,0,1,8 1,0,1,8")
+        + forecast("tide", "0,0,1,8 1,-0.5,, 2,9,, 3,0,, 4,0,, 5,0,, 6,0,1,8"),
+      "--estimate --runs",
     )
     expect (result.exit_code, result.stderr) == (1, "")
     expect result.stdout.lines()[1..] == [
@@ -800,26 +740,15 @@ test "a fill in a mild storm makes a stretch provisional, among many worse" with
       surveyed("a", tall_dune),
       toes_at_3_m(["a"]),
       rows + "mild,,0,0,1,8\nmild,,2,0,1,8\n",
-      " --estimate",
+      "--estimate",
     )
     expect result.exit_code == 0
     expect rows_of(result) == ["1 a provisional 0 0 0 - 3.11 m estimated: forecast"]
   })
 }
 
-fn dune_of(name: Str, crest: Str, back: Str) -> Text {
-  surveyed(name, "40,3 52,{crest} 60,{back} 80,2.5")
-}
-
-// Takes each file's rows, without its header. The erosion file has a zone after each name.
-fn run_zones(profile_rows: Str, erosion_rows: Str, storm_rows: Str, options: Str) -> CommandResult {
-  write_file("profiles", "stretch,distance_m,elevation_m\n" + profile_rows)
-  write_file("erosion", "stretch,zone,toe_m,coefficient,loss_share\n" + erosion_rows)
-  run_storms(storm_rows, options)
-}
-
 fn in_both_zones(storm: Str, hours: Str) -> Text {
-  points_of("{storm},north", hours) + points_of("{storm},south", hours)
+  forecast(storm, hours, zone: "north") + forecast(storm, hours, zone: "south")
 }
 
 const calm_hours = "0,0,1,8 1,0.3,1.2,8 2,0.1,1,8"
@@ -828,13 +757,15 @@ const calm_and_gale =
   in_both_zones("calm", calm_hours) + in_both_zones("gale", "0,0.5,2,9 1,2.4,5,12 2,1,3,10")
 
 fn run_two_districts(storm_rows: Str, options: Str) -> CommandResult {
-  run_zones(
-    dune_of("Spit", "8", "7.8")
-      + dune_of("South Bar", "3.7", "3.5")
-      + dune_of("Low Gap", "3.8", "3.6")
-      + dune_of("Marram", "7", "6.8")
-      + dune_of("Pier", "9", "8.8"),
-    toes_at_3_m(["Spit,north", "South Bar,south", "Low Gap,north", "Marram,north", "Pier,south"]),
+  run_coast(
+    surveyed("Spit", dune_up_to(8.0))
+      + surveyed("South Bar", dune_up_to(3.7))
+      + surveyed("Low Gap", dune_up_to(3.8))
+      + surveyed("Marram", tall_dune)
+      + surveyed("Pier", dune_up_to(9.0)),
+    toes_at_3_m(["Spit"], zone: "north")
+      + toes_at_3_m(["South Bar", "Pier"], zone: "south")
+      + toes_at_3_m(["Low Gap", "Marram"], zone: "north"),
     storm_rows,
     options,
   )
@@ -842,7 +773,7 @@ fn run_two_districts(storm_rows: Str, options: Str) -> CommandResult {
 
 test "--zone ranks and counts only its own stretches" with scenarios {
   with_tool(() => {
-    expect run_two_districts(calm_and_gale, " --zone north") == CommandResult {
+    expect run_two_districts(calm_and_gale, "--zone north") == CommandResult {
       exit_code: 0,
       stdout: """
         3 stretches of zone north in 2 storms: 1 overtopped, 0 unknown, 2 safe
@@ -857,21 +788,24 @@ test "--zone ranks and counts only its own stretches" with scenarios {
   })
 }
 
-const flawed_surveys = dune_of("Pier", "9", "")
-  + dune_of("Spit", "8", "7.8")
-  + dune_of("Stray", "7", "6.8")
-  + dune_of("Twice", "7", "6.8")
-  + dune_of("Typo", "7", "6.8")
-  + dune_of("Hole", "7", "")
+const flawed_surveys = surveyed("Pier", dune_with_a_blank)
+  + surveyed("Spit", dune_up_to(8.0))
+  + surveyed("Stray", tall_dune)
+  + surveyed("Twice", tall_dune)
+  + surveyed("Typo", tall_dune)
+  + surveyed("Hole", dune_with_a_blank)
 
-const flawed_constants = toes_at_3_m(["Pier,south", "Spit,north", "Twice,north", "Twice,south"])
-  + "Typo,north,3,x,0.2\n"
-  + toes_at_3_m(["Hole,north", "Unsurveyed,north", "Far,south"])
+const flawed_constants = toes_at_3_m(["Pier"], zone: "south")
+  + toes_at_3_m(["Spit", "Twice"], zone: "north")
+  + toes_at_3_m(["Twice"], zone: "south")
+  + toes_at_3_m(["Typo"], zone: "north", coefficient: "x")
+  + toes_at_3_m(["Hole", "Unsurveyed"], zone: "north")
+  + toes_at_3_m(["Far"], zone: "south")
 
 test "--zone lists its stretches that can't be used, and those that could be anywhere"
     with scenarios {
   with_tool(() => {
-    result = run_zones(flawed_surveys, flawed_constants, calm_and_gale, " --zone north")
+    result = run_coast(flawed_surveys, flawed_constants, calm_and_gale, "--zone north")
     expect (result.exit_code, result.stderr) == (1, "")
     expect result.stdout.lines()[0]
       == "6 stretches of zone north in 2 storms: 0 overtopped, 5 unknown, 1 safe"
@@ -888,13 +822,13 @@ test "--zone lists its stretches that can't be used, and those that could be any
 
 test "--zone --runs lists the zone's stretches in the files' order" with scenarios {
   with_tool(() => {
-    result = run_zones(
-      flawed_surveys + dune_of("Cove", "6", "5.8"),
+    result = run_coast(
+      flawed_surveys + surveyed("Cove", dune_up_to(6.0)),
       flawed_constants + "Cove,south,3,0,0.2\n",
       in_both_zones("calm", calm_hours)
-        + points_of("flood,north", calm_hours)
-        + points_of("flood,south", "0,0,1,8 1,12,1,8 2,0,1,8"),
-      " --zone south --runs",
+        + forecast("flood", calm_hours, zone: "north")
+        + forecast("flood", "0,0,1,8 1,12,1,8 2,0,1,8", zone: "south"),
+      "--zone south --runs",
     )
     hole = `"profiles, line 9: elevation_m isn't a number from -900 to 150"`
     twice = `"erosion, line 5: the stretch is listed again"`
@@ -916,13 +850,14 @@ test "--zone --runs lists the zone's stretches in the files' order" with scenari
 
 test "--zone --estimate counts the zone's provisional stretches" with scenarios {
   with_tool(() => {
-    result = run_zones(
-      dune_of("Spit", "8", "7.8")
-        + points_of("Wade", "-60,-1.8 0,0 40,3 52,8 60,7.8 80,2.5")
-        + dune_of("Pier", "9", "8.8"),
-      toes_at_3_m(["Spit,north", "Wade,north", "Pier,south"]),
-      points_of("calm,north", calm_hours) + points_of("calm,south", "0,0,1,8 2,0,1,8"),
-      " --zone north --estimate",
+    result = run_coast(
+      surveyed("Spit", dune_up_to(8.0))
+        + profile("Wade", "-60,-1.8 0,0 {dune_up_to(8.0)}")
+        + surveyed("Pier", dune_up_to(9.0)),
+      toes_at_3_m(["Spit", "Wade"], zone: "north") + toes_at_3_m(["Pier"], zone: "south"),
+      forecast("calm", calm_hours, zone: "north")
+        + forecast("calm", "0,0,1,8 2,0,1,8", zone: "south"),
+      "--zone north --estimate",
     )
     expect (result.exit_code, result.stderr) == (0, "")
     expect result.stdout.lines()[0]
@@ -934,11 +869,11 @@ test "--zone --estimate counts the zone's provisional stretches" with scenarios 
 
 // The erosion file has a blank zone, the storms have zone south, and Stray could be anywhere.
 test "a zone that's empty, or in no row of the erosion file, gives no bulletin" with scenarios {
-  (zone, options) = (each("North", "nort", "south", ""), each("", " --runs"))
+  (zone, options) = (each("North", "nort", "south", ""), each("", "--runs"))
   with_tool(() => {
-    surveys = ["Spit", "Nowhere", "Stray"].map(name => dune_of(name, "8", "7.8")).join("")
-    constants = toes_at_3_m(["Spit,north", "Nowhere,"])
-    expect run_zones(surveys, constants, calm_and_gale, " --zone={zone}{options}")
+    surveys = ["Spit", "Nowhere", "Stray"].map(name => surveyed(name, dune_up_to(8.0))).join("")
+    constants = toes_at_3_m(["Spit"], zone: "north") + toes_at_3_m(["Nowhere"])
+    expect run_coast(surveys, constants, calm_and_gale, "--zone={zone} {options}")
       == CommandResult {
         exit_code: 2,
         stderr: "dunes: there are no stretches in zone \"{zone}\"\n",
@@ -948,17 +883,19 @@ test "a zone that's empty, or in no row of the erosion file, gives no bulletin" 
 
 test "flaws in other zones' data give no warning, and leave the exit code at 0" with scenarios {
   with_tool(() => {
-    result = run_zones(
-      dune_of("Spit", "8", "7.8")
-        + dune_of("South Bar", "3.7", "")
-        + dune_of("Pier", "9", "8.8")
-        + dune_of("Nowhere", "6", "5.8"),
-      toes_at_3_m(["Spit,north", "South Bar,south"])
-        + "Pier,south,3,x,0.2\nNowhere,,3,0.0014,0.2\n",
-      points_of("calm,south", "0,0,1,8 1,-999,1,8 2,0,1,8 1,0,1,8")
+    result = run_coast(
+      surveyed("Spit", dune_up_to(8.0))
+        + surveyed("South Bar", dune_with_a_blank)
+        + surveyed("Pier", dune_up_to(9.0))
+        + surveyed("Nowhere", dune_up_to(6.0)),
+      toes_at_3_m(["Spit"], zone: "north")
+        + toes_at_3_m(["South Bar"], zone: "south")
+        + toes_at_3_m(["Pier"], zone: "south", coefficient: "x")
+        + toes_at_3_m(["Nowhere"]),
+      forecast("calm", "0,0,1,8 1,-999,1,8 2,0,1,8 1,0,1,8", zone: "south")
         + "calm,,1,x,1,8\n"
-        + points_of("calm,north", calm_hours),
-      " --zone north",
+        + forecast("calm", calm_hours, zone: "north"),
+      "--zone north",
     )
     expect (result.exit_code, result.stderr) == (0, "")
     expect result.stdout.lines()[0]
@@ -970,7 +907,7 @@ test "flaws in other zones' data give no warning, and leave the exit code at 0" 
 test "a flaw in the zone's own forecast is warned of" with scenarios {
   with_tool(() => {
     storm_rows = calm_and_gale.replace("calm,south,1,0.3,1.2,8", "calm,south,1,0,,8")
-    result = run_two_districts(storm_rows, " --zone south")
+    result = run_two_districts(storm_rows, "--zone south")
     gap = "storm calm, hour 1: there's no usable forecast"
     expect result.exit_code == 1
     expect result.stderr == "dunes: storms, line 6: height_m isn't a number from 0 to 30\n"
@@ -991,9 +928,9 @@ test "a zone that lacks a storm, or its first or last hour, isn't safe in its ow
     ("x,s,0,0,1,8\n", "storm x, hour 0"),
   )
 
-  (options, estimated) = each(("", ""), (" --estimate", "; estimated: bed"))
+  (options, estimated) = each(("", ""), ("--estimate", "; estimated: bed"))
   with_tool(() => {
-    result = run_storms(rows, " --zone n{options}")
+    result = run_storms(rows, "--zone n {options}")
     expect (result.exit_code, result.stderr) == (1, "")
     expect rows_of(result) == ["1 a unknown 0 0 1 - - {gap}: there's no usable forecast{estimated}"]
   })
@@ -1010,10 +947,11 @@ test "a fault in another zone's rows that gives no bulletin still gives none" wi
     ("Pier,90\n", "", "", "profiles: {short_row}, on line 20"),
   )
 
-  surveys = dune_of("Spit", "8", "7.8") + dune_of("Pier", "9", "8.8") + profile_row
-  constants = toes_at_3_m(["Spit,north", "Pier,south"]) + erosion_row
+  surveys = surveyed("Spit", dune_up_to(8.0)) + surveyed("Pier", dune_up_to(9.0)) + profile_row
+  constants =
+    toes_at_3_m(["Spit"], zone: "north") + toes_at_3_m(["Pier"], zone: "south") + erosion_row
   with_tool(() => {
-    result = run_zones(surveys, constants, calm_and_gale + storm_row, " --zone north")
+    result = run_coast(surveys, constants, calm_and_gale + storm_row, "--zone north")
     expect (result.exit_code, result.stdout) == (2, "")
     expect result.stderr.starts_with("dunes: {problem}")
     expect result == run_command("profiles erosion storms")
@@ -1029,8 +967,8 @@ fn any_drawn_stretch(edit rng: random.Rng, name: Str) -> DrawnStretch {
   surveys = [
     surveyed(name, tall_dune),
     surveyed(name, low_dune),
-    points_of(name, "0,0 {tall_dune}"),
-    dune_of(name, "7", ""),
+    profile(name, "0,0 {tall_dune}"),
+    surveyed(name, dune_with_a_blank),
     "",
   ]
 
@@ -1102,10 +1040,10 @@ test "a zone gets its part of the whole coast's answer, whatever numbers the oth
     if row.zone == "n" { row } else { StormRow { ..row, numbers: any_numbers(edit rng, 0.7) } }
   })
 
-  options = (if is_runs { " --runs" } else { "" }) + if may_estimate { " --estimate" } else { "" }
+  options = (if is_runs { "--runs " } else { "" }) + if may_estimate { "--estimate" } else { "" }
   with_tool(() => {
-    whole = run_zones(surveys, constants.join(""), rows.map(row => row.text()).join(""), options)
-    own = run_command("profiles erosion storms --zone n{options}")
+    whole = run_coast(surveys, constants.join(""), rows.map(row => row.text()).join(""), options)
+    own = run_command("profiles erosion storms --zone n {options}")
     expected =
       unranked(whole, is_runs).filter(row => listed.any(each => row.cut(' ').0 == each.name))
     expect unranked(own, is_runs) == expected
@@ -1115,11 +1053,9 @@ test "a zone gets its part of the whole coast's answer, whatever numbers the oth
     expect own.stderr.lines()
       == whole.stderr.lines().filter(warning => rows[line_of(warning) - 2].zone == "n")
 
-    expect run_storms(spoiled.map(row => row.text()).join(""), " --zone n{options}") == own
+    expect run_storms(spoiled.map(row => row.text()).join(""), "--zone n {options}") == own
   })
 }
-
-const far_dune = "there's no dune within 150 m of the beach"
 
 test "a dune that's no higher than its toe isn't made safe by a hill 2 km inland" with scenarios {
   with_tool(() => {
@@ -1129,12 +1065,12 @@ test "a dune that's no higher than its toe isn't made safe by a hill 2 km inland
         + surveyed("No hill", "40,2.5 48,2.9 66,2"),
       toes_at_3_m(["Flattened", "Just over", "No hill"]),
       "surge,,0,5,5,12\n",
-      each("", " --estimate"),
+      each("", "--estimate"),
     )
     expect result.exit_code == 1
     expect rows_of(result) == [
       "1 Just over overtopped 1 1 0 0 -",
-      "2 Flattened unknown 0 0 1 - - {far_dune}",
+      "2 Flattened unknown 0 0 1 - - {too_far_note}",
       "3 No hill unknown 0 0 1 - - the survey never rises above the dune's toe",
     ]
   })
@@ -1150,14 +1086,14 @@ test "a toe may be 150 m behind where the ground first gets half as high, and no
         + surveyed("Lagoon", "40,2.9 70,-1 400,-1 450,3 462,7 490,2.5")
         + surveyed("Low flat", "20,1.49 400,1.49 430,3 442,7 470,2.5")
         + surveyed("Ripple", "20,1.5 150,3.1 152,2.9 175,3 187,7 215,2.5")
-        + points_of("Dry at 150", "0,1.5 150,3 162,7 190,2.5")
-        + points_of("Dry past 150", "0,1.5 151,3 163,7 191,2.5"),
+        + profile("Dry at 150", "0,1.5 150,3 162,7 190,2.5")
+        + profile("Dry past 150", "0,1.5 151,3 163,7 191,2.5"),
       toes_at_3_m(["At 150", "Past 150", "Road", "Lagoon", "Low flat", "Ripple"])
         + toes_at_3_m(["Dry at 150", "Dry past 150"]),
       "calm,,0,0,0.5,6\n",
-      " --runs --estimate",
+      "--runs --estimate",
     )
-    (whole, refused) = (",,7.00,0.000000,0.000000,0.000000,", "unknown,,,,,,,{far_dune},")
+    (whole, refused) = (",,7.00,0.000000,0.000000,0.000000,", "unknown,,,,,,,{too_far_note},")
     expect result.exit_code == 1
     expect result.stdout.lines()[1..] == [
       "At 150,calm,held,{whole},",
@@ -1172,38 +1108,32 @@ test "a toe may be 150 m behind where the ground first gets half as high, and no
   })
 }
 
-// Hours from 0 on, all with one sea.
-fn steady(storm: Str, hours: Size, sea: Str) -> Text {
-  List.filled_by(hours, hour => "{storm},,{hour},{sea}\n").join("")
-}
-
 const long_gale = steady("long", 29, "1.5,5,12")
 const worn_dune = "40,3 45,6.2 53,6.2 57,3"
-
-fn losing_all_sand(names: [Str]) -> Text { names.map(name => "{name},3,0.0014,1\n").join("") }
 
 test "a dune that has lost 96% of its sand is close to failing, and isn't safe" with scenarios {
   with_tool(() => {
     surveys = surveyed("Wide", "40,3 45,6.2 75,6.2 79,3") + surveyed("Worn", worn_dune)
-    expect run_coast(surveys, losing_all_sand(["Wide", "Worn"]), long_gale) == CommandResult {
-      exit_code: 0,
-      stdout: """
-        2 stretches in 1 storm: 0 overtopped, 0 unknown, 1 provisional, 1 safe
+    expect run_coast(surveys, toes_at_3_m(["Wide", "Worn"], loss_share: "1"), long_gale)
+      == CommandResult {
+        exit_code: 0,
+        stdout: """
+          2 stretches in 1 storm: 0 overtopped, 0 unknown, 1 provisional, 1 safe
 
-        rank  stretch  verdict      overtop  breach  unknown  earliest hour  clearance  note
-           1  Worn     provisional        0       0        0              -     0.74 m  close to failing
-           2  Wide     safe               0       0        0              -     2.31 m
+          rank  stretch  verdict      overtop  breach  unknown  earliest hour  clearance  note
+             1  Worn     provisional        0       0        0              -     0.74 m  close to failing
+             2  Wide     safe               0       0        0              -     2.31 m
 
-        """,
-    }
+          """,
+      }
   })
 }
 
 test "nor is one that steps of 25 cm wash away" with scenarios {
   with_tool(() => {
     result = run_coast(
-      points_of("A", "-500,-10 0,0 80,3 85,6.2 95,6.2 101,3"),
-      "A,3,0.0014,{each("1", "0.2")}\n",
+      profile("A", "-500,-10 0,0 80,3 85,6.2 95,6.2 101,3"),
+      toes_at_3_m(["A"], loss_share: each("1", "0.2")),
       steady("s", 48, "2,5,12"),
     )
     expect rows_of(result)[0].starts_with("1 A provisional 0 0 0 - ")
@@ -1216,10 +1146,10 @@ test "a close call ranks with the estimates, and is noted before them" with scen
       surveyed("Enough", "40,3 45,6.2 56.25,6.2 60.25,3")
         + surveyed("Not enough", "40,3 45,6.2 55.5,6.2 59.5,3")
         + surveyed("Shoulder", "40,3 42,4.5 69,4.5 70,3.8 100,3.8 102,3")
-        + points_of("Short", "-200,-4 -60,-1.8 0,0 40,3 45,6.203 56.5,6.203 60.5,3"),
-      losing_all_sand(["Enough", "Not enough", "Shoulder", "Short"]),
+        + profile("Short", "-200,-4 -60,-1.8 0,0 40,3 45,6.203 56.5,6.203 60.5,3"),
+      toes_at_3_m(["Enough", "Not enough", "Shoulder", "Short"], loss_share: "1"),
       "calm,,0,0,0.5,6\n" + long_gale,
-      " --estimate",
+      "--estimate",
     )
     expect result.exit_code == 0
     expect result.stdout.lines()[0]
@@ -1237,7 +1167,7 @@ test "an overtopped or unknown stretch has no note of a close call" with scenari
   with_tool(() => {
     result = run_coast(
       surveyed("Worn", worn_dune) + surveyed("Tall worn", "40,3 44,11 46.5,11 48.5,3"),
-      losing_all_sand(["Worn", "Tall worn"]),
+      toes_at_3_m(["Worn", "Tall worn"], loss_share: "1"),
       long_gale + "surge,,0,4,5,12\nbroken,,0,0,0.5,6\nbroken,,1,,0.5,6\n",
     )
     gap = "storm broken, hour 1: there's no usable forecast"
@@ -1251,17 +1181,17 @@ test "an overtopped or unknown stretch has no note of a close call" with scenari
 // Still water 1 m above the toe takes 1.6 of the dune's 60 cubic meters an hour. It's breached
 // once over 48.75 have gone, which is a quarter more than 39.
 test "--runs calls a run close only if it held to the end" with scenarios {
-  (options, estimated) = each(("", ""), (" --estimate", ","))
+  (options, estimated) = each(("", ""), ("--estimate", ","))
   with_tool(() => {
     result = run_coast(
       surveyed("a", "40,3 50,6 80,3"),
-      "a,3,0.001,1\n",
+      toes_at_3_m(["a"], coefficient: "0.001", loss_share: "1"),
       steady("far", 24, "4,0,9")
         + steady("close", 25, "4,0,9")
         + steady("cut", 25, "4,0,9")
         + "cut,,25,,0,9\n"
         + steady("over", 31, "4,0,9"),
-      " --runs{options}",
+      "--runs {options}",
     )
     expect result.stdout.lines()[1..] == [
       "a,far,held,,,5.08,38.400000,0.000000,38.400000,{estimated}",
@@ -1278,8 +1208,8 @@ const north_and_south =
 test "a column headed Zone keeps a stretch from being safe on another zone's forecast"
     with scenarios {
   with_tool(() => {
-    write_file("profiles", "stretch,distance_m,elevation_m\n" + north_and_south)
-    constants = toes_at_3_m(["North,{each("n", "S")}", "South,s"])
+    write_file("profiles", profiles_header + north_and_south)
+    constants = toes_at_3_m(["North"], zone: each("n", "S")) + toes_at_3_m(["South"], zone: "s")
     write_file("erosion", "stretch,Zone,toe_m,coefficient,loss_share\n" + constants)
     write_file("storms", "storm,Zone,hour,level_m,height_m,period_s\ngale,s,0,0,1,8\n")
     result = run_command("profiles erosion storms")
@@ -1294,7 +1224,7 @@ test "a column headed Zone keeps a stretch from being safe on another zone's for
 test "two columns that differ only in capitals give no bulletin" with scenarios {
   with_tool(() => {
     write_file("profiles", "STRETCH,Distance_m,Elevation_M\n" + north_and_south)
-    constants = toes_at_3_m(["North,n,s", "South,s,s"])
+    constants = "North,n,s,3,0.0014,0.2\nSouth,s,s,3,0.0014,0.2\n"
     write_file("erosion", "stretch,Zone,zone,toe_m,coefficient,loss_share\n" + constants)
     result = run_storms("gale,s,0,0,1,8\n")
     expect (result.exit_code, result.stdout) == (2, "")
@@ -1332,8 +1262,8 @@ test "a long swell overtops a dune behind a flat and a steep face" with scenario
   with_tool(() => {
     beach = "-833,-11.42 -246,-7.81 -16.7,0.03 41.7,0.01 59.7,1.71 60.5,2.5 107.2,3.75"
     result = run_coast(
-      points_of("Flats", "{beach} 115,6.18 150,6.18 160,3"),
-      "Flats,3.75,0.0014,0.2\n",
+      profile("Flats", "{beach} 115,6.18 150,6.18 160,3"),
+      "Flats,,3.75,0.0014,0.2\n",
       "swell,,0,1.56,6.49,30\n",
     )
     expect result.exit_code == 0
