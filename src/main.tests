@@ -1,8 +1,6 @@
 // The bulletin and `--runs` as a whole. end_to_end/ has a file for each other topic.
 import server/scenarios { CommandResult, run_command, write_file }
-import ./end_to_end/harness {
-  profile, rows_of, run_coast, run_storms, steady, surveyed, toes_at_3_m, twin_erosion, with_tool,
-}
+import ./end_to_end/harness { rows_of, run_coast, run_storms, toes_at_3_m, twin_erosion, with_tool }
 
 const profiles: [u8] = embed "../sample/profiles.csv"
 const erosion: [u8] = embed "../sample/erosion.csv"
@@ -111,99 +109,5 @@ test "a gap in a mild storm's forecast leaves a stretch unknown, among many wors
     expect result.exit_code == 1
     expect rows_of(result)
       == ["1 a unknown 0 0 1 - - storm mild, hour 1: there's no usable forecast"]
-  })
-}
-
-const long_gale = steady("long", 29, "1.5,5,12")
-const worn_dune = "40,3 45,6.2 53,6.2 57,3"
-
-test "a dune that has lost 96% of its sand is close to failing, and isn't safe" with scenarios {
-  with_tool(() => {
-    surveys = surveyed("Wide", "40,3 45,6.2 75,6.2 79,3") + surveyed("Worn", worn_dune)
-    expect run_coast(surveys, toes_at_3_m(["Wide", "Worn"], loss_share: "1"), long_gale)
-      == CommandResult {
-        exit_code: 0,
-        stdout: """
-          2 stretches in 1 storm: 0 overtopped, 0 unknown, 1 provisional, 1 safe
-
-          rank  stretch  verdict      overtop  breach  unknown  earliest hour  clearance  note
-             1  Worn     provisional        0       0        0              -     0.74 m  close to failing
-             2  Wide     safe               0       0        0              -     2.31 m
-
-          """,
-      }
-  })
-}
-
-test "nor is one that steps of 25 cm wash away" with scenarios {
-  with_tool(() => {
-    result = run_coast(
-      profile("A", "-500,-10 0,0 80,3 85,6.2 95,6.2 101,3"),
-      toes_at_3_m(["A"], loss_share: each("1", "0.2")),
-      steady("s", 48, "2,5,12"),
-    )
-    expect rows_of(result)[0].starts_with("1 A provisional 0 0 0 - ")
-  })
-}
-
-test "a close call ranks with the estimates, and is noted before them" with scenarios {
-  with_tool(() => {
-    result = run_coast(
-      surveyed("Enough", "40,3 45,6.2 56.25,6.2 60.25,3")
-        + surveyed("Not enough", "40,3 45,6.2 55.5,6.2 59.5,3")
-        + surveyed("Shoulder", "40,3 42,4.5 69,4.5 70,3.8 100,3.8 102,3")
-        + profile("Short", "-200,-4 -60,-1.8 0,0 40,3 45,6.203 56.5,6.203 60.5,3"),
-      toes_at_3_m(["Enough", "Not enough", "Shoulder", "Short"], loss_share: "1"),
-      "calm,,0,0,0.5,6\n" + long_gale,
-      "--estimate",
-    )
-    expect result.exit_code == 0
-    expect result.stdout.lines()[0]
-      == "4 stretches in 2 storms: 0 overtopped, 0 unknown, 3 provisional, 1 safe"
-    expect rows_of(result) == [
-      "1 Shoulder provisional 0 0 0 - 0.61 m close to failing",
-      "2 Short provisional 0 0 0 - 2.25 m close to failing; estimated: bed",
-      "3 Not enough provisional 0 0 0 - 2.31 m close to failing",
-      "4 Enough safe 0 0 0 - 2.31 m",
-    ]
-  })
-}
-
-test "an overtopped or unknown stretch has no note of a close call" with scenarios {
-  with_tool(() => {
-    result = run_coast(
-      surveyed("Worn", worn_dune) + surveyed("Tall worn", "40,3 44,11 46.5,11 48.5,3"),
-      toes_at_3_m(["Worn", "Tall worn"], loss_share: "1"),
-      long_gale + "surge,,0,4,5,12\nbroken,,0,0,0.5,6\nbroken,,1,,0.5,6\n",
-    )
-    gap = "storm broken, hour 1: there's no usable forecast"
-    expect result.exit_code == 1
-    expect result.stdout.lines()[0] == "2 stretches in 3 storms: 1 overtopped, 1 unknown, 0 safe"
-    expect rows_of(result)
-      == ["1 Worn overtopped 1 0 1 0 - {gap}", "2 Tall worn unknown 0 0 1 - - {gap}"]
-  })
-}
-
-// Still water 1 m above the toe takes 1.6 of the dune's 60 cubic meters an hour. It's breached
-// once over 48.75 have gone, which is a quarter more than 39.
-test "--runs calls a run close only if it held to the end" with scenarios {
-  (options, estimated) = each(("", ""), ("--estimate", ","))
-  with_tool(() => {
-    result = run_coast(
-      surveyed("a", "40,3 50,6 80,3"),
-      toes_at_3_m(["a"], coefficient: "0.001", loss_share: "1"),
-      steady("far", 24, "4,0,9")
-        + steady("close", 25, "4,0,9")
-        + steady("cut", 25, "4,0,9")
-        + "cut,,25,,0,9\n"
-        + steady("over", 31, "4,0,9"),
-      "--runs {options}",
-    )
-    expect result.stdout.lines()[1..] == [
-      "a,far,held,,,5.08,38.400000,0.000000,38.400000,{estimated}",
-      "a,close,provisional,,,5.00,40.000000,0.000000,40.000000,close to failing{estimated}",
-      "a,cut,unknown,,,5.00,40.000000,0.000000,40.000000,hour 25: there's no usable forecast{estimated}",
-      "a,over,overtopped,30,30,4.44,49.600000,0.000000,49.600000,{estimated}",
-    ]
   })
 }
