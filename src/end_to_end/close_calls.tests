@@ -1,6 +1,9 @@
 // Dunes that hold, but wouldn't with a quarter more sand gone.
 import server/scenarios { CommandResult }
-import ./harness { profile, rows_of, run_coast, steady, surveyed, toes_at_3_m, with_tool }
+import ./harness {
+  forecast, profile, rows_of, run_coast, steady, surveyed, tall_dune, toes_at_3_m, too_far_note,
+  with_tool,
+}
 
 const long_gale = steady("long", 29, "1.5,5,12")
 const worn_dune = "40,3 45,6.2 53,6.2 57,3"
@@ -87,11 +90,48 @@ test "--runs calls a run close only if it held to the end" with scenarios {
         + steady("over", 31, "4,0,9"),
       "--runs {options}",
     )
+    expect result.exit_code == 1
+    expect result.stderr == "dunes: storms, line 76: level_m isn't a number from -20 to 20\n"
     expect result.stdout.lines()[1..] == [
       "a,far,held,,,5.08,38.400000,0.000000,38.400000,{estimated}",
       "a,close,provisional,,,5.00,40.000000,0.000000,40.000000,close to failing{estimated}",
       "a,cut,unknown,,,5.00,40.000000,0.000000,40.000000,hour 25: there's no usable forecast{estimated}",
       "a,over,overtopped,30,30,4.44,49.600000,0.000000,49.600000,{estimated}",
+    ]
+  })
+}
+
+test "a zone's --runs shows a close call and an estimate side by side" with scenarios {
+  (pier, dune) = (`"Pier, old"`, "40,3 50,6 80,3")
+  with_tool(() => {
+    result = run_coast(
+      surveyed("Inland", "40,2.5 48,2.9 66,2 290,2 298,5 316,2")
+        + profile(pier, "-200,-4 0,0 {dune}")
+        + surveyed("South", tall_dune)
+        + surveyed("Marram", dune),
+      toes_at_3_m(["Inlet", "Marram", pier, "Inland"], "n", coefficient: "0.001", loss_share: "1")
+        + toes_at_3_m(["South"], "s", coefficient: "0.001", loss_share: "1"),
+      steady("whole", 25, "4,0,9", zone: "n")
+        + forecast("sparse", List.filled_by(9, i => "{3 * i},4,0,9").join(" "), zone: "n")
+        + forecast("calm", "0,0,0,9", zone: "n"),
+      "--runs --estimate --zone n",
+    )
+    close = ",,5.00,40.000000,0.000000,40.000000,close to failing"
+    whole = ",,6.00,0.000000,0.000000,0.000000,"
+    expect result.exit_code == 1
+    expect result.stdout.lines()[1..] == [
+      "Inland,whole,unknown,,,,,,,{too_far_note},",
+      "Inland,sparse,unknown,,,,,,,{too_far_note},",
+      "Inland,calm,unknown,,,,,,,{too_far_note},",
+      "{pier},whole,provisional,{close},bed",
+      "{pier},sparse,provisional,{close},bed and forecast",
+      "{pier},calm,provisional,{whole},bed",
+      "Marram,whole,provisional,{close},",
+      "Marram,sparse,provisional,{close},forecast",
+      "Marram,calm,held,{whole},",
+      "Inlet,whole,unknown,,,,,,,it has no surveyed profile,",
+      "Inlet,sparse,unknown,,,,,,,it has no surveyed profile,",
+      "Inlet,calm,unknown,,,,,,,it has no surveyed profile,",
     ]
   })
 }

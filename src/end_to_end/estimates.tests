@@ -218,6 +218,36 @@ test "levels are filled across 3 hours and waves across 6, and no further" with 
   })
 }
 
+test "in jumbled rows, --estimate fills bad numbers, and leaves a repeated hour missing"
+    with scenarios {
+  surveys = ["North", "South", "East"].map(name => surveyed(name, tall_dune)).join("")
+  constants = toes_at_3_m(["North"], zone: "n")
+    + toes_at_3_m(["South"], zone: "s")
+    + toes_at_3_m(["East"], zone: "e")
+  storm_rows = "gale,n,2,1,3,10\ngale,s,3,0,1,8\ngale,n,0,0,1,8\ngale,e,0,0,1,8\ngale,s,0,0,1,8\n"
+    + "gale,n,3,0,1,8\ngale,s,2,0,1,8\ngale,e,1,-999,,8\ngale,n,1,1.5,5,12\ngale,s,1,0,1,8\n"
+    + "gale,e,3,0,1,8\ngale,s,2,0,1,8\ngale,e,2,1,3,10\n"
+  (options, east, warning) = each(
+    (
+      "",
+      "2 East unknown 0 0 1 - - storm gale, hour 1: there's no usable forecast",
+      "dunes: storms, line 9: level_m isn't a number from -20 to 20\n",
+    ),
+    ("--estimate", "2 East provisional 0 0 0 - 4.44 m estimated: forecast", ""),
+  )
+
+  with_tool(() => {
+    result = run_coast(surveys, constants, storm_rows, options)
+    expect result.exit_code == 1
+    expect result.stderr == "{warning}dunes: storms, line 13: hour 2 is listed again\n"
+    expect rows_of(result) == [
+      "1 South unknown 0 0 1 - - storm gale, hour 2: there's no usable forecast",
+      east,
+      "3 North safe 0 0 0 - 3.11 m",
+    ]
+  })
+}
+
 test "a level that was forecast stands among waves that were filled" with scenarios {
   with_tool(() => {
     land = "40,3 50,7 60,7 70,3 75,2"

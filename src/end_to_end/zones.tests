@@ -3,7 +3,7 @@ import random
 import server/scenarios { CommandResult, run_command, write_file }
 import ./harness {
   dune_up_to, dune_with_a_blank, forecast, low_dune, profile, rows_of, run_coast, run_storms,
-  surveyed, tall_dune, toes_at_3_m, with_tool,
+  steady, surveyed, tall_dune, toes_at_3_m, with_tool,
 }
 
 test "each stretch gets its own zone's forecast" with scenarios {
@@ -62,6 +62,26 @@ test "--zone ranks and counts only its own stretches" with scenarios {
 
         """,
     }
+  })
+}
+
+test "the last --zone counts, and leaves out a stretch whose zone is blank or mistyped"
+    with scenarios {
+  with_tool(() => {
+    result = run_coast(
+      surveyed("Worn", "40,3 50,6 80,3")
+        + surveyed("Spit", "40,3 50,8.005 70,8.005 80,3")
+        + ["Blank", "Typo", "Pier"].map(name => surveyed(name, tall_dune)).join(""),
+      "Worn,north,3,0.001,1\nSpit,north,3,0.001,1\n"
+        + "Blank,,3,0.001,1\nTypo,North,3,0.001,1\nPier,south,3,0.001,1\n",
+      steady("tide", 27, "4,0,9", zone: "north"),
+      "--zone south --zone north",
+    )
+    expect result.exit_code == 0
+    expect result.stdout.lines()[0]
+      == "2 stretches of zone north in 1 storm: 0 overtopped, 0 unknown, 1 provisional, 1 safe"
+    expect rows_of(result)
+      == ["1 Worn provisional 0 0 0 - 0.83 m close to failing", "2 Spit safe 0 0 0 - 4.00 m"]
   })
 }
 
