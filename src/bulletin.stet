@@ -1,8 +1,8 @@
 // The bulletin: every stretch, in order of danger.
 import unicode
 import ./coast { Coast }
-import ./estimate { Estimate }
-import ./ranking { Entry, Tally, Verdict }
+import ./outcome { Verdict }
+import ./ranking { Entry, Tally }
 import ./run { Run }
 import ./site { Site }
 import ./storm { Storm }
@@ -49,10 +49,7 @@ pub fn Finding.of(site: Site, storms: [Storm], played: [Size], runs: [Run]) -> F
   claim result.is_of(site.stretch, storms)
 
   Finding {
-    tally: Tally.of(runs, storms.size - runs.size, Estimate {
-      bed: site.stretch.is_extended,
-      forecast: site.climate.is_filled,
-    }),
+    tally: Tally.of(runs, storms.size - runs.size, site.stretch.estimate(site.climate.is_filled)),
     problem: first_problem(storms, played, runs),
     site: proof_only(site),
     played: proof_only(played),
@@ -172,7 +169,7 @@ fn first_problem(storms: [Storm], played: [Size], runs: [Run]) -> Text? {
 
   stopped = List.filled_by(runs.size, i => i).filter(i => not runs[i].is_complete())
   first = try stopped.min_by(i => played[i])
-  "storm {storms[played[first]].name}, hour {runs[first].next_hour}: {runs[first].why_incomplete()}"
+  "storm {storms[played[first]].name}, {runs[first].why_incomplete()}"
 }
 
 // Whether every storm was run to its end on every stretch.
@@ -213,11 +210,11 @@ pub fn Bulletin.text(self, may_estimate: Bool, only_zone: Str?) -> Text {
 }
 
 fn note(entry: Entry) -> Text {
-  tally = entry.tally
+  outcome = entry.tally.outcome()
   var parts = List<Text>()
   if entry.problem is some(problem) { parts.push(problem) }
-  if tally.verdict() == :provisional and tally.has_close_run { parts.push(run.close_note) }
-  if not tally.estimate.is_empty() { parts.push("estimated: {tally.estimate.words()}") }
+  if outcome.close_note() is some(close) { parts.push(close) }
+  if not outcome.estimate.is_empty() { parts.push("estimated: {outcome.estimate.words()}") }
   parts.join("; ")
 }
 

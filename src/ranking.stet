@@ -1,9 +1,7 @@
 // Counts each stretch's storms, and puts the stretches in order of danger.
 import ./estimate { Estimate }
+import ./outcome { Outcome, Verdict }
 import ./run { Hour, Run }
-
-// These are in the bulletin's order.
-pub type Verdict = overtopped | unknown | provisional | safe
 
 pub type Tally {
   pub readonly overtopped: Size,
@@ -88,6 +86,15 @@ pub fn Tally.not_run(storm_count: Size) -> Tally {
   }
 }
 
+pub fn Tally.outcome(self) -> Outcome {
+  Outcome {
+    is_overtopped: @overtopped > 0,
+    is_unknown: @unknown > 0 or @held == 0,
+    has_close_run: @has_close_run,
+    estimate: @estimate,
+  }
+}
+
 pub fn Tally.verdict(self) -> Verdict {
   claim if result == :safe {
     not @estimate.bed and not @estimate.forecast and not @has_close_run
@@ -95,9 +102,7 @@ pub fn Tally.verdict(self) -> Verdict {
 
   claim if result == :provisional { @estimate.bed or @estimate.forecast or @has_close_run }
 
-  if @overtopped > 0 { return :overtopped }
-  if @unknown > 0 or @held == 0 { return :unknown }
-  if @estimate.is_empty() and not @has_close_run { :safe } else { :provisional }
+  @outcome().verdict()
 }
 
 pub spec fn Tally.holds(self) -> Bool { @verdict() is :provisional | :safe }

@@ -11,8 +11,6 @@ import ./waves { Arrival, Failure }
 // Hours are counted from the forecast's own zero.
 pub type Hour = Int where 0 <= it <= 1_000_000_000
 
-pub const close_note = "close to failing"
-
 pub type Run {
   pub readonly next_hour: Hour,
   pub readonly end_hour: Hour,  // the first hour after the storm
@@ -115,8 +113,10 @@ pub fn Run.is_close(self) -> Bool {
 
 pub fn Run.has_no_dune_left(self) -> Bool { @breached_at is not none and @dune_height == 0.0 }
 
-pub fn Run.why_incomplete(self) -> Str {
-  if @failure is some(failure) { failure.message } else { "there's no usable forecast" }
+// Says where and why a run that isn't complete stopped.
+pub fn Run.why_incomplete(self) -> Text {
+  reason = if @failure is some(failure) { failure.message } else { "there's no usable forecast" }
+  "hour {@next_hour}: {reason}"
 }
 
 // Lets hours go by that are known to make no difference. Only the proof reads the site and the

@@ -1,8 +1,8 @@
 // Each storm's run on each stretch, as CSV, with the account of its sand.
 import csv
 import ./coast { Unusable }
-import ./estimate { Estimate }
-import ./run { Hour, Run, are_all_over, close_note }
+import ./outcome { Outcome }
+import ./run { Hour, Run, are_all_over }
 import ./sand { Sand }
 import ./storm { Storm }
 import ./stretch { Stretch }
@@ -50,14 +50,10 @@ pub fn RunLog.page(self, stretches: [Stretch], storms: [Storm], runs: [List<Run>
     dune = stretch.dune
     surveyed_crest = (dune.toe_level + dune.height).to_fixed(2)
     for j, run in runs[i] {
-      estimate = Estimate {
-        bed: stretch.is_extended,
-        forecast: storms[j].is_filled(stretch.constants.zone),
-      }
-
+      outcome = Outcome.of_run(run, stretch.estimate(storms[j].is_filled(stretch.constants.zone)))
       add_cell(edit rows, name)
       add_cell(edit rows, @storm_cells[j])
-      add_cell(edit rows, result_of(run, estimate))
+      add_cell(edit rows, outcome.verdict().of_a_run)
       add_hour(edit rows, run.overtopped_at)
       add_hour(edit rows, run.breached_at)
       if run.dune_height == dune.height {
@@ -70,15 +66,15 @@ pub fn RunLog.page(self, stretches: [Stretch], storms: [Storm], runs: [List<Run>
       add_cubic_meters(edit rows, run.budget.deposited)
       add_cubic_meters(edit rows, run.budget.lost)
       if not run.is_complete() {
-        rows.extend(cell("hour {run.next_hour}: {run.why_incomplete()}"))
+        rows.extend(cell(run.why_incomplete()))
         is_complete = false
-      } else if run.is_close() {
-        rows.extend(close_note)
+      } else if outcome.close_note() is some(note) {
+        rows.extend(note)
       }
 
       if @may_estimate {
         rows.push(',')
-        rows.extend(estimate.words())
+        rows.extend(outcome.estimate.words())
       }
 
       rows.push('\n')
@@ -99,18 +95,6 @@ pub fn RunLog.unusable_rows(self, unusable: Unusable) -> Text {
   }
 
   rows
-}
-
-fn result_of(run: Run, estimate: Estimate) -> Str {
-  claim if estimate.bed or estimate.forecast or run.is_close() { result != "held" }
-
-  if run.overtopped_at is not none {
-    "overtopped"
-  } else if run.is_complete() {
-    if estimate.is_empty() and not run.is_close() { "held" } else { "provisional" }
-  } else {
-    "unknown"
-  }
 }
 
 // Puts text in quotes, if it needs them.

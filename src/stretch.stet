@@ -1,6 +1,7 @@
 // A stretch of shore as it was surveyed, before any storm.
 import ./beach { Beach }
 import ./dune { Dune }
+import ./estimate { Estimate }
 import ./sand { Share }
 import ./survey { Point }
 
@@ -37,6 +38,11 @@ pub fn Stretch.new(
     constants,
     is_extended: parts.is_extended,
   }
+}
+
+// What's estimated in this stretch's runs, given whether any of their forecasts was filled.
+pub inline fn Stretch.estimate(self, is_filled: Bool) -> Estimate {
+  Estimate { bed: @is_extended, forecast: is_filled }
 }
 
 // The sand that an hour of waves takes from a dune of this height, in cubic meters for each meter
