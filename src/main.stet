@@ -13,7 +13,7 @@ import ./input
 import ./inquiry
 import ./climate
 import ./storm { Storm }
-import ./run_log { Page, RunLog }
+import ./run_log { Progress, RunLog }
 import ./sheet { Unreadable }
 
 // Ranks stretches of beach by how many storms overtop their dunes.
@@ -98,40 +98,23 @@ fn print_bulletin(shore: Coast, storms: [Storm], may_estimate: Bool, only_zone: 
   report.is_complete()
 }
 
-// How far `--runs` has got.
-data Progress { is_complete: Bool = true, unusable_listed: Size = 0 }
-
 // Each batch is printed while the next ones are run, so only a few are in memory.
 fn print_runs(shore: Coast, storms: [Storm], may_estimate: Bool) -> Bool {
   climates = climate.by_zone(shore.stretches, storms)
   log = RunLog.new(storms, may_estimate)
   print(log.header())
-  done = cores.fold(
+  var done = cores.fold(
     ensemble.batches(shore.stretches, storms.size),
     :in_order,
-    Progress {},
+    Progress.new(),
     batch => log.page(batch, storms, ensemble.run_batch(batch, storms, climates)),
-    (edit progress, take page) => print_page(shore, log, page, edit progress),
+    (edit progress, take page) => print_pieces(
+      add => log.write_page(shore, page, edit progress, add)
+    ),
   )
 
-  for unusable in shore.unusable[done.unusable_listed..] { print(log.unusable_rows(unusable)) }
-  done.is_complete and shore.unusable.is_empty()
-}
-
-// Before each of its stretches go those that couldn't be used, and that the files name earlier.
-fn print_page(shore: Coast, log: RunLog, page: Page, edit progress: Progress) {
-  progress.is_complete = progress.is_complete and page.is_complete
-  print_pieces(add => {
-    for section in page.sections {
-      for unusable in shore.unusable[progress.unusable_listed..] {
-        if shore.position(unusable.name) > shore.position(section.stretch) { break }
-        add(log.unusable_rows(unusable))
-        progress.unusable_listed += 1
-      }
-
-      add(section.rows)
-    }
-  })
+  print_pieces(add => log.write_rest(shore, edit done, add))
+  done.is_complete
 }
 
 fn main() -> u8 {

@@ -1,6 +1,10 @@
-// Each storm's run on each stretch, as CSV, with the account of its sand.
+// Each storm's run on each stretch, as CSV, with the account of its sand. Stretches are listed in
+// the files' order, whether or not they could be used.
 import csv
-import ./coast { Unusable }
+import io
+import ./coast { Coast, Unusable }
+import ./dune { Dune }
+import ./estimate { Estimate }
 import ./outcome { Outcome }
 import ./run { Hour, Run, are_all_over }
 import ./sand { Sand }
@@ -32,8 +36,8 @@ pub fn RunLog.header(self) -> Text {
 }
 
 // The rows of a few stretches, and whether all their runs got to the end.
-pub data Page { sections: List<Section>, is_complete: Bool }
-pub data Section { stretch: Text, rows: List<u8> }
+pub type Page { sections: List<Section>, pub readonly is_complete: Bool }
+data Section { stretch: Text, rows: List<u8> }
 
 pub fn RunLog.page(self, stretches: [Stretch], storms: [Storm], runs: [List<Run>]) -> Page {
   proved require identical(storms, @storms) and are_all_over(runs, stretches, storms)
@@ -42,51 +46,111 @@ pub fn RunLog.page(self, stretches: [Stretch], storms: [Storm], runs: [List<Run>
     every each in row { each.is_complete() }
   }
 
-  var sections = List<Section>(), is_complete = true
-  for i, stretch in stretches {
-    var rows = List<u8>()
-    rows.reserve(@storm_cells.size * usual_row_size)
-    name = cell(stretch.name)
-    dune = stretch.dune
-    surveyed_crest = (dune.toe_level + dune.height).to_fixed(2)
-    for j, run in runs[i] {
-      outcome = Outcome.of_run(run, stretch.estimate(storms[j].is_filled(stretch.constants.zone)))
-      add_cell(edit rows, name)
-      add_cell(edit rows, @storm_cells[j])
-      add_cell(edit rows, outcome.verdict().of_a_run)
-      add_hour(edit rows, run.overtopped_at)
-      add_hour(edit rows, run.breached_at)
-      if run.dune_height == dune.height {
-        add_cell(edit rows, surveyed_crest)
-      } else {
-        add_cell(edit rows, (dune.toe_level + run.dune_height).to_fixed(2))
-      }
-
-      add_cubic_meters(edit rows, run.budget.removed)
-      add_cubic_meters(edit rows, run.budget.deposited)
-      add_cubic_meters(edit rows, run.budget.lost)
-      if not run.is_complete() {
-        rows.extend(cell(run.why_incomplete()))
-        is_complete = false
-      } else if outcome.close_note() is some(note) {
-        rows.extend(note)
-      }
-
-      if @may_estimate {
-        rows.push(',')
-        rows.extend(outcome.estimate.words())
-      }
-
-      rows.push('\n')
-    }
-
-    sections.push(Section { stretch: stretch.name, rows })
+  Page {
+    sections: List.filled_by(stretches.size, i => @section(stretches[i], storms, runs[i])),
+    is_complete: runs.all(row => row.all(run => run.is_complete())),
   }
-
-  Page { sections, is_complete }
 }
 
-pub fn RunLog.unusable_rows(self, unusable: Unusable) -> Text {
+// How far the writing has got, and whether every run so far got to its end.
+pub type Progress { pub readonly is_complete: Bool = true, unusable_written: Size = 0 }
+
+pub fn Progress.new() -> Progress { Progress {} }
+
+// Takes the pages in order. Before each stretch go the unusable ones that the files name earlier.
+pub fn RunLog.write_page(
+  self,
+  coast: Coast,
+  page: Page,
+  edit progress: Progress,
+  add: fn([u8]) fails io.Error,
+) {
+  progress.is_complete = progress.is_complete and page.is_complete
+  for section in page.sections {
+    @write_unusable_before(coast, coast.position(section.stretch), edit progress, add)
+    add(section.rows)
+  }
+}
+
+// Writes the unusable stretches that come after the last page.
+pub fn RunLog.write_rest(
+  self,
+  coast: Coast,
+  edit progress: Progress,
+  add: fn([u8]) fails io.Error,
+) {
+  @write_unusable_before(coast, coast.positions.size, edit progress, add)
+}
+
+// These rows are in no page, since any number of them could come between two usable stretches.
+fn RunLog.write_unusable_before(
+  self,
+  coast: Coast,
+  position: Size,
+  edit progress: Progress,
+  add: fn([u8]) fails io.Error,
+) {
+  for unusable in coast.unusable[progress.unusable_written..] {
+    if coast.position(unusable.name) >= position { break }
+    add(@unusable_rows(unusable))
+    progress.unusable_written += 1
+    progress.is_complete = false
+  }
+}
+
+fn RunLog.section(self, stretch: Stretch, storms: [Storm], runs: [Run]) -> Section {
+  var rows = List<u8>()
+  rows.reserve(@storm_cells.size * usual_row_size)
+
+  // Most rows have the surveyed crest, so it's only formatted once.
+  (name, surveyed_crest) = (cell(stretch.name), crest(stretch.dune, stretch.dune.height))
+  for j, run in runs {
+    outcome = Outcome.of_run(run, stretch.estimate(storms[j].is_filled(stretch.constants.zone)))
+    add_cell(edit rows, name)
+    add_cell(edit rows, @storm_cells[j])
+    add_cell(edit rows, outcome.verdict().of_a_run)
+    add_hour(edit rows, run.overtopped_at)
+    add_hour(edit rows, run.breached_at)
+    add_crest_and_sand(edit rows, run, stretch.dune, surveyed_crest)
+    add_problem(edit rows, run, outcome)
+    @end_row(edit rows, outcome.estimate)
+  }
+
+  Section { stretch: stretch.name, rows }
+}
+
+inline fn add_crest_and_sand(edit rows: List<u8>, run: Run, dune: Dune, surveyed_crest: Str) {
+  if run.dune_height == dune.height {
+    add_cell(edit rows, surveyed_crest)
+  } else {
+    add_cell(edit rows, crest(dune, run.dune_height))
+  }
+
+  add_cubic_meters(edit rows, run.budget.removed)
+  add_cubic_meters(edit rows, run.budget.deposited)
+  add_cubic_meters(edit rows, run.budget.lost)
+}
+
+fn crest(dune: Dune, height: F64) -> Text { (dune.toe_level + height).to_fixed(2) }
+
+inline fn add_problem(edit rows: List<u8>, run: Run, outcome: Outcome) {
+  if not run.is_complete() {
+    rows.extend(cell(run.why_incomplete()))
+  } else if outcome.close_note() is some(note) {
+    rows.extend(note)
+  }
+}
+
+inline fn RunLog.end_row(self, edit rows: List<u8>, estimate: Estimate) {
+  if @may_estimate {
+    rows.push(',')
+    rows.extend(estimate.words())
+  }
+
+  rows.push('\n')
+}
+
+fn RunLog.unusable_rows(self, unusable: Unusable) -> Text {
   (name, reason) = (cell(unusable.name), cell(unusable.reason))
   no_estimate = if @may_estimate { "," } else { "" }
   var rows = ""
