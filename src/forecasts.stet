@@ -1,36 +1,34 @@
 // Reads the set of possible storms, which has a row for each storm, zone and hour, in any order.
 import ./gaps { Sparse }
+import ./hourly { Field, Warnings }
 import ./rows { Group, Layout, Row }
 import ./run { Hour }
-import ./sheet { Quantity, Unreadable }
+import ./series { Series }
+import ./sheet { Unreadable }
 import ./storm { Seas, Storm }
-import ./waves { Sea }
 
 pub const layout = Layout {
   name: "storm",
-  quantities: [:level_m, :height_m, :period_s],
+  quantities: Field.all.map(field => field.quantity),
   is_hourly: true,
 }
 
 // The warnings are about the rows that left a gap in a forecast.
 pub data Forecasts { storms: List<Storm>, warnings: List<Text> }
 
-// The file, as far as it's been read. Each warning has its line.
+// The file, as far as it's been read.
 pub type Drafts {
   may_fill: Bool,
   only_zone: Text?,
   storms: Map<Text, Draft> = Map(),
-  warnings: List<(Int, Text)> = [],
+  warnings: Warnings = Warnings.new(),
 }
 
 type Draft { first_hour: Hour, last_hour: Hour, zones: Map<Text, ZoneRows> }
 
-// A gap can only be filled, or warned of, once the whole file has been read.
+// A gap can only be filled, or warned of, once the whole file has been read. Keeping the rows until
+// then takes time and memory, so it's only done for `--estimate`.
 type ZoneRows = as_given(Series) | to_fill(List<Row>)
-
-// One zone's rows. `seas` has the hours that came in order from `start`, and `strays` has the
-// others. An hour whose row can't be used is a stray with no sea, even if it's in `seas` too.
-type Series { start: Hour, seas: Seas = storm.no_seas, strays: Map<Int, Sea?> = Map() }
 
 pub fn Drafts.new(may_fill: Bool = false, only_zone: Str? = none) -> Drafts {
   Drafts { may_fill, only_zone }
@@ -72,45 +70,12 @@ fn Drafts.add_group(edit self, group: Group) {
   if @only_zone is some(zone) and group.zone != zone { return }
 
   edit zone_rows = draft.zones.get_or_insert_by(group.zone, () => {
-    if @may_fill { ZoneRows.to_fill([]) } else { ZoneRows.as_given(Series { start }) }
+    if @may_fill { ZoneRows.to_fill([]) } else { ZoneRows.as_given(Series.new(start)) }
   })
 
   match edit zone_rows {
     :as_given(series) => series.extend(group.rows, edit @warnings)
     :to_fill(rows) => rows.extend(group.rows)
-  }
-}
-
-fn Series.extend(edit self, rows: [Row], edit warnings: List<(Int, Text)>) {
-  @seas.reserve(rows.size)
-  var end = @start + @seas.size()
-  for row in rows {
-    if @start <= row.hour < end or (@strays.size > 0 and @strays.has(row.hour)) {
-      warnings.push((row.line, row.listed_again()))
-      @strays[row.hour] = none
-      continue
-    }
-
-    sea = read_sea(row) catch bad {
-      warnings.push((row.line, bad.message))
-      @strays[row.hour] = none
-      continue
-    }
-
-    if row.hour == end {
-      @seas.push(sea)
-      end += 1
-    } else {
-      @strays[row.hour] = sea
-    }
-  }
-}
-
-inline fn read_sea(row: Row) -> Sea {
-  Sea {
-    level: Quantity.level_m.check(row.numbers[0], row.line),
-    height: Quantity.height_m.check(row.numbers[1], row.line),
-    period: Quantity.period_s.check(row.numbers[2], row.line),
   }
 }
 
@@ -122,10 +87,10 @@ pub fn Drafts.finish(take self) -> Forecasts {
 
   // With no storms at all, every dune would seem to hold.
   if storms.is_empty() { fail Unreadable { message: "there are no storms" } }
-  Forecasts { storms, warnings: @warnings.sorted_by(each => each.0).map(each => each.1) }
+  Forecasts { storms, warnings: @warnings.by_line() }
 }
 
-fn Draft.finish(edit self, name: Str, edit warnings: List<(Int, Text)>) -> Storm {
+fn Draft.finish(edit self, name: Str, edit warnings: Warnings) -> Storm {
   var seas_by_zone = Map<Text, Seas>(), filled_zones = Set<Text>()
   for zone, edit zone_rows in @zones {
     match edit zone_rows {
@@ -140,17 +105,4 @@ fn Draft.finish(edit self, name: Str, edit warnings: List<(Int, Text)>) -> Storm
   }
 
   Storm { name, first_hour: @first_hour, end_hour: @last_hour + 1, seas_by_zone, filled_zones }
-}
-
-fn Series.take_unbroken_from(edit self, first_hour: Hour) -> Seas {
-  if @start == first_hour and @strays.is_empty() { return replace(edit @seas, storm.no_seas) }
-
-  var seas = storm.no_seas
-  while @sea_at(first_hour + seas.size()) is some(sea) { seas.push(sea) }
-  seas
-}
-
-fn Series.sea_at(self, hour: Int) -> Sea? {
-  if @strays.get(hour) is some(sea) { return sea }
-  if @start <= hour < @start + @seas.size() { @seas.at(hour - @start) } else { none }
 }

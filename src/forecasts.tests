@@ -1,3 +1,5 @@
+import ./waves { Sea }
+
 const header = "storm,zone,hour,level_m,height_m,period_s\n"
 
 fn read(text: Str, may_fill: Bool = false) -> Forecasts {

@@ -1,16 +1,17 @@
 // Fills the short gaps in one zone's forecast of one storm. Level, height and period are each
-// filled on their own.
+// filled on their own. series.stet says why a forecast is kept another way without `--estimate`.
+import ./hourly { Field, Warnings, is_usable }
 import ./rows { Row }
 import ./run { Hour }
-import ./sheet { Quantity }
+import ./sheet
 import ./storm { Seas }
 import ./waves { Sea }
 
-// These are in the order of a row's numbers. The tide moves faster than the waves change.
-table Field | quantity: Quantity | most_hours_apart: Int {
-  level     | :level_m           | 3
-  height    | :height_m          | 6
-  period    | :period_s          | 6
+// The tide moves faster than the waves change.
+table most_hours_apart(field: Field) -> Int {
+  :level  => 3
+  :height => 6
+  :period => 6
 }
 
 type Reading { hour: Hour, value: F64 }
@@ -20,11 +21,6 @@ type Track { readings: List<Reading>, most_hours_apart: Int }
   claim every j, later in @readings {
     every earlier in @readings[..j] { earlier.hour <= later.hour }
   }
-
-// Whether the row has a number that the file's ranges allow.
-spec fn is_usable(row: Row, field: Field) -> Bool {
-  field.quantity.low <= row.numbers[Int(field)] <= field.quantity.high
-}
 
 spec fn is_read_from(reading: Reading, row: Row, field: Field) -> Bool {
   is_usable(row, field) and reading.hour == row.hour and reading.value == row.numbers[Int(field)]
@@ -56,13 +52,12 @@ fn Track.new(field: Field, rows: [Row], repeated: Set<Int>) -> Track {
   var readings = List<Reading>()
   readings.reserve(rows.size)
   for row in rows {
-    value = row.numbers[Int(field)]
-    if field.quantity.accepts(value) and not repeated.has(row.hour) {
+    if field.number_in(row) is some(value) and not repeated.has(row.hour) {
       readings.push(Reading { hour: row.hour, value })
     }
   }
 
-  Track { readings, most_hours_apart: field.most_hours_apart }
+  Track { readings, most_hours_apart: most_hours_apart(field) }
 }
 
 fn Track.at(self, hour: Hour) -> F64? {
@@ -166,37 +161,27 @@ fn Sparse.number_at(self, field: Field, hour: Hour) -> F64? {
   if @repeated.has(hour) { none } else { @tracks[Int(field)].at(hour) }
 }
 
-fn Sparse.sea_at(self, hour: Hour) -> Sea? {
-  Sea {
-    level: try @number_at(:level, hour),
-    height: try @number_at(:height, hour),
-    period: try @number_at(:period, hour),
-  }
-}
+fn Sparse.sea_at(self, hour: Hour) -> Sea? { hourly.sea_of(field => @number_at(field, hour)) }
 
 // The seas from an hour on, up to the first that still lacks a number.
 pub fn Sparse.unbroken_from(self, first_hour: Hour) -> Seas {
-  var seas = storm.no_seas
-  seas.reserve(@rows.size)
-  while @sea_at(first_hour + seas.size()) is some(sea) { seas.push(sea) }
-  seas
+  hourly.unbroken_seas(first_hour, @rows.size, hour => @sea_at(hour))
 }
 
 // Whether any number is filled, even in an hour that no run gets to.
 pub fn Sparse.is_filled(self) -> Bool { @tracks.any(track => track.fills_any(@repeated)) }
 
-// Adds a warning, with its line, for each repeated row and each bad number that stays missing.
-pub fn Sparse.warn(self, edit warnings: List<(Int, Text)>) {
+// Warns of each repeated row and each bad number that stays missing.
+pub fn Sparse.warn(self, edit warnings: Warnings) {
   for i, row in @rows {
     if i > 0 and @rows[i - 1].hour == row.hour {
-      warnings.push((row.line, row.listed_again()))
+      warnings.add_repeat(row)
       continue
     }
 
     for field in Field.all {
-      number = row.numbers[Int(field)]
-      if not field.quantity.accepts(number) and @number_at(field, row.hour) is none {
-        warnings.push((row.line, field.quantity.fault(number, row.line).message))
+      if field.number_in(row) is none and @number_at(field, row.hour) is none {
+        warnings.add_bad_number(row, field)
       }
     }
   }

@@ -12,9 +12,9 @@ fn sparse(rows: [(Hour, [F64; 3])]) -> Sparse {
 }
 
 fn warnings_of(forecast: Sparse) -> List<Text> {
-  var warnings = List<(Int, Text)>()
+  var warnings = Warnings.new()
   forecast.warn(edit warnings)
-  warnings.sorted_by(each => each.0).map(each => each.1)
+  warnings.by_line()
 }
 
 test "a filled number is the decimal on the line, to the last bit" {

@@ -13,8 +13,6 @@ pub data Layout { name: Text, quantities: List<Quantity>, is_hourly: Bool }
 // yet.
 pub data Row { line: Int, hour: Hour = 0, numbers: [F64; 3] = [0.0; 3] }
 
-pub fn Row.listed_again(self) -> Text { sheet.at_line(@line, "hour {@hour} is listed again") }
-
 pub data Group { name: Text, zone: Text, rows: List<Row> }
 
 // Groups are in the order of their first rows. `text` is the piece's bytes.
