@@ -1,7 +1,6 @@
 // The ground in front of a dune, on the grid that waves are marched over.
-import ./grid
+import ./grid { Grid }
 import ./sand { Sand }
-import ./scatter
 import ./survey { Point }
 
 // Sand from the dune settles between the toe and this elevation.
@@ -24,8 +23,7 @@ pub fn Beach.new(points: [Point]) -> Beach {
   slope = toe.elevation / (toe.distance - shoreline)
   deposit_edge = toe.distance - (last_rise_through(points, lowest_deposit) else -F64.infinity())
 
-  ground = scatter.smooth(points, grid.scale_for(slope))
-  distances = grid.lay_out(ground, slope, deposit_edge, is_smoothed: ground != points)
+  Grid { distances, ground } = Grid.new(points, slope, deposit_edge)
   var nodes = List<Node>(), room = 0.0
   nodes.reserve_exact(distances.size - 1)
   for i in 0..distances.size - 1 {

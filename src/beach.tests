@@ -15,7 +15,7 @@ fn distances_of(beach: Beach) -> List<F64> {
 }
 
 test "a plane beach is sampled from its toe to the end of the survey" {
-  start = each(200.0, 400.0)  // One has the usual grid, and the other a fitted one.
+  start = each(200.0, 400.0)  // One has the coarse grid, and the other a fitted one.
   beach = Beach.new(line([(-start, -0.05 * start), (60.0, 3.0)]))
   expect beach.slope.is_near(0.05, 1e-12)
   (distances, last) = (distances_of(beach), beach.nodes.size - 1)

@@ -198,7 +198,7 @@ test "so they do where deep sand ends in a step, behind a reef" {
   expect shortfall(pairs, Sea { level: 6.47, height: 21.9, period: 20.05 }, 0.47).abs() < 0.2
 }
 
-// Few drawn beaches are ordinary enough for the usual grid, whose error is the largest.
+// Few drawn beaches are within the limits of the coarse grid, whose error is the largest.
 test "so they do on an ordinary beach, in any sea" (seed: u32) {
   var rng = random.new(seed)
   (length, depth) = (between(edit rng, 600.0, 900.0), between(edit rng, 10.0, 12.0))
