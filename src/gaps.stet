@@ -1,9 +1,9 @@
 // Fills the short gaps in one zone's forecast of one storm. Level, height and period are each
 // filled on their own. series.stet says why a forecast is kept another way without `--estimate`.
+import ./estimate
 import ./hourly { Field, Warnings, is_usable }
 import ./rows { Row }
 import ./run { Hour }
-import ./sheet
 import ./storm { Seas }
 import ./waves { Sea }
 
@@ -75,7 +75,7 @@ fn Track.at(self, hour: Hour) -> F64? {
   before = try @readings.get(next - 1)
   if not @bridges(before, after) { return none }
   part = F64(hour - before.hour) / F64(after.hour - before.hour)
-  sheet.as_written(before.value + (after.value - before.value) * part)
+  estimate.as_written(before.value + (after.value - before.value) * part)
 }
 
 // Whether the hour is between two readings that are next to each other, and close enough.

@@ -78,13 +78,6 @@ pub fn at_line(line: Int, problem: Str) -> Text { "line {line}: {problem}" }
 // Gives NaN, which is in no range, for a cell that isn't a number.
 pub fn parse_number(cell: [u8]) -> F64 { cell.trim().to_float() else F64.nan() }
 
-// An estimate that's a short decimal but for rounding becomes just what that decimal is read as.
-// The last bit of a distance can move a beach's nodes, and that of a level can put it over a crest.
-pub inline fn as_written(estimate: F64) -> F64 {
-  decimal = (estimate * 1e6).round_half_even() / 1e6
-  if (estimate - decimal).abs() < 1e-9 { decimal } else { estimate }
-}
-
 pub inline fn Quantity.check(self, number: F64, line: Int) -> F64 {
   claim if succeeds { @low <= result <= @high }
 

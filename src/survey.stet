@@ -1,6 +1,6 @@
 // A surveyed line across a beach, from the sea to the back of the dune. Everything is in meters,
 // and elevations are above mean sea level.
-import ./sheet
+import ./estimate
 
 // `distance` grows toward the land.
 pub data Point { distance: F64, elevation: F64 }
@@ -58,62 +58,74 @@ pub fn split_at_toe(points: [Point], toe_level: F64, may_extend: Bool = false) -
     every i in 0..points.size {
       if points[i].elevation >= toe_level / 2.0
           and every earlier in 0..i { not (points[earlier].elevation >= toe_level / 2.0) } {
-        halfway = if i == 0 { points[0] } else { start_of(points, toe_level / 2.0, i) }
+        halfway = if i == 0 { points[0] } else { crossing_before(points, toe_level / 2.0, i) }
         not (result.dune[0].distance > halfway.distance + 150.0 + rounding)
       }
     }
   }
 
-  for i in 1..points.size {
-    if points[i].distance <= points[i - 1].distance { fail Flaw.out_of_order }
-  }
-
-  first = points.first() else fail Flaw.starts_on_land
-  is_too_high = if may_extend { first.elevation > toe_level / 2.0 } else { first.elevation >= 0.0 }
-  if is_too_high { fail Flaw.starts_on_land }
+  check_order(points)
+  first = first_point(points, toe_level, may_extend)
   rise = find_dune(points, toe_level) else fail Flaw.no_dune
-  toe = start_of(points, toe_level, rise)
-  if toe.distance > first_at(points, toe_level / 2.0).distance + widest_beach + rounding {
-    fail Flaw.dune_too_far
-  }
-
-  var dune: List<Point> = [toe]
-  for i in rise..points.size {
-    if points[i].elevation <= toe_level {
-      dune.push(crossing(points[i - 1], points[i], toe_level))
-      break
-    }
-
-    dune.push(points[i])
-  }
+  toe = crossing_before(points, toe_level, rise)
+  if is_too_far_inland(points, toe) { fail Flaw.dune_too_far }
 
   is_extended = may_extend and first.elevation > deep_enough
   added: List<Point> = if is_extended { ground_before(first, toe) } else { [] }
-  Parts {
-    beach: added + points[..rise] + [toe],
-    dune: cut_off(dune, toe.distance + greatest_width),
-    is_extended,
+  Parts { beach: added + points[..rise] + [toe], dune: dune_from(toe, points, rise), is_extended }
+}
+
+fn check_order(points: [Point]) {
+  for i in 1..points.size {
+    if points[i].distance <= points[i - 1].distance { fail Flaw.out_of_order }
   }
+}
+
+// A survey has to start under water, or no more than halfway up to the toe if it may be extended.
+fn first_point(points: [Point], toe_level: F64, may_extend: Bool) -> Point {
+  first = points.first() else fail Flaw.starts_on_land
+  is_too_high = if may_extend { first.elevation > toe_level / 2.0 } else { first.elevation >= 0.0 }
+  if is_too_high { fail Flaw.starts_on_land }
+  first
+}
+
+fn is_too_far_inland(points: [Point], toe: Point) -> Bool {
+  toe.distance > first_at(points, toe.elevation / 2.0).distance + widest_beach + rounding
 }
 
 // Where the ground first reaches a level that it doesn't start above.
 fn first_at(points: [Point], level: F64) -> Point {
   i = points.find_where(point => point.elevation >= level) else panic("the dune is higher")
-  if i == 0 { points[0] } else { start_of(points, level, i) }
+  if i == 0 { points[0] } else { crossing_before(points, level, i) }
 }
 
 // The ground that's estimated to lie seaward of a survey's first point.
 fn ground_before(first: Point, toe: Point) -> List<Point> {
   if first.elevation <= 0.0 { return [foot_of_slope(first)] }
 
-  distance = min(sheet.as_written(crossing(first, toe, 0.0).distance), first.distance)
+  distance = min(estimate.as_written(crossing(first, toe, 0.0).distance), first.distance)
   shoreline = Point { distance, elevation: 0.0 }
   [foot_of_slope(shoreline), shoreline]
 }
 
 fn foot_of_slope(top: Point) -> Point {
-  distance = sheet.as_written(top.distance - bed_run * (top.elevation - extended_to))
+  distance = estimate.as_written(top.distance - bed_run * (top.elevation - extended_to))
   Point { distance, elevation: extended_to }
+}
+
+// The ground from the toe to where its rise falls back, or to a dune's greatest width.
+fn dune_from(toe: Point, points: [Point], rise: Size) -> List<Point> {
+  var dune: List<Point> = [toe]
+  for i in rise..points.size {
+    if points[i].elevation <= toe.elevation {
+      dune.push(crossing_before(points, toe.elevation, i))
+      break
+    }
+
+    dune.push(points[i])
+  }
+
+  cut_off(dune, toe.distance + greatest_width)
 }
 
 // The ground up to `end`, which is behind the first point. It may be between two points.
@@ -153,7 +165,8 @@ fn find_dune(points: [Point], toe_level: F64) -> Size? {
     else panic("the survey begins below the toe")
   rise = last_low + 1
 
-  setback = start_of(points, toe_level, rise).distance - start_of(points, toe_level, first).distance
+  setback = crossing_before(points, toe_level, rise).distance
+    - crossing_before(points, toe_level, first).distance
   if setback <= furthest_setback + rounding { rise } else { first }
 }
 
@@ -169,12 +182,14 @@ spec fn is_high_rise(points: [Point], toe_level: F64, rise: Int) -> Bool {
 
 spec fn is_near(points: [Point], toe_level: F64, first: Int, rise: Int) -> Bool {
   0 < first <= rise < points.size
-    and start_of(points, toe_level, rise).distance - start_of(points, toe_level, first).distance
+    and crossing_before(points, toe_level, rise).distance
+        - crossing_before(points, toe_level, first).distance
       <= 50.0 + rounding
 }
 
-fn start_of(points: [Point], toe_level: F64, rise: Size) -> Point {
-  crossing(points[rise - 1], points[rise], toe_level)
+// Where the ground passes through `level`, between point `i` and the one before it.
+fn crossing_before(points: [Point], level: F64, i: Size) -> Point {
+  crossing(points[i - 1], points[i], level)
 }
 
 // Where the straight line through two points of different elevations is at `level`.
