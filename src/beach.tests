@@ -55,4 +55,6 @@ test "scatter in a dense survey adds few nodes, and hardly raises the ceiling" (
   expect_cheap_scatter(seed)
 }
 
-test "so it does with 15 cm of it and one very rough patch" { expect_cheap_scatter(3_926_066_491) }
+test "15 cm of scatter with one very rough patch adds few nodes, and hardly raises the ceiling" {
+  expect_cheap_scatter(3_926_066_491)
+}

@@ -128,7 +128,7 @@ test "each bound on the way to a ceiling holds in a real march" (seed: u32) {
   }
 }
 
-test "so it does where the waves climb bar after bar, with or without sand on them" {
+test "each bound holds where the waves climb bar after bar, with or without sand on them" {
   var pairs: List<(F64, F64)> = [(-2000.0, -15.0), (-400.0, -3.0)]
   for bar in 0..4 {
     pairs.extend([(-300.0 + 70.0 * F64(bar), -0.2), (-265.0 + 70.0 * F64(bar), each(-1.5, -6.0))])

@@ -107,7 +107,7 @@ test "the largest survey that the ranges allow can be used" {
   expect read(profile, "a,{each("0.1", "30")},1,1\n").stretches.size == 1
 }
 
-test "so can the longest that can be extended" {
+test "the longest survey that the ranges allow can be extended" {
   surveys = read_profiles(
     profiles_header + "a,-1e5,14.99\na,-99999,{each("-1.9", "-900")}\na,99999,-1.9\na,1e5,150\n"
   )

@@ -52,7 +52,7 @@ test "a fill is found at once, however long after the first gap" {
   expect not sparse([(0, calm), (999_999_999, calm)]).is_filled()
 }
 
-// The ticket's rule, one number at a time. -999 is the only bad number here.
+// README.md's rule for filling, one number at a time. -999 is the only bad number here.
 fn given(rows: [(Hour, [F64; 3])], column: Int, hour: Int) -> F64? {
   [(_, numbers)] = rows.filter(row => row.0 == hour) else return none
   if numbers[column] == -999.0 { none } else { numbers[column] }

@@ -28,7 +28,7 @@ test "the findings are those of playing every hour of every storm" (seed: u32) {
   )
 }
 
-test "so they are with more stretches and more runs than there are lanes" {
+test "with more stretches and runs than lanes, the findings are still those of playing every hour" {
   var rng = random.new(1)
   worst = each(0.2, 1.2)
   expect_plain_findings(

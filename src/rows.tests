@@ -80,7 +80,7 @@ test "a file in pieces gives the rows, or the fault, that it gives whole" (seed:
   for size in [1, rng.between(2, 100)] { expect read_in_pieces(text, size) == read_whole(text) }
 }
 
-test "so does each odd cell, in each column" {
+test "each odd cell, in each column, is read the same in pieces as in a whole file" {
   for odd in odd_cells {
     for column in 0..5 {
       row = List.filled_by(5, i => if i == column { odd } else { "1" }).join(",")
@@ -110,7 +110,7 @@ test "many blank lines before the header are passed over quickly" {
   expect read_in_pieces("\n".repeat(200_000) + header + "a,n,0,1,2\n", 1) == ["200002 a|n|0|1|2"]
 }
 
-test "so is a long run of anything, before the header or after it" {
+test "a long run of anything, before the header or after it, is read quickly and correctly" {
   stuffing = each("\r\n", " ", "a", `"`, "\"\n", "\u{feff}").repeat(200_000)
   row = "a,n,0,1,2\n"
   text = each(

@@ -16,13 +16,13 @@ test "ripples give way to the ground's mean, except at the two ends" {
   expect inner.size == 25 and inner.all(point => point.elevation.is_near(-3.0, 1e-9))
 }
 
-test "a narrow reef among them stays" {
+test "a narrow reef among ripples isn't smoothed away" {
   points = sampled(i => max(ripple(i) - 3.0, -2.0 - 0.5 * F64((i - 203).abs())))
   smoothed = smooth(points, 1.0)
   expect smoothed.size < 100 and points[201..=205].all(point => smoothed.has(point))
 }
 
-test "so does ground that only rises, however densely it's surveyed" {
+test "ground that only rises isn't smoothed, however densely it's surveyed" {
   points = sampled(i => 0.01 * F64(i) + if i > 203 { 0.3 } else { 0.0 })
   expect smooth(points, 1.0) == points
 }

@@ -169,7 +169,7 @@ test "over any reef that's 1 m under water, much finer steps move the water by u
   expect shortfall(pairs, sea, fill).abs() < 0.2
 }
 
-test "so they do however far out or narrow the reef is" {
+test "finer steps move the water by under 0.2 m, however far out or narrow a reef is" {
   (out, width) = (each(300.0, 20_000.0, 95_000.0), each(0.01, 3.0))
   pairs = [
     (-out - 100.0, -22.0),
@@ -184,7 +184,7 @@ test "so they do however far out or narrow the reef is" {
   expect shortfall(pairs, Sea { level: 0.5, height: 8.0, period: 14.0 }).abs() < 0.2
 }
 
-test "so they do where deep sand ends in a step, behind a reef" {
+test "finer steps move the water by under 0.2 m where deep sand ends in a step, behind a reef" {
   pairs = [
     (0.0, -37.3),
     (1477.0, -37.3),
@@ -199,7 +199,7 @@ test "so they do where deep sand ends in a step, behind a reef" {
 }
 
 // Few drawn beaches are within the limits of the coarse grid, whose error is the largest.
-test "so they do on an ordinary beach, in any sea" (seed: u32) {
+test "finer steps move the water by under 0.2 m on a sandy beach, in any sea" (seed: u32) {
   var rng = random.new(seed)
   (length, depth) = (between(edit rng, 600.0, 900.0), between(edit rng, 10.0, 12.0))
   pairs = [(-length, -depth), (-200.0, -4.0), (0.0, 0.0), (between(edit rng, 35.0, 100.0), 3.0)]
@@ -265,7 +265,7 @@ fn Trial.nudge(edit self, edit rng: random.Rng) {
 // The largest errors need several extremes at once, which drawn cases all but never have. So this
 // starts from an ordinary beach, and keeps each small change to it or its sea that adds to the
 // error.
-test "so they do where a search for the largest error ends" {
+test "finer steps move the water by under 0.2 m where a search for the largest error ends" {
   set_time_limit(120s)
   var rng = random.new(each(0..4))
   (level, period, width, toe) = each(
@@ -294,7 +294,7 @@ test "so they do where a search for the largest error ends" {
 }
 
 // Bumps at the waterline are outside the limits, but any lidar survey has them.
-test "so they do on a dense survey with scatter, all the way up to the toe" (seed: u32) {
+test "finer steps move the water by under 0.2 m with lidar's scatter up to the toe" (seed: u32) {
   var rng = random.new(seed)
   (length, depth) = (between(edit rng, 400.0, 1200.0), between(edit rng, 8.0, 15.0))
   even =
@@ -307,7 +307,7 @@ test "so they do on a dense survey with scatter, all the way up to the toe" (see
 }
 
 // Some of these ridges could pass for scatter, but the waves break on their tops.
-test "so they do over a long reef with ridges of any height and spacing" (seed: u32) {
+test "finer steps move the water by under 0.2 m over a long reef with any ridges" (seed: u32) {
   var rng = random.new(seed)
   (top, relief) = (between(edit rng, -4.0, 0.0), by_ratio(edit rng, 0.2, 2.0))
   (spacing, period) = (max(by_ratio(edit rng, 0.5, 3.0), relief), rng.between(2, 16))

@@ -26,7 +26,7 @@ test "a dune that has lost 96% of its sand is close to failing, and isn't safe" 
   })
 }
 
-test "nor is one that steps of 25 cm wash away" with scenarios {
+test "a dune that steps of 25 cm would wash away isn't safe" with scenarios {
   with_tool(() => {
     result = run_coast(
       profile("A", "-500,-10 0,0 80,3 85,6.2 95,6.2 101,3"),
