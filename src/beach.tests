@@ -43,12 +43,12 @@ fn expect_cheap_scatter(seed: u32) {
   even =
     line([(-length, -depth), (-200.0, -4.0), (0.0, 0.0), (between(edit rng, 20.0, 100.0), 3.0)])
   rough = scattered(edit rng, even, by_ratio(edit rng, 0.1, 2.0), between(edit rng, 0.02, 0.15))
-  (plain, beach) = (Beach.new(even), Beach.new(rough))
-  expect beach.nodes.size < 4 * plain.nodes.size
+  (smooth, beach) = (Beach.new(even), Beach.new(rough))
+  expect beach.nodes.size < 4 * smooth.nodes.size
 
   climate = Climate.new([storm_of([Sea { level: 1.0, height: 3.0, period: 11.0 }])], "")
   hour = climate.hours[0][0]
-  expect Ceiling.new(beach, climate).reach(hour) < Ceiling.new(plain, climate).reach(hour) + 1.0
+  expect Ceiling.new(beach, climate).reach(hour) < Ceiling.new(smooth, climate).reach(hour) + 1.0
 }
 
 test "scatter in a dense survey adds few nodes, and hardly raises the ceiling" (seed: u32) {

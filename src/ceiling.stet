@@ -69,16 +69,16 @@ fn find_lines(ground: Beach, climate: Climate) -> List<Line> {
   if not (0.0 <= ground.slope <= most_slope) or ground.nodes.size > most_nodes { return lines }
 
   for numbers in climate.kinds_by_level.chunks(lanes) {
-    var seas = Seas {}
+    var extremes = Extremes {}
     for k in 0..lanes {
-      seas.set(k, climate.kinds[numbers[min(k, numbers.size - 1)]])
+      extremes.set(k, climate.kinds[numbers[min(k, numbers.size - 1)]])
     }
 
     inner = count_inner_nodes(ground.nodes, climate.kinds[numbers[0]].level.low)
     if inner == ground.nodes.size { continue }
 
-    outer = cross_outer_nodes(ground.nodes, inner, seas)
-    setup = cross_inner_nodes(ground.nodes, inner, seas, outer).setup
+    outer = cross_outer_nodes(ground.nodes, inner, extremes)
+    setup = cross_inner_nodes(ground.nodes, inner, extremes, outer).setup
     for k, number in numbers {
       if setup[k] <= most_setup and outer.swash_share[k] >= 0.0 {
         line = runup_line(climate.kinds[number], setup[k], outer.swash_share[k], ground.slope)
@@ -139,7 +139,7 @@ fn runup_line(kind: Kind, setup: F64, swash_share: F32, slope: F64) -> Line {
 }
 
 // The extremes of each lane's kind of sea. Wavenumbers are those in deep water.
-type Seas {
+type Extremes {
   low_level: Row = [0.0; lanes],
   high_level: Row = [0.0; lanes],
   low_flux: Row = [0.0; lanes],
@@ -149,7 +149,7 @@ type Seas {
   low_breaking: Row = [0.0; lanes],
 }
 
-fn Seas.set(edit self, k: Size, kind: Kind) {
+fn Extremes.set(edit self, k: Size, kind: Kind) {
   require k < lanes
 
   (@low_level[k], @high_level[k]) = (kind.level.low, kind.level.high)
@@ -168,7 +168,7 @@ type Outer {
 }
 
 // Every march crosses these nodes, and their bed never changes.
-simd fn cross_outer_nodes(nodes: [Node], inner: Size, seas: Seas) -> Outer {
+simd fn cross_outer_nodes(nodes: [Node], inner: Size, extremes: Extremes) -> Outer {
   var head = [F32(0); lanes], tilt = [F32(0); lanes], sinking = [F32(0); lanes]
   var sunk = [F32(0); lanes], flux_share = [F32(1); lanes], swash_share = [F32(1); lanes]
   var steepness = [F32(0); lanes], breaking = [F32(0); lanes], least_steepness = [F32(0); lanes]
@@ -176,14 +176,14 @@ simd fn cross_outer_nodes(nodes: [Node], inner: Size, seas: Seas) -> Outer {
   var last_bed = nodes[nodes.size - 1].bed, at_start = F32(1)
   for k in 0..lanes {
     steepness[k] =
-      seas.high_flux[k] * per_root_gravity / to_five_halves(seas.low_level[k] - last_bed)
+      extremes.high_flux[k] * per_root_gravity / to_five_halves(extremes.low_level[k] - last_bed)
   }
 
   for i in reverse inner..nodes.size {
     (bed, gap) = (nodes[i].bed, nodes[i].gap)
     for k in 0..lanes {
-      shallowest = seas.low_level[k] - sunk[k] - bed
-      deepest = seas.high_level[k] + head[k] - bed
+      shallowest = extremes.low_level[k] - sunk[k] - bed
+      deepest = extremes.high_level[k] + head[k] - bed
       drop = bed - last_bed + sinking[k]
 
       // A root is at most the mean of its square and 1. A NaN leaves the lane with no ceiling.
@@ -193,23 +193,23 @@ simd fn cross_outer_nodes(nodes: [Node], inner: Size, seas: Seas) -> Outer {
 
       per_depth = 1.0 / deepest
       slowness = per_root_gravity * per_depth.sqrt()
-      breaking[k] = 2.0 * gap * seas.low_breaking[k] * slowness
-        * least_breaking_gain(seas.low_wavenumber[k] * shallowest)
-      least_steepness[k] = seas.low_flux[k] * flux_share[k] * slowness * per_depth * per_depth
+      breaking[k] = 2.0 * gap * extremes.low_breaking[k] * slowness
+        * least_breaking_gain(extremes.low_wavenumber[k] * shallowest)
+      least_steepness[k] = extremes.low_flux[k] * flux_share[k] * slowness * per_depth * per_depth
     }
 
     // The sea that's least steep keeps the largest share of its flux.
     for k in 0..lanes {
       flux_share[k] *= most_kept(breaking[k] * to_five_halves(least_steepness[k]))
-      weight = lesser(gap * waves.fading_scale * seas.low_wavenumber[k], 1.0)
+      weight = lesser(gap * waves.fading_scale * extremes.low_wavenumber[k], 1.0)
       swash_share[k] = weight.mul_add(flux_share[k] - swash_share[k], swash_share[k])
       steepness[k] *= most_kept(breaking[k] * to_five_halves(steepness[k]))
     }
 
     for k in 0..lanes {
-      deepest = seas.high_level[k] + head[k] - bed
+      deepest = extremes.high_level[k] + head[k] - bed
       drop = greater(bed - last_bed + sinking[k], 0.0)
-      new_tilt = steepness[k] * most_tilt_per_steepness(seas.high_wavenumber[k] * deepest)
+      new_tilt = steepness[k] * most_tilt_per_steepness(extremes.high_wavenumber[k] * deepest)
 
       // After a drop, the last node has at least half of the weight.
       mean_tilt = greater(tilt[k], 0.5 * (tilt[k] + new_tilt))
@@ -234,7 +234,7 @@ type Inner {
 
 // The bed isn't known here, so this counts on the greatest tilt that breaking can leave, all the
 // way to the shore.
-simd fn cross_inner_nodes(nodes: [Node], inner: Size, seas: Seas, outer: Outer) -> Inner {
+simd fn cross_inner_nodes(nodes: [Node], inner: Size, extremes: Extremes, outer: Outer) -> Inner {
   // Where the bed falls toward the shore, it has that much more to climb.
   var falls = F32(0)
   for i in 0..inner {
@@ -245,7 +245,7 @@ simd fn cross_inner_nodes(nodes: [Node], inner: Size, seas: Seas, outer: Outer) 
   var climb = [F32(0); lanes], tilt = [F32(most_tilt); lanes], setup = [F32(0); lanes]
   entry = nodes[inner].bed
   for k in 0..lanes {
-    climb[k] = seas.high_level[k] - entry + falls + outer.sinking[k]
+    climb[k] = extremes.high_level[k] - entry + falls + outer.sinking[k]
     setup[k] = setup_after_climb(outer.head[k], climb[k], tilt[k])
   }
 
@@ -255,12 +255,12 @@ simd fn cross_inner_nodes(nodes: [Node], inner: Size, seas: Seas, outer: Outer) 
     for node in nodes[..inner] {
       per_area = 1.0 / (node.gap * node.gap)
       for k in 0..lanes {
-        worst[k] = greater((seas.high_level[k] + setup[k] - node.bed) * per_area, worst[k])
+        worst[k] = greater((extremes.high_level[k] + setup[k] - node.bed) * per_area, worst[k])
       }
     }
 
     for k in 0..lanes {
-      tilt[k] = greater(most_tilt_after_breaking(worst[k], seas.low_breaking[k]), outer.tilt[k])
+      tilt[k] = greater(most_tilt_after_breaking(worst[k], extremes.low_breaking[k]), outer.tilt[k])
       closer = setup_after_climb(outer.head[k], climb[k], tilt[k])
       setup[k] = if tilt[k] <= most_tilt { closer } else { F32.infinity() }
     }

@@ -82,12 +82,12 @@ fn tilt_of(wave: Wave) -> F32 { wave.last_stress / (wave.last_depth * wave.last_
 // Slack in one bound can hide a slip in another from a test of the ceiling alone. So this follows
 // the march node by node, and returns whether there was a ceiling to check.
 fn expect_each_bound(ground: Beach, sea: Sea, kind: Kind, fill: F64) -> Bool {
-  var seas = Seas {}
-  for k in 0..lanes { seas.set(k, kind) }
+  var extremes = Extremes {}
+  for k in 0..lanes { extremes.set(k, kind) }
   count = count_inner_nodes(ground.nodes, kind.level.low)
   if count == ground.nodes.size { return false }
-  outer = cross_outer_nodes(ground.nodes, count, seas)
-  inner = cross_inner_nodes(ground.nodes, count, seas, outer)
+  outer = cross_outer_nodes(ground.nodes, count, extremes)
+  inner = cross_inner_nodes(ground.nodes, count, extremes, outer)
   if not (inner.setup[0] <= most_setup and outer.swash_share[0] >= 0.0) { return false }
 
   given = Given.new(sea, fill)

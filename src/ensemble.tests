@@ -1,5 +1,5 @@
 import random { Rng }
-import ./plain
+import ./every_hour
 import ./sand
 import ./samples { any_stretch, between, line, plane_stretch, seas_of, storm_of, surge }
 import ./storm { Seas }
@@ -49,13 +49,13 @@ test "a run is the same alone as among other stretches and storms" (seed: u32) {
   }
 }
 
-test "each run is the plain model's" (seed: u32) {
+test "each run is that of marching every hour" (seed: u32) {
   var rng = random.new(seed)
   stretches = List.filled_by(3, _ => any_stretch(edit rng))
   storms = List.filled_by(3, _ => any_storm(edit rng, 6)) + [surge(edit rng, "surge", 1.0)]
   for i, runs in run_all(stretches, storms) {
     for j, storm in storms {
-      expect is_same(stretches[i], runs[j], plain.play(stretches[i], storm))
+      expect is_same(stretches[i], runs[j], every_hour.play(stretches[i], storm))
     }
   }
 }

@@ -1,5 +1,5 @@
 import random
-import ./plain
+import ./every_hour
 import ./plain_march
 import ./runup
 import ./sand
@@ -7,11 +7,11 @@ import ./samples { any_stretch, between, line, plane_stretch, storm_of, surge }
 import ./stretch { Constants }
 import ./waves { Sea }
 
-fn expect_plain_findings(stretches: [Stretch], storms: [Storm]) {
+fn expect_every_hour_findings(stretches: [Stretch], storms: [Storm]) {
   numbers = List.filled_by(storms.size, i => Size(i))
   climates = climate.by_zone(stretches, storms)
   expected = stretches.map(stretch => {
-    runs = storms.map(storm => plain.play(stretch, storm))
+    runs = storms.map(storm => every_hour.play(stretch, storm))
     Finding.of(Site.new(stretch, climates), storms, numbers, runs)
   })
 
@@ -22,7 +22,7 @@ fn expect_plain_findings(stretches: [Stretch], storms: [Storm]) {
 test "the findings are those of playing every hour of every storm" (seed: u32) {
   var rng = random.new(seed)
   worst = between(edit rng, 0.0, 1.2)
-  expect_plain_findings(
+  expect_every_hour_findings(
     List.filled_by(4, _ => any_stretch(edit rng)),
     List.filled_by(6, i => surge(edit rng, "{i}", worst)),
   )
@@ -31,7 +31,7 @@ test "the findings are those of playing every hour of every storm" (seed: u32) {
 test "with more stretches and runs than lanes, the findings are still those of playing every hour" {
   var rng = random.new(1)
   worst = each(0.2, 1.2)
-  expect_plain_findings(
+  expect_every_hour_findings(
     List.filled_by(40, _ => any_stretch(edit rng)),
     List.filled_by(30, i => surge(edit rng, "{i}", worst)),
   )
@@ -57,7 +57,7 @@ test "a long, low storm breaches a dune that the highest water doesn't" {
     storm_of(List.filled(200, Sea { ..calm, level: 3.2 })),
   ]
   expect find_all([plane_stretch(6.0)], storms)[0].tally.breached == 1
-  expect_plain_findings([plane_stretch(6.0)], storms)
+  expect_every_hour_findings([plane_stretch(6.0)], storms)
 }
 
 // With more stretches than lanes, some have a clearance before their second storm is looked at.
@@ -79,7 +79,7 @@ test "the least clearance may come from lower water that wears the crest down" {
 test "each finding is its own stretch's, across zones and batches" {
   var rng = random.new(2)
   stretches = List.filled_by(3 * most_sites_in_batch, _ => any_stretch(edit rng))
-  expect_plain_findings(stretches, [surge(edit rng, "one", 0.5)])
+  expect_every_hour_findings(stretches, [surge(edit rng, "one", 0.5)])
 }
 
 // Whether a dune outlasts a storm, if in each hour it has lost `times` the sand that it really has.
@@ -88,7 +88,7 @@ fn holds_with(times: F64, stretch: Stretch, storm: Storm) -> Bool {
   for sea in storm.seas("").list() {
     :surf(surf) = plain_march.march(stretch.beach, sea, run.budget.beach_fill())
       else panic("the march should work")
-    plain.advance(edit run, stretch, sea, :surf(surf))
+    every_hour.advance(edit run, stretch, sea, :surf(surf))
     gone = sand.from_cubic_meters(times * sand.cubic_meters(run.budget.removed))
       else panic("it's in range")
     height = stretch.dune.height_after(gone)

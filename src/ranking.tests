@@ -1,4 +1,4 @@
-import ./plain
+import ./every_hour
 import ./samples { plane_stretch, storm_during }
 import ./waves { Sea, Surf }
 
@@ -16,7 +16,7 @@ fn run_of(fate: Fate) -> Run {
   ground = plane_stretch(6.0, 0.0)
   var run = Run.new(ground, storm_during(hour, hour + 1))
   if fate is :has_no_forecast { return run }
-  plain.advance(edit run, ground, Sea { level, height, period: 10.0 }, :surf(Surf {
+  every_hour.advance(edit run, ground, Sea { level, height, period: 10.0 }, :surf(Surf {
     setup: 0.0,
     height,
   }))

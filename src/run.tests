@@ -1,4 +1,4 @@
-import ./plain
+import ./every_hour
 import ./samples { plane_stretch, storm_during }
 
 // Plays hours from 10 on, each with a mean level and a reach, and waves of 12 s.
@@ -65,8 +65,8 @@ test "a failed march ends the run, and keeps what it had found" {
   ground = plane_stretch(4.0)
   sea = waves.Sea { level: 3.0, height: 5.0, period: 12.0 }
   var run = Run.new(ground, storm_during(0, 3))
-  plain.advance(edit run, ground, sea, :surf(waves.Surf { setup: 0.5, height: 4.0 }))
+  every_hour.advance(edit run, ground, sea, :surf(waves.Surf { setup: 0.5, height: 4.0 }))
   expect not run.is_complete()
-  plain.advance(edit run, ground, sea, :failed(:dry_survey))
+  every_hour.advance(edit run, ground, sea, :failed(:dry_survey))
   expect run.failure == :dry_survey and run.overtopped_at == 0
 }

@@ -3,9 +3,9 @@ import ./runup
 import ./survey
 import ./samples { any_beach, between, by_ratio, line, scattered }
 
-// The plain version: one beach, in double precision, with the textbook's formulas.
+// The textbook's march: one beach, in double precision, with the formulas as they're published.
 
-fn plain_wavenumber(omega: F64, depth: F64) -> F64 {
+fn textbook_wavenumber(omega: F64, depth: F64) -> F64 {
   var low = 0.0, high = 100.0
   for _ in 0..50 {
     middle = (low + high) / 2.0
@@ -38,7 +38,7 @@ fn march_in_steps(steps: [(F64, F64)], sea: Sea, last_wet_depth: F64) -> Surf? {
   for (bed, gap) in reverse steps {
     depth = sea.level + setup - bed
     if depth < last_wet_depth { break }
-    k = plain_wavenumber(omega, depth)
+    k = textbook_wavenumber(omega, depth)
     n = 0.5 + k * depth / (2.0 * k * depth).sinh()
     group_speed = n * omega / k
 
@@ -80,14 +80,14 @@ fn any_sea(edit rng: random.Rng) -> Sea {
   }
 }
 
-fn agrees(arrival: Arrival, plain: Surf?) -> Bool {
-  expected = plain else return arrival == :failed(:dry_survey)
+fn agrees(arrival: Arrival, textbook: Surf?) -> Bool {
+  expected = textbook else return arrival == :failed(:dry_survey)
   arrival is :surf(surf)
     and surf.setup.is_near(expected.setup, 0.002)
     and surf.height.is_near(expected.height, 0.002)
 }
 
-test "each lane agrees with the plain version, and exactly with a march of its own" (seed: u32) {
+test "each lane agrees with the textbook's march, and exactly with a march of its own" (seed: u32) {
   var rng = random.new(seed), tile = Tile.new(), forcing = Forcing.new()
   var cases = List<(Size, Beach, Sea, F64)>()
   for lane in Int(seed % 8)..lanes by 8 {

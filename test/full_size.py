@@ -119,9 +119,9 @@ thin_out("storms.csv", sparse_forecasts, filled)
 found, written = (re.sub(r"line \d+", "line", text).splitlines()[1:] for text in (
     run("--runs", "--estimate", files="thin_"), run("--runs", files="written_")))
 assert len(found) == len(written)
-for row, plain in zip(found, written):
+for row, given in zip(found, written):
     words = estimated(row.split(",")[0])
-    assert row == f"{plain.replace(',held,', ',provisional,') if words else plain},{words}", row
+    assert row == f"{given.replace(',held,', ',provisional,') if words else given},{words}", row
 
 found, written = (
     {row[1]: row[2:] for row in map(str.split, re.sub(r"line \d+", "line", text).splitlines()[3:])}

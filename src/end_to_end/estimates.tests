@@ -33,11 +33,11 @@ test "--estimate extends a survey that starts above -6 m, and its dune isn't cal
         """,
     }
 
-    plain = run_coast(surveys, toes, tidal_gale)
-    expect plain.exit_code == 1
-    expect plain.stdout.lines()[0] == "5 stretches in 1 storm: 0 overtopped, 2 unknown, 3 safe"
+    as_given = run_coast(surveys, toes, tidal_gale)
+    expect as_given.exit_code == 1
+    expect as_given.stdout.lines()[0] == "5 stretches in 1 storm: 0 overtopped, 2 unknown, 3 safe"
     too_low = "storm gale, hour 0: the water is too low to cover the start of the survey"
-    expect rows_of(plain) == [
+    expect rows_of(as_given) == [
       "1 Wading unknown 0 0 1 - - {too_low}",
       "2 Wading low unknown 0 0 1 - - {too_low}",
       "3 Whole safe 0 0 0 - 2.31 m",

@@ -69,10 +69,10 @@ test "with no high rise near the first, the first is the dune" with scenarios {
 
 test "a hill 2 km behind a low dune gives no protection" with scenarios {
   with_tool(() => {
-    plain = surveyed("Plain", "40,3 50,4 60,3.1 2060,3.1 2200,40")
-    result = run_coast(plain, toes_at_3_m(["Plain"]), "surge,,0,0,1,8\nsurge,,1,5,3,10\n")
+    lowland = surveyed("Lowland", "40,3 50,4 60,3.1 2060,3.1 2200,40")
+    result = run_coast(lowland, toes_at_3_m(["Lowland"]), "surge,,0,0,1,8\nsurge,,1,5,3,10\n")
     expect result.exit_code == 0
-    expect rows_of(result) == ["1 Plain overtopped 1 1 0 1 -"]
+    expect rows_of(result) == ["1 Lowland overtopped 1 1 0 1 -"]
   })
 }
 
