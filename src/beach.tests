@@ -1,7 +1,7 @@
 import random
 import ./ceiling { Ceiling }
 import ./climate { Climate }
-import ./samples { between, by_ratio, line, scattered, storm_of }
+import ./samples { any_lidar_beach, line, storm_of }
 import ./waves { Sea }
 
 fn distances_of(beach: Beach) -> List<F64> {
@@ -37,12 +37,10 @@ test "a bar that dries takes no deposits and doesn't set the slope" {
 }
 
 // A bulletin's time goes by the nodes in a march, and by the hours that the ceiling can't rule out.
-fn expect_cheap_scatter(seed: u32) {
+fn expect_cheap_scatter(seed: u32, width: (F64, F64)) {
   var rng = random.new(seed)
-  (length, depth) = (between(edit rng, 600.0, 1500.0), between(edit rng, 8.0, 15.0))
-  even =
-    line([(-length, -depth), (-200.0, -4.0), (0.0, 0.0), (between(edit rng, 20.0, 100.0), 3.0)])
-  rough = scattered(edit rng, even, by_ratio(edit rng, 0.1, 2.0), between(edit rng, 0.02, 0.15))
+  (even, rough) =
+    any_lidar_beach(edit rng, length: (600.0, 1500.0), width: width, spacing: (0.1, 2.0))
   (smooth, beach) = (Beach.new(even), Beach.new(rough))
   expect beach.nodes.size < 4 * smooth.nodes.size
 
@@ -52,9 +50,10 @@ fn expect_cheap_scatter(seed: u32) {
 }
 
 test "scatter in a dense survey adds few nodes, and hardly raises the ceiling" (seed: u32) {
-  expect_cheap_scatter(seed)
+  expect_cheap_scatter(seed, width: (20.0, 100.0))
 }
 
 test "15 cm of scatter with one very rough patch adds few nodes, and hardly raises the ceiling" {
-  expect_cheap_scatter(3_926_066_491)
+  width = 74.19799613305126
+  expect_cheap_scatter(3_926_066_491, width: (width, width))
 }

@@ -77,15 +77,6 @@ test "the beach that waves meet has gained the sand that wasn't lost" (seed: u32
   expect (gained + sand.cubic_meters(budget.lost)).is_near(sand.cubic_meters(budget.removed), 0.001)
 }
 
-fn steady_storm(hours: Size, sea: Sea) -> Storm {
-  Storm {
-    name: "steady",
-    first_hour: 0,
-    end_hour: hours,
-    seas_by_zone: Map.of_pairs([("", seas_of(List.filled(hours, sea)))]),
-  }
-}
-
 test "a sound dune holds, whatever the noise in the survey of its berm" (seed: u32) {
   var rng = random.new(seed)
   var points = line([(-900.0, -11.0), (-200.0, -4.0), (0.0, 0.0)])
@@ -101,13 +92,14 @@ test "a sound dune holds, whatever the noise in the survey of its berm" (seed: u
     loss_share: 2000,
   })
 
-  run = run_all([ground], [steady_storm(3, Sea { level: 1.5, height: 5.0, period: 12.0 })])[0][0]
+  gale = storm_of(List.filled(3, Sea { level: 1.5, height: 5.0, period: 12.0 }))
+  run = run_all([ground], [gale])[0][0]
   expect run.is_complete() and run.overtopped_at is none and run.clearance > 3.0
 }
 
 test "a higher surge never overtops a dune later, or takes less of its sand" {
   storms = List.filled_by(12, i => {
-    steady_storm(12, Sea { level: 0.4 * F64(i), height: 5.0, period: 12.0 })
+    storm_of(List.filled(12, Sea { level: 0.4 * F64(i), height: 5.0, period: 12.0 }))
   })
 
   runs = run_all([plane_stretch(6.0)], storms)[0]
@@ -121,12 +113,13 @@ test "a higher surge never overtops a dune later, or takes less of its sand" {
 test "sand on the beach changes the waves of later hours" {
   ground = plane_stretch(12.0)
   bare = Stretch { ..ground, constants: Constants { ..ground.constants, loss_share: 10_000 } }
-  runs = run_all([ground, bare], [steady_storm(12, Sea { level: 3.0, height: 5.0, period: 12.0 })])
+  gale = storm_of(List.filled(12, Sea { level: 3.0, height: 5.0, period: 12.0 }))
+  runs = run_all([ground, bare], [gale])
   expect runs[0][0].budget.removed != runs[1][0].budget.removed
 }
 
 test "a run without a whole forecast isn't complete" {
-  calm = steady_storm(3, Sea { level: 0.0, height: 1.0, period: 8.0 })
+  calm = storm_of(List.filled(3, Sea { level: 0.0, height: 1.0, period: 8.0 }))
   storms = [calm, Storm { ..calm, end_hour: 4 }, Storm { ..calm, seas_by_zone: Map() }]
   expect run_all([plane_stretch(6.0)], storms)[0].map(run => run.is_complete())
     == [true, false, false]
@@ -149,7 +142,7 @@ test "at the ends of every input's range, a drowned dune is overtopped and the m
   constants = Constants { toe_level: each(0.1, 18.9), coefficient: each(0.0, 1.0), loss_share: 0 }
   stretches = shapes.map(pairs => Stretch.new("extreme", line(pairs), constants))
   sea = Sea { level: each(0.2, 20.0), height: each(0.0, 1e-30, 30.0), period: each(1.0, 30.0) }
-  for runs in run_all(stretches, [steady_storm(2, sea)]) {
+  for runs in run_all(stretches, [storm_of(List.filled(2, sea))]) {
     expect runs[0].is_complete() or runs[0].failure == :dry_survey and sea.level < 1.0
     if sea.level == 20.0 {
       expect runs[0].overtopped_at == 0 and runs[0].breached_at == 0

@@ -43,6 +43,20 @@ pub fn scattered(edit rng: Rng, points: [Point], spacing: F64, scatter: F64) -> 
   seen + [toe]
 }
 
+// An even beach with its toe at 3 m, and then the same ground with 2 to 15 cm of scatter. Each pair
+// has the least and the most: of the ground under water, of the dry beach, and between two points.
+pub fn any_lidar_beach(
+  edit rng: Rng,
+  length: (F64, F64),
+  width: (F64, F64),
+  spacing: (F64, F64),
+) -> (List<Point>, List<Point>) {
+  start = (-between(edit rng, length.0, length.1), -between(edit rng, 8.0, 15.0))
+  even = line([start, (-200.0, -4.0), (0.0, 0.0), (by_ratio(edit rng, width.0, width.1), 3.0)])
+  (gap, scatter) = (by_ratio(edit rng, spacing.0, spacing.1), between(edit rng, 0.02, 0.15))
+  (even, scattered(edit rng, even, gap, scatter))
+}
+
 // A beach of 1 in 20, with its toe at 3 m, and a triangular dune that's 40 m wide.
 pub fn plane_stretch(crest: F64, coefficient: F64 = 0.001) -> Stretch {
   points = line([(-200.0, -10.0), (60.0, 3.0), (70.0, crest), (100.0, 3.0)])

@@ -1,7 +1,7 @@
 import random
 import ./runup
 import ./survey
-import ./samples { any_beach, between, by_ratio, line, scattered }
+import ./samples { any_beach, any_lidar_beach, between, by_ratio, line }
 
 // The textbook's march: one beach, in double precision, with the formulas as they're published.
 
@@ -296,12 +296,10 @@ test "finer steps move the water by under 0.2 m where a search for the largest e
 // Bumps at the waterline are outside the limits, but any lidar survey has them.
 test "finer steps move the water by under 0.2 m with lidar's scatter up to the toe" (seed: u32) {
   var rng = random.new(seed)
-  (length, depth) = (between(edit rng, 400.0, 1200.0), between(edit rng, 8.0, 15.0))
-  even =
-    line([(-length, -depth), (-200.0, -4.0), (0.0, 0.0), (by_ratio(edit rng, 10.0, 150.0), 3.0)])
-  rough = scattered(edit rng, even, by_ratio(edit rng, 0.2, 2.0), between(edit rng, 0.02, 0.15))
+  (_, rough) =
+    any_lidar_beach(edit rng, length: (400.0, 1200.0), width: (10.0, 150.0), spacing: (0.2, 2.0))
   level = between(edit rng, -3.0, 5.0)
-  height = (level + depth) / 2.0 * between(edit rng, 0.3, 1.0)
+  height = (level - rough[0].elevation) / 2.0 * between(edit rng, 0.3, 1.0)
   sea = Sea { level, height, period: between(edit rng, 3.0, 30.0) }
   expect shortfall(rough.map(point => (point.distance, point.elevation)), sea).abs() < 0.2
 }
