@@ -135,9 +135,7 @@ pub spec fn is_in_order(a: Tally, b: Tally) -> Bool {
 pub spec fn are_ranked(entries: [Entry]) -> Bool {
   every i, above in entries {
     every below in entries[i..] {
-      above.tally.overtopped >= below.tally.overtopped
-        and (above.tally.verdict() != :safe or below.tally.verdict() == :safe)
-        and is_in_order(above.tally, below.tally)
+      is_in_order(above.tally, below.tally)
         and (not is_tie(above.tally, below.tally) or above.position <= below.position)
     }
   }

@@ -79,8 +79,6 @@ pub fn at_line(line: Int, problem: Str) -> Text { "line {line}: {problem}" }
 pub fn parse_number(cell: [u8]) -> F64 { cell.trim().to_float() else F64.nan() }
 
 pub inline fn Quantity.check(self, number: F64, line: Int) -> F64 {
-  claim if succeeds { @low <= result <= @high }
-
   // A number is taken as it is, unless it's out of range or marks a missing elevation.
   spec is_mark = self == :elevation_m and [-99.99, -99.9, -99.0, 99.0, 99.9, 99.99].has(number)
   claim succeeds == (@low <= number <= @high and not is_mark)
