@@ -54,12 +54,26 @@ pub fn Tally.of(runs: [Run], spared: Size = 0, estimate: Estimate = Estimate {})
 
   overtopped = runs.count(run => run.overtopped_at is not none)
   held = runs.count(run => run.overtopped_at is none and run.is_complete())
+  unknown = runs.count(run => run.overtopped_at is none and not run.is_complete())
+  earliest = runs.filter_map(run => run.overtopped_at).min()
+
+  // These steps keep the proof quick.
+  prove held == runs.count(run => held_to_the_end(run))
+  prove overtopped + held + unknown == runs.size
+  prove every run in runs {
+    if run.overtopped_at is some(hour) { earliest is some(first) and first <= hour }
+  }
+
+  prove if earliest is some(hour) {
+    any run in runs { run.overtopped_at == hour }
+  }
+
   Tally {
     overtopped,
     breached: runs.count(run => run.breached_at is not none),
     held: held + spared,
-    unknown: runs.count(run => run.overtopped_at is none and not run.is_complete()),
-    earliest: runs.filter_map(run => run.overtopped_at).min(),
+    unknown,
+    earliest,
     clearance_mm: if held == runs.size { least_clearance_mm(runs) } else { none },
     has_close_run: runs.any(run => run.is_close()),
     estimate,
