@@ -43,7 +43,7 @@ These are in neither SPEC.md nor README.md.
 ### Forecasts
 - A storm lasts from the first to the last hour that any of its rows names, in any zone.
 - A run also stops at an hour that has no row or a repeated one for its zone, or whose water is under
-  0.1 m deep at the march's first step, above any sand that has settled there. Overtopping that was found
+  0.1 m deep where the march starts, above any sand that has settled there. Overtopping that was found
   before then still counts, and the stretch gets a note. A run that stops early isn't close.
 - A row that repeats an hour is warned of only as that. Any other is warned of for its first bad number,
   or with `--estimate` for each one that stays missing.
@@ -63,7 +63,7 @@ These are in neither SPEC.md nor README.md.
   can have.
 - Scatter is only averaged out of the bed that waves cross. The toe, the dune, the shoreline and the slope
   come from the points as they were surveyed.
-- A march's first step is within 25 cm of the survey's first point, or up to 31 m inside it on the coarse
+- A march starts within 25 cm of the survey's first point, or up to 31 m inside it on the coarse
   grid (src/coarse_grid.stet). That grid is for a survey that starts 10 to 11 m deep within 1 km of a toe
   that's at most 4 m high, with an even bed, no scatter to average out, and a foreshore that slopes by
   0.033 to 0.15. Under 0.05, its ground also has to rise gently all the way to the toe's elevation.
